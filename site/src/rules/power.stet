@@ -1,0 +1,118 @@
+// The lamps, and the fuses that they share.
+import ./streets { Spot }
+import ./ticks { ticks_per_second }
+
+// A lamp gains one level of brightness each half second, until it reaches its peak.
+const ticks_per_level = ticks_per_second / 2
+pub const repair_ticks = 5 * ticks_per_second
+
+pub table Kind | peak: Size {
+  plain        | 3
+  grand        | 5
+}
+
+// `circuit` is the position of the lamp's fuse, and `warmth` is in ticks.
+pub data Lamp {
+  spot: Spot,
+  circuit: Size,
+  kind: Kind = :plain,
+  is_lit: Bool = false,
+  warmth: Size = 0,
+}
+
+pub fn Lamp.brightness(self) -> Size {
+  if @is_lit { min(@warmth / ticks_per_level, @kind.peak) } else { 0 }
+}
+
+fn Lamp.put_out(self) -> Lamp { Lamp { ..self, is_lit: false, warmth: 0 } }
+
+fn Lamp.warmed(self) -> Lamp {
+  if @is_lit and @brightness() < @kind.peak { Lamp { ..self, warmth: @warmth + 1 } } else { self }
+}
+
+// `limit` is the number that's printed on the fuse.
+pub data Fuse { limit: Size, ticks_to_repair: Size = 0 }
+
+pub fn Fuse.is_blown(self) -> Bool { @ticks_to_repair > 0 }
+
+pub fn count_lit(lamps: [Lamp], circuit: Int) -> Size {
+  lamps.count(lamp => lamp.is_lit and lamp.circuit == circuit)
+}
+
+pub type Grid { pub readonly lamps: List<Lamp>, pub readonly fuses: List<Fuse> }
+  // No circuit ever carries more than its fuse allows, and a blown one carries nothing.
+  claim every circuit, fuse in @fuses { count_lit(@lamps, circuit) <= fuse.limit }
+  claim every circuit, fuse in @fuses {
+    if fuse.is_blown() { count_lit(@lamps, circuit) == 0 }
+  }
+
+// Every lamp starts dark.
+pub fn Grid.new(lamps: [Lamp], limits: [Size]) -> Grid {
+  Grid { lamps: lamps.map(lamp => lamp.put_out()), fuses: limits.map(limit => Fuse { limit }) }
+}
+
+pub type Outcome = lit | put_out | blew_fuse | no_power
+
+// Flips one lamp's switch.
+pub fn Grid.toggle(edit self, index: Size) -> Outcome {
+  require index < @lamps.size and @lamps[index].circuit < @fuses.size
+  spec tapped = old @lamps[index]
+  spec had_power = not (old @fuses[tapped.circuit]).is_blown()
+  spec demand = count_lit(old @lamps, tapped.circuit) + (if tapped.is_lit { -1 } else { 1 })
+  claim @lamps.size == old @lamps.size and @fuses.size == old @fuses.size
+
+  // A fuse blows exactly when its circuit would have more lamps lit than its number allows.
+  claim (result == :blew_fuse) == (had_power and demand > old @fuses[tapped.circuit].limit)
+  claim every circuit, fuse in old @fuses {
+    if result == :blew_fuse and circuit == tapped.circuit {
+      @fuses[circuit].is_blown() and @fuses[circuit].limit == fuse.limit
+    } else {
+      @fuses[circuit] == fuse
+    }
+  }
+
+  // The lamp obeys its switch if it has power, and has to warm up from cold.
+  claim @lamps[index].is_lit == (had_power and not tapped.is_lit and result != :blew_fuse)
+  claim @lamps[index].brightness() == 0
+
+  // No other lamp is touched, unless it shares a fuse that has just blown.
+  claim every other, lamp in old @lamps {
+    other == index
+      or @lamps[other] == lamp
+      or (result == :blew_fuse and lamp.circuit == tapped.circuit)
+  }
+
+  circuit = @lamps[index].circuit
+  if @lamps[index].is_lit {
+    @lamps[index] = @lamps[index].put_out()
+    return :put_out
+  }
+
+  if @fuses[circuit].is_blown() { return :no_power }
+  if count_lit(@lamps, circuit) >= @fuses[circuit].limit {
+    @lamps = @lamps.map(lamp => if lamp.circuit == circuit { lamp.put_out() } else { lamp })
+    @fuses[circuit].ticks_to_repair = repair_ticks
+    return :blew_fuse
+  }
+
+  @lamps[index] = Lamp { ..@lamps[index], is_lit: true, warmth: 0 }
+  :lit
+}
+
+// Lit lamps warm up, and blown fuses get nearer to being mended.
+pub fn Grid.tick(edit self) {
+  claim @lamps.size == old @lamps.size and @fuses.size == old @fuses.size
+
+  // Time alone never blows a fuse, switches a lamp or dims one.
+  claim every circuit, fuse in old @fuses {
+    @fuses[circuit].limit == fuse.limit and (fuse.is_blown() or not @fuses[circuit].is_blown())
+  }
+
+  claim every index, lamp in old @lamps {
+    @lamps[index].is_lit == lamp.is_lit
+      and lamp.brightness() <= @lamps[index].brightness() <= lamp.brightness() + 1
+  }
+
+  @lamps = @lamps.map(lamp => lamp.warmed())
+  @fuses = @fuses.map(fuse => Fuse { ..fuse, ticks_to_repair: max(fuse.ticks_to_repair - 1, 0) })
+}
