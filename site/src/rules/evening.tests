@@ -1,0 +1,96 @@
+import ./children { Gait }
+import ./power { Lamp }
+import ./streets { Spot }
+
+const west = 0
+const middle = 1
+const east = 2
+const south = 3
+
+fn at(x: Int, y: Int) -> Spot { Spot { x, y } }
+
+// Two streets in the shape of a T, with a grand lamp at its foot.
+fn junction(children: [Child]) -> Evening {
+  streets = [Street.between(at(0, 0), at(80, 0)), Street.between(at(40, 0), at(40, 40))]
+  lamps = [
+    Lamp { spot: at(0, 0), circuit: 0 },
+    Lamp { spot: at(40, 0), circuit: 0 },
+    Lamp { spot: at(80, 0), circuit: 0 },
+    Lamp { spot: at(40, 40), circuit: 0, kind: :grand },
+  ]
+
+  Evening(streets, Grid(lamps, [2]), children)
+}
+
+fn child_at(spot: Spot, gait: Gait = :walking, supper_ticks: Size = 5000) -> Child {
+  Child { spot, door: at(40, 20), gait, supper_ticks }
+}
+
+fn Evening.play(edit self, taps: [Int], ticks: Int) {
+  for lamp in taps { _ = @grid.toggle(lamp) }
+  for _ in 0..ticks { @tick() }
+}
+
+fn Evening.spots(self) -> List<Spot> { @children.map(child => child.spot) }
+
+test "a lamp draws everyone in sight, each at their own pace, once it has begun to glow" {
+  var evening =
+    junction(Gait.all.map(gait => child_at(at(0, 0), gait: gait)) + [child_at(at(40, 1))])
+  evening.play([east], 24)
+  expect evening.spots() == [at(0, 0), at(0, 0), at(0, 0), at(40, 1)]
+  evening.play([], 60)
+  expect evening.spots() == [at(20, 0), at(30, 0), at(60, 0), at(40, 1)]
+}
+
+test "a child stays put in a tie, even if both lamps lie the same way" {
+  var evening = junction([child_at(at(10, 0))])
+  evening.play([middle, east], 300)
+  expect evening.spots() == [at(10, 0)]
+  expect evening.sight_of(evening.children[0]) == :tie
+  evening.play([middle], 300)
+  expect evening.spots() == [at(80, 0)]
+}
+
+test "the lamp that was lit first wins only until the other has warmed up" {
+  var evening = junction([child_at(at(0, 0))])
+  evening.play([east], 25)
+  evening.play([west], 300)
+  expect evening.spots() == [at(37, 0)]
+}
+
+test "a lamp overhead holds a child against a plain lamp, but not against a grand one" {
+  var evening = junction([child_at(at(40, 0))])
+  evening.play([middle], 100)
+  evening.play([east], 300)
+  expect evening.spots() == [at(40, 0)]
+  evening.play([east, south], 300)
+  expect evening.is_everyone_home()
+}
+
+test "a child goes in at their own door, while a friend walks on" {
+  var evening = junction([child_at(at(40, 0)), Child { ..child_at(at(40, 0)), door: at(20, 0) }])
+  evening.play([south], 300)
+  expect evening.spots() == [at(40, 20), at(40, 40)]
+  expect evening.score() == 1 and not evening.is_over()
+}
+
+test "a quick child can be peeled off at a corner before a slow one reaches it" {
+  var evening = junction([child_at(at(0, 0), gait: :scooting), child_at(at(0, 0))])
+  evening.play([middle], 64)
+  evening.play([middle, south], 300)
+  expect evening.spots() == [at(40, 20), at(20, 0)]
+}
+
+test "a supper counts only if it's still warm as the child comes in" {
+  // The lamp glows from tick 25, so the twentieth pace is taken at tick 64.
+  var evening = junction([64, 65].map(ticks => child_at(at(40, 0), supper_ticks: ticks)))
+  evening.play([south], 300)
+  expect evening.children.map(child => child.had_warm_supper()) == [false, true]
+  expect evening.score() == 1 and evening.clock == 64
+}
+
+test "night falls ten seconds after the last supper goes cold" {
+  var evening = junction([100, 40].map(ticks => child_at(at(0, 0), supper_ticks: ticks)))
+  evening.play([], 1000)
+  expect evening.is_over() and evening.clock == 600 and evening.score() == 0
+}
