@@ -1,0 +1,109 @@
+// Generates a neighborhood: its streets, its wiring, and who lives where.
+import random { Rng }
+import ../rules/children { Child, Gait }
+import ../rules/evening { Evening }
+import ../rules/power { Grid, Lamp }
+import ../rules/streets { Spot, Street, are_in_sight }
+import ./layout { paces_per_block }
+import ./week { Day }
+
+// Each circuit's fuse box stands by one of its lamps.
+pub data Circuit { limit: Size, box: Spot, wires: List<Street> = [] }
+
+fn Circuit.reaches(self, corner: Spot) -> Bool {
+  @box == corner or @wires.any(wire => wire.has(corner))
+}
+
+// There's a lamp at every corner. `number` is the seed that it all came from.
+pub data Town {
+  day: Day,
+  number: Int,
+  streets: List<Street>,
+  circuits: List<Circuit>,
+  lamps: List<Lamp>,
+  children: List<Child>,
+}
+
+pub fn Town.dusk(self) -> Evening {
+  Evening(@streets, Grid(@lamps, @circuits.map(circuit => circuit.limit)), @children)
+}
+
+// The suppers aren't timed yet, since that takes a walk round the town.
+pub fn generate(day: Day, number: Int) -> Town {
+  var rng = random.stream(number, Int(day))
+  corners = layout.grid_corners(day.columns, day.rows)
+  blocks = layout.open_blocks(corners, edit rng)
+  streets = layout.join_blocks(blocks)
+  circuits = wire_circuits(day, blocks, edit rng)
+  lamps = put_up_lamps(day, corners, circuits, edit rng)
+
+  var children = List<Child>()
+  for index, door in choose_doors(day, blocks, circuits, edit rng) {
+    gait = if day.has_mixed_gaits() { mixed_gaits[index % mixed_gaits.size] } else { Gait.walking }
+    spot = choose_playground(door, corners, streets, edit rng)
+    children.push(Child { spot, door, gait, supper_ticks: 0 })
+  }
+
+  Town { day, number, streets, circuits, lamps, children }
+}
+
+const mixed_gaits: List<Gait> = [:walking, :scooting, :walking, :toddling, :walking]
+
+// The fuse boxes are spread from west to east, and take turns to reach one more corner.
+fn wire_circuits(day: Day, blocks: [Street], edit rng: Rng) -> List<Circuit> {
+  limits = day.fuse_limits()
+  var circuits = List<Circuit>()
+  for index, limit in limits {
+    column = (2 * index + 1) * day.columns / (2 * limits.size)
+    box = Spot { x: column * paces_per_block, y: rng.below(day.rows) * paces_per_block }
+    circuits.push(Circuit { limit, box })
+  }
+
+  var wired = circuits.map(circuit => circuit.box)
+  while wired.size < day.columns * day.rows {
+    for edit circuit in circuits {
+      frontier = blocks.filter(
+        block => (circuit.reaches(block.start) and not wired.has(block.end))
+          or (circuit.reaches(block.end) and not wired.has(block.start))
+      )
+
+      wire = rng.choice(frontier) else continue
+      wired.push(if wired.has(wire.start) { wire.end } else { wire.start })
+      circuit.wires.push(wire)
+    }
+  }
+
+  circuits
+}
+
+fn put_up_lamps(day: Day, corners: [Spot], circuits: [Circuit], edit rng: Rng) -> List<Lamp> {
+  grand_corners = rng.sample(corners, day.grand_lamps)
+  corners.map(spot => Lamp {
+    spot,
+    circuit: circuits.find_where(circuit => circuit.reaches(spot))
+      else panic("a corner has no wire"),
+    kind: if grand_corners.has(spot) { :grand } else { :plain },
+  })
+}
+
+// A door is halfway along a block. Its house takes the plot to the north-west of the block's end,
+// which it can't share with another house or a fuse box.
+fn choose_doors(day: Day, blocks: [Street], circuits: [Circuit], edit rng: Rng) -> List<Spot> {
+  var doors = List<Spot>(), taken = circuits.map(circuit => circuit.box)
+  for block in rng.sample(blocks, blocks.size) {
+    if doors.size == day.children or taken.has(block.end) { continue }
+    taken.push(block.end)
+    doors.push(Spot { x: (block.start.x + block.end.x) / 2, y: (block.start.y + block.end.y) / 2 })
+  }
+
+  doors
+}
+
+// A child starts at least a block and a half from home, and out of sight of it.
+fn choose_playground(door: Spot, corners: [Spot], streets: [Street], edit rng: Rng) -> Spot {
+  far_corners = corners.filter(
+    corner => corner.distance_to(door) > paces_per_block and not are_in_sight(streets, corner, door)
+  )
+
+  rng.choice(far_corners) else panic("the town is too small")
+}

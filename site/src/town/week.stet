@@ -1,0 +1,28 @@
+// The seven evenings of the week, each harder than the last.
+
+// `columns` and `rows` count street corners. `patience` is how long a supper stays warm, as a
+// percentage of the time that the lamplighter needs to bring its child home.
+pub table Day | columns: Size | rows: Size | children: Size | grand_lamps: Size | patience: Size {
+  monday      | 3             | 3          | 2              | 0                 | 350
+  tuesday     | 4             | 3          | 3              | 0                 | 240
+  wednesday   | 5             | 3          | 4              | 0                 | 190
+  thursday    | 5             | 4          | 5              | 0                 | 160
+  friday      | 6             | 4          | 6              | 4                 | 140
+  saturday    | 7             | 4          | 7              | 4                 | 125
+  sunday      | 7             | 4          | 8              | 5                 | 110
+}
+
+// The number that's printed on each circuit's fuse.
+pub fn Day.fuse_limits(self) -> List<Size> {
+  match self {
+    :monday => [3]
+    :tuesday => [2, 2]
+    :wednesday => [1, 2]
+    :thursday => [1, 2, 1]
+    :friday => [2, 1, 2]
+    :saturday => [1, 2, 1, 1]
+    :sunday => [1, 1, 1]
+  }
+}
+
+pub fn Day.has_mixed_gaits(self) -> Bool { Int(self) >= Int(Day.thursday) }
