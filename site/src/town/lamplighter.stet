@@ -1,0 +1,88 @@
+// The lamplighter plays each town before the player does, by the same rules and at a person's
+// speed. Suppers are timed from his round, so every one of them can be had warm.
+import ../rules/evening { Evening }
+import ../rules/power { count_lit }
+import ../rules/streets { are_in_sight }
+import ../rules/ticks { seconds_in, ticks_per_second }
+import ./routes { Move }
+import ./town { Town, generate }
+import ./week { Day }
+
+const ticks_between_taps = 30
+const spare_seconds = 8
+const longest_round = 600 * ticks_per_second
+
+pub data Tap { clock: Size, lamp: Size }
+
+// A town whose suppers are timed, and the taps that bring everyone home to a warm one.
+pub data Puzzle { town: Town, solution: List<Tap> }
+
+pub fn Puzzle.new(day: Day, number: Int) -> Puzzle {
+  var town = generate(day, number)
+  for edit child in town.children { child.supper_ticks = longest_round }
+  var evening = town.dusk()
+  solution = walk_round(edit evening, routes.plan(town))
+
+  for index, child in evening.children {
+    ticks_taken = longest_round - child.supper_ticks
+    seconds = seconds_in(ticks_taken * day.patience / 100) + spare_seconds
+    town.children[index].supper_ticks = seconds * ticks_per_second
+  }
+
+  Puzzle { town, solution }
+}
+
+// Plays the moves, several at a time where they don't get in each other's way.
+fn walk_round(edit evening: Evening, take moves: List<Move>) -> List<Tap> {
+  var burning = List<Move>(), taps = List<Tap>()
+  while not evening.is_over() {
+    if choose_lamp(evening, edit burning, edit moves) is some(lamp) {
+      _ = evening.grid.toggle(lamp)
+      taps.push(Tap { clock: evening.clock, lamp })
+    }
+
+    for _ in 0..ticks_between_taps { evening.tick() }
+  }
+
+  taps
+}
+
+// He puts out a lamp that has done its job before he lights another.
+fn choose_lamp(evening: Evening, edit burning: List<Move>, edit waiting: List<Move>) -> Size? {
+  if burning.find_where(move => is_finished(evening, move)) is some(index) {
+    return burning.remove(index).lamp
+  }
+
+  for index in 0..waiting.size {
+    if can_start(evening, waiting[index], burning + waiting[..index]) {
+      move = waiting.remove(index)
+      burning.push(move)
+      return move.lamp
+    }
+  }
+
+  none
+}
+
+fn is_finished(evening: Evening, move: Move) -> Bool {
+  goal = evening.grid.lamps[move.lamp].spot
+  evening.children.all(
+    child => child.is_home()
+      or child.spot == goal
+      or not are_in_sight(evening.streets, child.spot, goal)
+  )
+}
+
+fn can_start(evening: Evening, move: Move, earlier: [Move]) -> Bool {
+  circuit = evening.grid.lamps[move.lamp].circuit
+  count_lit(evening.grid.lamps, circuit) < evening.grid.fuses[circuit].limit
+    and earlier.all(
+      other => not distracts(evening, move, other) and not distracts(evening, other, move)
+    )
+}
+
+// Whether one move's lamp can be seen from anywhere on the walks of another.
+fn distracts(evening: Evening, move: Move, other: Move) -> Bool {
+  spot = evening.grid.lamps[move.lamp].spot
+  evening.streets.any(street => street.has(spot) and other.walks.any(walk => street.meets(walk)))
+}
