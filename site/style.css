@@ -33,5 +33,18 @@ body { background: var(--ink) }
   width: 100%;
   height: 100%;
   overflow: visible;
+  pointer-events: none;
   will-change: transform;
+}
+
+.scene text { font-weight: 700; text-anchor: middle; font-variant-numeric: tabular-nums }
+
+/* Each circuit's color. */
+.round { --circuit: #e3a877 }
+.diamond { --circuit: #7cc4e6 }
+.square { --circuit: #d594dc }
+.triangle { --circuit: #93cf9c }
+
+@media (prefers-reduced-motion: reduce) {
+  * { animation: none !important }
 }

@@ -1,14 +1,11 @@
-import ./picture/backdrop { Backdrop }
-import ./picture/frame { Frame }
-import ./town/lamplighter { Puzzle }
-
-var puzzle = Puzzle(:monday, 1)
+import widgets/tooltips
+import ./panels/top_bar { TopBar }
+import ./picture/scene { Scene }
 
 view Page() {
   <main class="game dark">
-    <header><h1>"Home by Lamplight"</h1></header>
-    <div class="scene">
-      <Backdrop town={@puzzle.town} frame={Frame { day: @puzzle.town.day }} darkness={0}/>
-    </div>
+    <TopBar/>
+    <Scene/>
+    <tooltips.Tooltips/>
   </main>
 }

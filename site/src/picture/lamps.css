@@ -1,0 +1,31 @@
+.lamplight { transition: opacity 0.25s }
+.beam, .reach { fill: none; stroke-width: 42; stroke-linecap: round }
+.beam { stroke: #ffc45c; opacity: 0.55 }
+.reach { stroke: #fff; opacity: 0.1; display: none }
+
+.lamp { cursor: pointer; outline: none; -webkit-tap-highlight-color: transparent }
+.target { fill: transparent; pointer-events: all }
+.base { fill: var(--circuit); opacity: 0.75 }
+.iron { fill: #12132b; stroke: #8f93c0; stroke-width: 1 }
+.arms { fill: none; stroke: #8f93c0; stroke-width: 2.5 }
+.cap { fill: var(--circuit) }
+.glass { fill: #252a52; stroke: #a5a9d4; stroke-width: 1.5; stroke-linejoin: round; transition: fill 0.2s }
+.halo { transition: r 0.25s }
+.ray { stroke: #ffe9ad; stroke-width: 3; stroke-linecap: round }
+
+.lamp[aria-pressed="true"] .glass { fill: #fff6cf; stroke: var(--lamplight) }
+.lamp.warming[aria-pressed] .glass { fill: #ffa945; animation: flicker 0.5s }
+.lamp.dead { opacity: 0.4; cursor: not-allowed }
+
+.lamp:focus-visible .target { stroke: var(--cream); stroke-width: 2.5 }
+.lamp:focus-visible + .reach { display: inline }
+
+@media (hover: hover) {
+  .lamp:hover + .reach { display: inline }
+  .lamp:hover .glass { stroke: #fff }
+}
+
+@keyframes flicker {
+  0%, 50% { fill: #8a4a35 }
+  30% { fill: #ffa945 }
+}

@@ -1,0 +1,71 @@
+// The streetlamps, and the light that they throw.
+import ../rules/power { Lamp }
+import ../rules/streets { Street }
+import ../town/layout { paces_per_block }
+import ./circuits { Badge }
+import ./frame { Frame }
+
+// Lamps are named like the squares of a map, from A1 in the north-west.
+pub fn name_of(lamp: Lamp) -> Text {
+  column = lamp.spot.x / paces_per_block
+  "Lamp {"ABCDEFG"[column..column + 1]}{lamp.spot.y / paces_per_block + 1}"
+}
+
+// The streets from which a lamp can be seen.
+fn reach(lamp: Lamp, streets: [Street], frame: Frame) -> Text {
+  frame.path(streets.filter(street => street.has(lamp.spot)))
+}
+
+pub view Lamplight(lamp: Lamp, streets: [Street], frame: Frame) {
+  live level = lamp.brightness()
+
+  <g class="lamplight" style.opacity={F64(@level) / 5.0}>
+    <path class="beam" d={reach(lamp, streets, frame)}/>
+    <ellipse transform={frame.point(lamp.spot).transform()} rx="125" ry="105" fill="url(#glow)"/>
+  </g>
+}
+
+pub view Streetlamp(lamp: Lamp, has_power: Bool, streets: [Street], frame: Frame, on.tap) {
+  live badge = Badge.all[lamp.circuit]
+  live level = lamp.brightness()
+
+  <g
+    class="lamp {@badge.name}"
+    class.dead={not has_power}
+    class.warming={lamp.is_lit and @level < lamp.kind.peak}
+    transform={frame.point(lamp.spot).transform()}
+    role="button"
+    tabindex="0"
+    aria-label={name_of(lamp)}
+    aria-description="{lamp.kind.name} lamp on the {@badge.name} fuse"
+    aria-pressed={lamp.is_lit}
+    on.click={on.tap()}
+    on.keydown.enter={if not event.repeat { on.tap() }}
+    on.keydown.space.prevent={if not event.repeat { on.tap() }}
+  >
+    <circle class="target" cy="-24" r="52"/>
+    <path class="base" d={@badge.outline} transform="scale(1.5 1.2)"/>
+    <circle class="halo" cy="-54" r={14 * @level} fill="url(#glow)"/>
+    <path class="iron" d="M-6 2l3 -12h1v-34h4v34h1l3 12z"/>
+    if lamp.kind == :grand {
+      <path class="arms" d="M-20 -36q0 9 10 7t10 -3q0 1 10 3t10 -7"/>
+      <g transform="translate(-20 -36) scale(0.7)"><Lantern/></g>
+      <g transform="translate(20 -36) scale(0.7)"><Lantern/></g>
+    }
+    <g transform="translate(0 -44)"><Lantern/></g>
+    // There's a ray for each level of brightness, so a tie can be counted.
+    for ray in 0..@level {
+      <path
+        class="ray"
+        d="M0 -24v-8"
+        transform="translate(0 -54) rotate({(2 * ray + 1 - @level) * 15})"
+      />
+    }
+  </g>
+  <path class="reach" d={reach(lamp, streets, frame)}/>
+}
+
+view Lantern() {
+  <path class="glass" d="M-6 0l-4 -19h20l-4 19z"/>
+  <path class="cap" d="M-13 -18l10 -8l3 -5l3 5l10 8z"/>
+}

@@ -1,0 +1,60 @@
+// The whole picture, from back to front.
+import ../game
+import ../rules/power { count_lit }
+import ./backdrop { Backdrop }
+import ./circuits { Badge, Cables, FuseBox }
+import ./frame { Frame }
+import ./lamps { Lamplight, Streetlamp }
+
+live town = game.puzzle.town
+live grid = game.evening.grid
+live frame = Frame { day: @town.day }
+live darkness = 100 * game.evening.clock / game.evening.nightfall
+
+pub view Scene() {
+  <div class="scene">
+    <Backdrop town={@town} frame={@frame} darkness={@darkness}/>
+    <svg viewBox={@frame.view_box()} role="group" aria-label="The neighborhood">
+      <defs>
+        <radialGradient id="glow">
+          <stop offset="0" stop-color="#ffe2a0" stop-opacity="0.9"/>
+          <stop offset="0.4" stop-color="#ffc45c" stop-opacity="0.35"/>
+          <stop offset="1" stop-color="#ffb347" stop-opacity="0"/>
+        </radialGradient>
+      </defs>
+      for index, lamp in @grid.lamps key index {
+        if lamp.is_lit {
+          <Lamplight lamp={lamp} streets={@town.streets} frame={@frame}/>
+        }
+      }
+      <Circuits/>
+      <Lamps/>
+    </svg>
+  </div>
+}
+
+view Circuits() {
+  for index, circuit in @town.circuits key index {
+    (badge, fuse) = (Badge.all[index], @grid.fuses[index])
+    <Cables circuit={circuit} badge={badge} is_blown={fuse.is_blown()} frame={@frame}/>
+    <FuseBox
+      circuit={circuit}
+      badge={badge}
+      fuse={fuse}
+      lit={count_lit(@grid.lamps, index)}
+      frame={@frame}
+    />
+  }
+}
+
+view Lamps() {
+  for index, lamp in @grid.lamps key index {
+    <Streetlamp
+      lamp={lamp}
+      has_power={not @grid.fuses[lamp.circuit].is_blown()}
+      streets={@town.streets}
+      frame={@frame}
+      on.tap={game.tap(index)}
+    />
+  }
+}

@@ -1,0 +1,62 @@
+// Monday's town has one fuse, marked 3, and these streets:
+//
+//     A1 - B1 - C1
+//     |    |
+//     A2 - B2 - C2
+//     |         |
+//     A3   B3 - C3
+import test_tabs { css, wait }
+import ../playing { count_lit_lamps, open_game, tap_lamps }
+
+with test_tabs
+
+test "a lamp shows a ray for each level as it warms, and loses them all when it's put out" {
+  tab = open_game()
+  tap_lamps(tab, "C1")
+  wait(300ms)
+  for rays in [0, 1, 2, 3, 3] {
+    expect tab.count(css(".ray")) == rays
+    wait(500ms)
+  }
+
+  tap_lamps(tab, "C1")
+  expect tab.count(css(".ray")) == 0 and count_lit_lamps(tab) == 0
+}
+
+test "a lamp lights just the streets that it can be seen from" {
+  tab = open_game()
+  tap_lamps(tab, "B1")
+  expect tab.attribute(css(".beam"), "d") == "M0 0L320 0M160 0L160 160"
+}
+
+test "the fuse box counts its lamps, blows at one too many, and is mended in five seconds" {
+  tab = open_game()
+  expect tab.texts(css(".limit")) == ["3"]
+  tap_lamps(tab, "A1 B1")
+  expect tab.count(css(".socket.used")) == 2 and tab.count(css(".fuse.full")) == 0
+  tap_lamps(tab, "C1")
+  expect tab.name_of(css(".fuse.full")) == "The round fuse: 3 of 3 lit"
+  tap_lamps(tab, "A2")
+  expect tab.name_of(css(".fuse")) == "The round fuse: blown"
+  wait(4500ms)
+  tap_lamps(tab, "A1")
+  expect count_lit_lamps(tab) == 0 and tab.texts(css(".repair")) == ["1s"]
+  wait(1s)
+  tap_lamps(tab, "A1")
+  expect tab.name_of(css(".fuse")) == "The round fuse: 1 of 3 lit"
+}
+
+test "a pause stops a lamp warming, and starting over puts it out" {
+  tab = open_game()
+  expect tab.is_disabled("Pause")
+  tap_lamps(tab, "C1")
+  wait(800ms)
+  tab.click("Pause")
+  wait(5s)
+  expect tab.count(css(".ray")) == 1
+  tab.click("Resume")
+  wait(1s)
+  expect tab.count(css(".ray")) == 3
+  tab.click("Start over")
+  expect count_lit_lamps(tab) == 0 and tab.is_disabled("Pause")
+}
