@@ -33,11 +33,20 @@ body { background: var(--ink) }
   width: 100%;
   height: 100%;
   overflow: visible;
-  pointer-events: none;
   will-change: transform;
 }
 
 .scene text { font-weight: 700; text-anchor: middle; font-variant-numeric: tabular-nums }
+
+/* Each family's colors. */
+.coral { --family: #ff7d6e; --skin: #f3c9a5 }
+.sky { --family: #5fbcff; --skin: #a9714b }
+.lime { --family: #a4e065; --skin: #e2ab7f }
+.rose { --family: #ff9fd8; --skin: #bd8556 }
+.violet { --family: #b49bff; --skin: #96603f }
+.amber { --family: #ffab3d; --skin: #f8d8bd }
+.mint { --family: #4fe0c4; --skin: #d9a070 }
+.chalk { --family: #ecebf5; --skin: #efc79c }
 
 /* Each circuit's color. */
 .round { --circuit: #e3a877 }

@@ -1,4 +1,4 @@
-.sky { fill: #1d1b4b }
+.heavens { fill: #1d1b4b }
 .sun { fill: #ffdc9a }
 .stars { stroke: #fff6dd; stroke-width: 2; stroke-linecap: round }
 .far-hills { fill: #53386b }

@@ -34,7 +34,7 @@ pub view Backdrop(town: Town, frame: Frame, darkness: Int) {
 }
 
 view Sky(sun_x: Int, darkness: Int) {
-  <rect class="sky" x="-3000" y={horizon - 1500} width="7000" height="1502"/>
+  <rect class="heavens" x="-3000" y={horizon - 1500} width="7000" height="1502"/>
   <rect
     fill="url(#sunset)"
     x="-3000"

@@ -1,10 +1,11 @@
 .lamplight { transition: opacity 0.25s }
 .beam, .reach { fill: none; stroke-width: 42; stroke-linecap: round }
-.beam { stroke: #ffc45c; opacity: 0.55 }
+.beam { stroke: #ffb648; opacity: 0.6 }
 .reach { stroke: #fff; opacity: 0.1; display: none }
 
 .lamp { cursor: pointer; outline: none; -webkit-tap-highlight-color: transparent }
-.target { fill: transparent; pointer-events: all }
+.target { fill: transparent }
+.halo, .reach { pointer-events: none }
 .base { fill: var(--circuit); opacity: 0.75 }
 .iron { fill: #12132b; stroke: #8f93c0; stroke-width: 1 }
 .arms { fill: none; stroke: #8f93c0; stroke-width: 2.5 }

@@ -1,10 +1,13 @@
 // The whole picture, from back to front.
 import ../game
 import ../rules/power { count_lit }
+import ../town/families { Family }
 import ./backdrop { Backdrop }
 import ./circuits { Badge, Cables, FuseBox }
 import ./frame { Frame }
+import ./homes { Home }
 import ./lamps { Lamplight, Streetlamp }
+import ./walkers { Walker }
 
 live town = game.puzzle.town
 live grid = game.evening.grid
@@ -28,7 +31,14 @@ pub view Scene() {
         }
       }
       <Circuits/>
+      for index, child in game.evening.children key index {
+        <Home child={child} family={Family.all[index]} frame={@frame}/>
+      }
       <Lamps/>
+      for index, child in game.evening.children key index {
+        activity = game.evening.activity_of(child)
+        <Walker child={child} family={Family.all[index]} activity={activity} frame={@frame}/>
+      }
     </svg>
   </div>
 }

@@ -5,6 +5,8 @@
 //     A2 - B2 - C2
 //     |         |
 //     A3   B3 - C3
+//
+// Ada starts at A1, and lives between B1 and B2. Ben starts at C3, and lives between B2 and C2.
 import test_tabs { css, wait }
 import ../playing { count_lit_lamps, open_game, tap_lamps }
 
@@ -59,4 +61,34 @@ test "a pause stops a lamp warming, and starting over puts it out" {
   expect tab.count(css(".ray")) == 3
   tab.click("Start over")
   expect count_lit_lamps(tab) == 0 and tab.is_disabled("Pause")
+}
+
+test "a child is drawn at the lamp that drew her, and one who can't see it stays put" {
+  tab = open_game()
+  tap_lamps(tab, "C1")
+  wait(5s)
+  expect tab.attribute(css(".child.coral"), "style") == "transform: translate(320px, 0px);"
+  expect tab.attribute(css(".child.sky"), "style") == "transform: translate(320px, 320px);"
+}
+
+test "a child in a tie shows a question mark until it's broken" {
+  tab = open_game()
+  tap_lamps(tab, "A1 C1")
+  wait(3s)
+  expect tab.count(css(".child.coral .thought")) == 1 and tab.count(css(".thought")) == 1
+  tap_lamps(tab, "A1")
+  expect tab.count(css(".thought")) == 0 and tab.count(css(".child.coral.walking")) == 1
+}
+
+test "a parent waits under a countdown, and then the family sits down in a glowing window" {
+  tab = open_game()
+  wait(5s)
+  expect tab.texts(css(".sign")) == ["Ada 23", "Ben 42"] and tab.count(css(".parent")) == 2
+  expect tab.attribute(css(".house.coral"), "transform") == "translate(160 80)"
+  tap_lamps(tab, "B1")
+  wait(3s)
+  tap_lamps(tab, "B1 B2")
+  wait(2500ms)
+  expect tab.texts(css(".sign")) == ["Ada ✓", "Ben 37"] and tab.count(css(".parent")) == 1
+  expect tab.name_of(css(".house.warm")) == "Ada's house" and tab.count(css(".diners")) == 1
 }

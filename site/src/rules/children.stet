@@ -1,6 +1,7 @@
 // What a child sees, and where that makes them walk.
 import ./power { Lamp }
 import ./streets { Spot, Street, are_in_sight }
+import ./ticks { ticks_per_second }
 
 pub type Sight = darkness | tie | brightest(lamp: Size)
 
@@ -64,6 +65,10 @@ pub data Child { spot: Spot, door: Spot, gait: Gait = :walking, supper_ticks: Si
 pub fn Child.is_home(self) -> Bool { @spot == @door }
 
 pub fn Child.had_warm_supper(self) -> Bool { @is_home() and @supper_ticks > 0 }
+
+pub fn Child.is_running_late(self) -> Bool {
+  not @is_home() and 0 < @supper_ticks <= 10 * ticks_per_second
+}
 
 // The child as they are one tick later.
 pub fn Child.after_tick(self, streets: [Street], lamps: [Lamp], clock: Size) -> Child {

@@ -1,5 +1,5 @@
 // One evening's play, from the first tap until everyone is in or night has fallen.
-import ./children { Child, Sight, look }
+import ./children { Child, look }
 import ./power { Grid }
 import ./streets { Street }
 import ./ticks { ticks_per_second }
@@ -27,7 +27,17 @@ pub fn Evening.is_everyone_home(self) -> Bool { @children.all(child => child.is_
 
 pub fn Evening.is_over(self) -> Bool { @clock >= @nightfall or @is_everyone_home() }
 
-pub fn Evening.sight_of(self, child: Child) -> Sight { look(@streets, @grid.lamps, child.spot) }
+pub type Activity = in_the_dark | walking | under_a_lamp | torn | home
+
+pub fn Evening.activity_of(self, child: Child) -> Activity {
+  if child.is_home() { return :home }
+  match look(@streets, @grid.lamps, child.spot) {
+    :darkness => :in_the_dark
+    :tie => :torn
+    :brightest(index) if @grid.lamps[index].spot == child.spot => :under_a_lamp
+    :brightest(_) => :walking
+  }
+}
 
 pub fn Evening.tick(edit self) {
   // Every child keeps the same rules, by the light that there is now.

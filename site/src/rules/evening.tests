@@ -46,7 +46,7 @@ test "a child stays put in a tie, even if both lamps lie the same way" {
   var evening = junction([child_at(at(10, 0))])
   evening.play([middle, east], 300)
   expect evening.spots() == [at(10, 0)]
-  expect evening.sight_of(evening.children[0]) == :tie
+  expect evening.activity_of(evening.children[0]) == :torn
   evening.play([middle], 300)
   expect evening.spots() == [at(80, 0)]
 }

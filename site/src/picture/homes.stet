@@ -1,0 +1,80 @@
+// The children's houses, each with a parent on the doorstep until the family sits down.
+import ../rules/children { Child }
+import ../rules/ticks { seconds_in }
+import ../town/families { Family }
+import ./frame { Frame, block }
+
+// A house's front door is at its origin. It stands north of its street, or else west of it.
+pub view Home(child: Child, family: Family, frame: Frame) {
+  live gate = frame.point(child.door)
+  live is_north = @gate.y % block == 0
+
+  <g
+    class="house {family.name}"
+    class.warm={child.had_warm_supper()}
+    class.cold={child.supper_ticks == 0}
+    class.seated={child.is_home()}
+    transform={@gate.transform()}
+    role="img"
+    aria-label="{family.child}'s house"
+  >
+    <path class="garden-path" d={if @is_north { "M10 -30V20" } else { "M-56 13H21" }}/>
+    <g transform={if @is_north { "translate(10 -31)" } else { "translate(-48 9)" }}>
+      <Building/>
+      if child.is_home() { <Table is_warm={child.had_warm_supper()}/> } else { <Parent/> }
+      <g transform="translate({if @is_north { "-12 -88" } else { "-32 29" }})">
+        <Sign child={child} family={family}/>
+      </g>
+      if not child.is_home() { <Call family={family}/> }
+    </g>
+  </g>
+}
+
+view Building() {
+  <ellipse class="spill" cx="-22" cy="-18" rx="88" ry="66" fill="url(#glow)"/>
+  <path class="wall" d="M-56 0v-42h72v42zM-44 -50v-24h9v24z"/>
+  <path class="roof" d="M-62 -40l14 -27h56l14 27z"/>
+  <path class="tiles" d="M-57 -49h74M-52 -58h64"/>
+  <rect class="window" x="-51" y="-34" width="36" height="25" rx="3"/>
+  <path class="door" d="M-9 0v-25a9 9 0 0 1 18 0v25z"/>
+  <path class="doorstep" d="M-13 0h26v3h-26z"/>
+}
+
+view Parent() {
+  <g class="parent">
+    <path d="M-6 0q0 -20 6 -20t6 20z"/>
+    <circle cy="-23" r="4.5"/>
+    <path class="arm" d="M3 -16l9 -8"/>
+  </g>
+}
+
+// The parents take turns to call.
+view Call(family: Family) {
+  <g class="call" style.animation-delay="{Int(family) * 1100}ms">
+    <path d="M2 -62h40a10 10 0 0 1 0 22h-28l-8 8v-8h-4a10 10 0 0 1 0 -22z"/>
+    <text x="22" y="-46">"{family.child}!"</text>
+  </g>
+}
+
+view Table(is_warm: Bool) {
+  <g class="diners">
+    <path d="M-50 -9q0 -12 5 -12t5 12zM-25 -9q0 -9 4 -9t4 9zM-40 -13h15v2h-15zM-36 -17h8q0 4 -4 4t-4 -4z"/>
+    <circle cx="-44.5" cy="-24.5" r="4"/>
+    <circle cx="-21.5" cy="-21" r="3.5"/>
+  </g>
+  if is_warm {
+    for puff in 0..3 {
+      <circle class="smoke" cx="-40" cy="-77" r="5" style.animation-delay="{puff}s"/>
+    }
+  }
+}
+
+view Sign(child: Child, family: Family) {
+  live seconds = seconds_in(child.supper_ticks)
+  live note = if @seconds == 0 { "cold" } else if child.is_home() { "✓" } else { "{@seconds}" }
+
+  <g class="sign" class.urgent={child.is_running_late()}>
+    <rect x="-48" y="-13" width="96" height="26" rx="13"/>
+    <text y="5.5">"{family.child} {@note}"</text>
+  </g>
+}

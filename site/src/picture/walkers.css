@@ -1,0 +1,25 @@
+.child { pointer-events: none; transition: transform 0.1s linear, opacity 0.5s }
+.child.home { opacity: 0 }
+
+.shadow { fill: #0b0c22; opacity: 0.45 }
+.coat { fill: var(--family); stroke: var(--ink); stroke-width: 1 }
+.face { fill: var(--skin) }
+.eyes { stroke: var(--ink); stroke-width: 2; stroke-linecap: round }
+.leg { stroke: #d9d5ee; stroke-width: 3.5; stroke-linecap: round }
+.string { fill: none; stroke: #d9d5ee }
+.scooter { fill: none; stroke: var(--cream); stroke-width: 2.5; stroke-linejoin: round }
+.wheels { stroke: var(--family); stroke-width: 7; stroke-linecap: round }
+.thought { fill: var(--cream) }
+text { fill: var(--ink); font-size: 14px }
+
+.walking .on-foot { animation: waddle 0.22s infinite alternate ease-in-out }
+.walking .on-foot .leg { animation: step 0.22s infinite alternate }
+.walking .on-foot .leg.other { animation-direction: alternate-reverse }
+.torn .figure { animation: waddle 0.9s infinite alternate ease-in-out }
+
+@keyframes waddle {
+  from { rotate: -5deg }
+  to { rotate: 5deg }
+}
+
+@keyframes step { to { translate: 0 -4px } }

@@ -1,0 +1,52 @@
+// The children who are out in the streets.
+import ../rules/children { Child, Gait }
+import ../rules/evening { Activity }
+import ../town/families { Family }
+import ./frame { Frame }
+
+// Each child keeps to their own part of the road, so that all of a group can be seen.
+const places: List<(Int, Int)> = [
+  (-15, -3), (15, -3), (0, 12), (-27, 12), (27, 12), (-17, 26), (17, 26), (0, 31),
+]
+
+pub view Walker(child: Child, family: Family, activity: Activity, frame: Frame) {
+  live place = places[Int(family)]
+  live at = frame.point(child.spot)
+
+  <g
+    class="child {family.name} {activity.name}"
+    style.transform="translate({@at.x}px, {@at.y}px)"
+    role="img"
+    aria-label={family.child}
+    aria-hidden={child.is_home()}
+  >
+    <g transform="translate({@place.0} {@place.1}) scale({if child.gait == :toddling { 0.85 } else { 1.0 }})">
+      <ellipse class="shadow" rx="11" ry="3.5"/>
+      <Figure initial={family.child[..1]} gait={child.gait}/>
+      if activity == :torn {
+        <circle class="thought" cx="9" cy="-49" r="9"/>
+        <text x="9" y="-44">"?"</text>
+      }
+    </g>
+  </g>
+}
+
+view Figure(initial: Str, gait: Gait) {
+  <g class="figure" class.on-foot={gait != :scooting}>
+    if gait == :toddling {
+      <path class="string" d="M-9 -16q-8 -12 -5 -28"/>
+      <ellipse class="coat" cx="-14" cy="-52" rx="8" ry="9.5"/>
+    }
+    <path class="leg" d="M-4 -9v8"/>
+    <path class="leg other" d="M4 -9v8"/>
+    <path class="coat" d="M-11 -7q0 -19 11 -19t11 19z"/>
+    <circle class="face" cy="-30" r="7.5"/>
+    <path class="coat" d="M-8 -32a8 8 0 0 1 16 0zM-2.5 -41a2.5 2.5 0 1 0 5 0a2.5 2.5 0 1 0 -5 0"/>
+    <path class="eyes" d="M-3 -29h0M3 -29h0"/>
+    <text y="-9.5">{initial}</text>
+    if gait == :scooting {
+      <path class="scooter" d="M-12 0h28l-3 -23h-4"/>
+      <path class="wheels" d="M-12 2h0M16 2h0"/>
+    }
+  </g>
+}
