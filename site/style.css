@@ -24,6 +24,17 @@ body { background: var(--ink) }
   color: var(--cream);
 }
 
+.game > footer {
+  z-index: 1;
+  display: grid;
+  align-content: center;
+  gap: 8px;
+  min-height: 96px;
+  padding: 10px 16px;
+  border-top: 1px solid #ffffff14;
+  background: #14152fee;
+}
+
 /* The pictures lie on top of each other, and spill out behind the bars to fill the window. */
 .scene { position: relative; user-select: none; -webkit-user-select: none }
 

@@ -1,4 +1,7 @@
 import widgets/tooltips
+import ./game
+import ./panels/result { Result }
+import ./panels/suppers { Suppers }
 import ./panels/top_bar { TopBar }
 import ./picture/scene { Scene }
 
@@ -6,6 +9,9 @@ view Page() {
   <main class="game dark">
     <TopBar/>
     <Scene/>
+    <footer>
+      if game.phase == :over { <Result/> } else { <Suppers/> }
+    </footer>
     <tooltips.Tooltips/>
   </main>
 }

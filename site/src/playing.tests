@@ -1,5 +1,5 @@
 // Steps and questions that the page tests share.
-import test_tabs { BrowserTab, css, open_tab }
+import test_tabs { BrowserTab, css, open_tab, wait }
 
 // A low frame rate makes whole evenings quick to play, and doesn't change what happens in them.
 pub fn open_game(address: Str = "/") -> BrowserTab {
@@ -14,3 +14,24 @@ pub fn tap_lamps(tab: BrowserTab, names: Str) {
 }
 
 pub fn count_lit_lamps(tab: BrowserTab) -> Int { tab.count(css(".lamp[aria-pressed=true]")) }
+
+// On Monday, this takes five seconds and leaves every lamp out.
+pub fn lead_ada_home(tab: BrowserTab) {
+  tap_lamps(tab, "B1")
+  wait(3s)
+  tap_lamps(tab, "B1 B2")
+  wait(2s)
+  tap_lamps(tab, "B2")
+}
+
+pub fn lead_ben_home(tab: BrowserTab) {
+  tap_lamps(tab, "C2")
+  wait(3s)
+  tap_lamps(tab, "C2 B2")
+  wait(2s)
+}
+
+pub fn win_monday(tab: BrowserTab) {
+  lead_ada_home(tab)
+  lead_ben_home(tab)
+}

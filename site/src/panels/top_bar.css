@@ -10,5 +10,19 @@ h1 {
 button { height: 40px; border: 0; border-radius: 20px; background: #171733c4; color: var(--cream) }
 button:hover:enabled { background: #2f2f62 }
 
+.score {
+  display: flex;
+  align-items: center;
+  gap: 8px;
+  height: 40px;
+  margin: 0;
+  padding: 0 16px;
+  border-radius: 20px;
+  background: #171733c4;
+  color: var(--lamplight);
+  font-weight: 600;
+  white-space: nowrap;
+}
+
 .tools { display: flex; gap: 6px; margin-left: auto }
 .tools button { width: 40px; padding: 0 }

@@ -6,6 +6,10 @@ pub view TopBar() {
 
   <header>
     <h1>"Home by Lamplight"</h1>
+    <p class="score">
+      <Icon name={icons.soup}/>
+      "{game.evening.score()} of {game.evening.children.size} warm"
+    </p>
     <div class="tools">
       <button
         aria-label={@pause_label}

@@ -1,0 +1,69 @@
+// Whole evenings, played on the page. Monday's town is mapped in picture/scene.tests.
+import test_tabs { css, wait }
+import ./playing { count_lit_lamps, lead_ada_home, lead_ben_home, open_game, tap_lamps, win_monday }
+
+with test_tabs
+
+test "the score counts each child who comes in to a warm supper" {
+  tab = open_game()
+  expect tab.texts(css(".score")) == ["0 of 2 warm"]
+  expect tab.texts(css(".suppers li")) == ["Ada 23s", "Ben 42s"]
+  lead_ada_home(tab)
+  wait(500ms)
+  expect tab.texts(css(".score")) == ["1 of 2 warm"]
+  expect tab.texts(css(".suppers li")) == ["Ada warm", "Ben 37s"]
+  lead_ben_home(tab)
+  expect tab.is_visible("Every window is glowing")
+  expect tab.is_visible("2 of 2 suppers were still warm.")
+}
+
+test "a late child still goes in, but her supper doesn't count" {
+  tab = open_game()
+  tap_lamps(tab, "A1 A1")
+  wait(14s)
+  expect tab.texts(css(".suppers .urgent b")) == ["Ada"]
+  wait(9500ms)
+  expect tab.texts(css(".suppers li")) == ["Ada cold", "Ben 19s"]
+  win_monday(tab)
+  expect tab.is_visible("Everyone is home at last")
+  expect tab.is_visible("1 of 2 suppers was still warm.") and tab.count(css(".bowls .warm")) == 1
+  expect tab.texts(css(".sign")) == ["Ada cold", "Ben ✓"]
+}
+
+test "night ends the evening, and the lamps then do nothing until the next try" {
+  tab = open_game()
+  tap_lamps(tab, "A1")
+  wait(51s)
+  expect tab.count(css(".result")) == 0
+  wait(2s)
+  expect tab.is_visible("Night fell, and the parents went out to look")
+  expect tab.is_visible("0 of 2 suppers were still warm.")
+  tap_lamps(tab, "B2")
+  expect count_lit_lamps(tab) == 1
+  tab.click("Try again")
+  wait(5s)
+  expect count_lit_lamps(tab) == 0 and tab.texts(css(".suppers li")) == ["Ada 23s", "Ben 42s"]
+}
+
+test "suppers keep during a pause, and tapping a lamp ends it" {
+  tab = open_game()
+  tap_lamps(tab, "A1")
+  wait(1500ms)
+  tab.click("Pause")
+  wait(60s)
+  expect tab.texts(css(".suppers li")) == ["Ada 22s", "Ben 41s"]
+  tap_lamps(tab, "A1")
+  wait(2s)
+  expect tab.texts(css(".suppers li")) == ["Ada 20s", "Ben 39s"]
+}
+
+test "suppers keep while the tab is hidden" {
+  tab = open_game()
+  tap_lamps(tab, "A1")
+  wait(1300ms)
+  tab.hide()
+  wait(60s)
+  tab.show()
+  wait(200ms)
+  expect tab.texts(css(".suppers li")) == ["Ada 22s", "Ben 41s"]
+}

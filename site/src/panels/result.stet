@@ -1,0 +1,34 @@
+// How the evening went. It takes the place of the suppers, and leaves the lit windows in view.
+import icons { Icon }
+import ../game
+
+pub view Result() {
+  live score = game.evening.score()
+  live total = game.evening.children.size
+
+  <section class="result" aria-label="Result">
+    <div role="status">
+      <h2>{headline(@score, @total, game.evening.is_everyone_home())}</h2>
+      <p>"{@score} of {@total} suppers {if @score == 1 { "was" } else { "were" }} still warm."</p>
+    </div>
+    <div class="bowls">
+      for bowl in 0..@total {
+        <span class.warm={bowl < @score} style.animation-delay="{bowl * 120}ms">
+          <Icon name={if bowl < @score { icons.soup } else { icons.snowflake }}/>
+        </span>
+      }
+    </div>
+    <div class="row">
+      <button class="primary" autofocus on.click={game.restart()}>"Try again"</button>
+    </div>
+  </section>
+}
+
+fn headline(score: Size, total: Size, is_everyone_home: Bool) -> Str {
+  if score == total { return "Every window is glowing" }
+  if is_everyone_home {
+    "Everyone is home at last"
+  } else {
+    "Night fell, and the parents went out to look"
+  }
+}
