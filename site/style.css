@@ -35,6 +35,10 @@ body { background: var(--ink) }
   background: #14152fee;
 }
 
+dialog { background: var(--panel); color: var(--cream) }
+dialog h2 { font: italic 600 1.6rem/1.2 var(--font-heading) }
+dialog.wide-dialog { width: 680px; max-width: calc(100vw - 24px) }
+
 /* The pictures lie on top of each other, and spill out behind the bars to fill the window. */
 .scene { position: relative; user-select: none; -webkit-user-select: none }
 

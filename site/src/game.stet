@@ -1,13 +1,31 @@
 // The evening that's being played, and the clock that drives it.
+import router
+import ./progress
 import ./rules/ticks { ticks_per_second }
 import ./town/lamplighter { Puzzle }
+import ./town/week { Day, home_town }
 
 // The clock waits for the first tap, so that there's time to make a plan.
 pub type Phase = planning | playing | paused | over
 
-pub var puzzle = Puzzle(:monday, 1)
+pub var puzzle = first_puzzle()
 pub var evening = @puzzle.town.dusk()
 pub var phase = Phase.planning
+
+// A link can name a town, as in "?day=friday&town=42".
+fn first_puzzle() -> Puzzle {
+  day = Day.from_name(router.query("day") else "") else progress.day_to_play()
+  Puzzle(day, (router.query("town") else "").to_int() else home_town)
+}
+
+pub fn visit(day: Day, number: Int) {
+  @puzzle = Puzzle(day, number)
+  restart()
+  router.replace("?day={day.name}&town={number}")
+}
+
+// Its number has five digits.
+pub fn visit_new_town() { visit(@puzzle.town.day, 10_000 + Random.below(90_000)) }
 
 pub fn restart() {
   @evening = @puzzle.town.dusk()
@@ -48,5 +66,10 @@ task keep_time {
     }
   }
 
+  finish()
+}
+
+fn finish() {
+  if @puzzle.town.number == home_town { progress.record(@puzzle.town.day, @evening.score()) }
   @phase = :over
 }

@@ -1,10 +1,21 @@
 // How the evening went. It takes the place of the suppers, and leaves the lit windows in view.
 import icons { Icon }
 import ../game
+import ../town/week { home_town }
 
 pub view Result() {
   live score = game.evening.score()
   live total = game.evening.children.size
+  live is_perfect = @score == @total
+  live next_day = if game.puzzle.town.number == home_town {
+    game.puzzle.town.day.next()
+  } else {
+    none
+  }
+
+  fn go_on() {
+    if @next_day is some(day) { game.visit(day, home_town) } else { game.visit_new_town() }
+  }
 
   <section class="result" aria-label="Result">
     <div role="status">
@@ -19,7 +30,12 @@ pub view Result() {
       }
     </div>
     <div class="row">
-      <button class="primary" autofocus on.click={game.restart()}>"Try again"</button>
+      <button class.primary={not @is_perfect} autofocus={not @is_perfect} on.click={game.restart()}>
+        "Try again"
+      </button>
+      <button class.primary={@is_perfect} autofocus={@is_perfect} on.click={go_on()}>
+        if @next_day is some(day) { "On to {day.title()}" } else { "Another town" }
+      </button>
     </div>
   </section>
 }

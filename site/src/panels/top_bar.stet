@@ -1,11 +1,23 @@
 import icons { Icon }
 import ../game
+import ../town/week { home_town }
 
-pub view TopBar() {
+pub view TopBar(on.open_week) {
+  live town = game.puzzle.town
   live pause_label = if game.phase == :paused { "Resume" } else { "Pause" }
 
   <header>
     <h1>"Home by Lamplight"</h1>
+    <button
+      class="today"
+      data-tip="Choose an evening"
+      aria-haspopup="dialog"
+      on.click={on.open_week()}
+    >
+      {@town.day.title()}
+      if @town.number != home_town { <small>" no. {@town.number}"</small> }
+      <Icon name={icons.chevron_down}/>
+    </button>
     <p class="score">
       <Icon name={icons.soup}/>
       "{game.evening.score()} of {game.evening.children.size} warm"

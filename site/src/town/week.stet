@@ -1,5 +1,8 @@
 // The seven evenings of the week, each harder than the last.
 
+// The week is played in the towns that have this number, and only they have best scores.
+pub const home_town = 1
+
 // `columns` and `rows` count street corners. `patience` is how long a supper stays warm, as a
 // percentage of the time that the lamplighter needs to bring its child home.
 pub table Day | columns: Size | rows: Size | children: Size | grand_lamps: Size | patience: Size {
@@ -26,3 +29,7 @@ pub fn Day.fuse_limits(self) -> List<Size> {
 }
 
 pub fn Day.has_mixed_gaits(self) -> Bool { Int(self) >= Int(Day.thursday) }
+
+pub fn Day.title(self) -> Text { @name[..1].upper_ascii() + @name[1..] }
+
+pub fn Day.next(self) -> Day? { Day.all.get(Int(self) + 1) }

@@ -1,0 +1,88 @@
+// Chooses an evening of the week, or a neighborhood that nobody has seen before.
+import browser
+import icons { Icon }
+import widgets/dialog
+import widgets/toasts
+import ../game
+import ../picture/frame { Frame }
+import ../progress
+import ../town/town { generate }
+import ../town/week { Day, home_town }
+
+pub view WeekPicker(on.close) {
+  live today = game.puzzle.town.day
+
+  <dialog.Dialog class="wide-dialog" aria-label="The week" on.close={on.close()}>
+    <h2>"A week of evenings"</h2>
+    <div class="days">
+      for day in Day.all {
+        <DayCard
+          day={day}
+          on.choose={
+            game.visit(day, home_town)
+            on.close()
+          }
+        />
+      }
+      <button
+        class="day plain"
+        aria-label="Somewhere new"
+        on.click={
+          game.visit_new_town()
+          on.close()
+        }
+      >
+        <span class="dice"><Icon name={icons.dices}/></span>
+        <b>"Somewhere new"</b>
+        <small>"As hard as {@today.title()}"</small>
+      </button>
+    </div>
+    <div class="row">
+      <button class="ghost" on.click={copy_link()}>
+        <Icon name={icons.link}/>
+        "Copy a link to this town"
+      </button>
+      <button class="end" on.click={on.close()}>"Close"</button>
+    </div>
+  </dialog.Dialog>
+}
+
+view DayCard(day: Day, on.choose) {
+  live frame = Frame { day }
+  live best = progress.best_score(day)
+  live is_current = game.puzzle.town.day == day and game.puzzle.town.number == home_town
+
+  <button
+    class="day plain"
+    class.perfect={@best == some(Int(day.children))}
+    aria-label={day.title()}
+    aria-describedby="best-{day.name}"
+    aria-current={@is_current}
+    autofocus={@is_current}
+    on.click={on.choose()}
+  >
+    <svg class="map" viewBox={@frame.view_box()} aria-hidden="true">
+      <path d={@frame.path(generate(day, home_town).streets)}/>
+    </svg>
+    <b>{day.title()}</b>
+    <small id="best-{day.name}">
+      if @best is some(score) {
+        "Best: {score} of {day.children}"
+      } else {
+        "{day.children} children"
+      }
+    </small>
+  </button>
+}
+
+action copy_link() {
+  skip if running
+
+  town = game.puzzle.town
+  link = "{window.origin}{window.location.pathname}?day={town.day.name}&town={town.number}"
+  if await Clipboard.write(link) {
+    toasts.show("Link copied.", kind: :success)
+  } else {
+    toasts.show("This browser wouldn't copy it. The link is {link}", kind: :error, duration: 0s)
+  }
+}

@@ -1,0 +1,76 @@
+import test_tabs { BrowserTab, css, wait }
+import ../playing { count_lit_lamps, open_game, tap_lamps, win_monday }
+
+with test_tabs
+
+fn roads(tab: BrowserTab) -> Text? { tab.attribute(css(".road"), "d") }
+
+test "a perfect evening leads on to the next, which is where a later visit begins" {
+  tab = open_game()
+  win_monday(tab)
+  tab.click("On to Tuesday")
+  expect tab.texts(css(".today, .score")) == ["Tuesday", "0 of 3 warm"]
+  tab.visit("/")
+  expect tab.texts(css(".today")) == ["Tuesday"]
+  tab.click(css(".today"))
+  expect tab.texts(css(".day small"))[..2] == ["Best: 2 of 2", "3 children"]
+}
+
+test "a worse evening, played at the same time in another tab, leaves the best score alone" {
+  (tab, other) = (open_game(), open_game())
+  tap_lamps(other, "A1")
+  win_monday(tab)
+  wait(50s)
+  expect other.is_visible("0 of 2 suppers were still warm.")
+  other.click(css(".today"))
+  expect other.texts(css(".day small"))[0] == "Best: 2 of 2"
+}
+
+test "the picker pauses the game, and choosing a day midway starts it afresh" {
+  tab = open_game("/?day=sunday")
+  tap_lamps(tab, "G4")
+  wait(1500ms)
+  tab.click(css(".today"))
+  wait(60s)
+  tab.click("Close")
+  expect tab.texts(css(".suppers li"))[..3] == ["Hana 19s", "Ada 22s", "Esi 33s"]
+  tab.click(css(".today"))
+  tab.click("Monday")
+  expect tab.count(css(".lamp")) == 9 and count_lit_lamps(tab) == 0
+  expect tab.texts(css(".suppers li")) == ["Ada 23s", "Ben 42s"]
+}
+
+test "a new town outlasts a reload, and its link shows a friend the same streets" {
+  tab = open_game("/?day=friday")
+  usual = roads(tab)
+  tab.click(css(".today"))
+  tab.click("Somewhere new")
+  fresh = roads(tab)
+  expect fresh != usual
+  tab.reload()
+  expect roads(tab) == fresh
+
+  tab.click(css(".today"))
+  tab.click("Copy a link to this town")
+  link = tab.copied() else panic("nothing was copied")
+  expect roads(open_game("/?{link.cut('?').1 else ""}")) == fresh
+}
+
+test "another town's score isn't counted as the week's" {
+  tab = open_game("/?day=monday&town=2")
+  tap_lamps(tab, "A1 A1")
+  wait(70s)
+  expect tab.is_visible("Another town")
+  tab.click(css(".today"))
+  expect tab.texts(css(".day small"))[0] == "2 children"
+}
+
+test "a broken link opens Monday" {
+  tab = open_game(each("/?day=someday&town=x", "/?town=99999999999999999999999", "/?day=&town="))
+  expect tab.texts(css(".today")) == ["Monday"]
+}
+
+test "any whole number names a town" {
+  number = each(0, -7, Int.max_value())
+  expect open_game("/?town={number}").texts(css(".today")) == ["Monday no. {number}"]
+}
