@@ -1,6 +1,7 @@
 import widgets/toasts
 import widgets/tooltips
 import ./game
+import ./panels/coach { Coach }
 import ./panels/result { Result }
 import ./panels/suppers { Suppers }
 import ./panels/top_bar { TopBar }
@@ -21,7 +22,12 @@ view Page() {
     <TopBar on.open_week={open(:week)}/>
     <Scene/>
     <footer>
-      if game.phase == :over { <Result/> } else { <Suppers/> }
+      if game.phase == :over {
+        <Result/>
+      } else {
+        <Coach/>
+        <Suppers/>
+      }
     </footer>
     if @popup is some(:week) { <WeekPicker on.close={@popup = none}/> }
     <toasts.ToastList/>

@@ -26,6 +26,12 @@
   .lamp:hover .glass { stroke: #fff }
 }
 
+.hint { animation: bob 0.6s infinite alternate ease-in-out }
+.hint path { fill: var(--lamplight) }
+.hint text { fill: var(--ink); font-size: 14px }
+
+@keyframes bob { to { translate: 0 -5px } }
+
 @keyframes flicker {
   0%, 50% { fill: #8a4a35 }
   30% { fill: #ffa945 }

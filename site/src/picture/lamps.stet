@@ -25,7 +25,14 @@ pub view Lamplight(lamp: Lamp, streets: [Street], frame: Frame) {
   </g>
 }
 
-pub view Streetlamp(lamp: Lamp, has_power: Bool, streets: [Street], frame: Frame, on.tap) {
+pub view Streetlamp(
+  lamp: Lamp,
+  has_power: Bool,
+  is_hinted: Bool,
+  streets: [Street],
+  frame: Frame,
+  on.tap,
+) {
   live badge = Badge.all[lamp.circuit]
   live level = lamp.brightness()
 
@@ -61,6 +68,9 @@ pub view Streetlamp(lamp: Lamp, has_power: Bool, streets: [Street], frame: Frame
         transform="translate(0 -54) rotate({(2 * ray + 1 - @level) * 15})"
       />
     }
+    if is_hinted {
+      <Hint words={if lamp.is_lit { "Put me out" } else { "Light me" }}/>
+    }
   </g>
   <path class="reach" d={reach(lamp, streets, frame)}/>
 }
@@ -68,4 +78,11 @@ pub view Streetlamp(lamp: Lamp, has_power: Bool, streets: [Street], frame: Frame
 view Lantern() {
   <path class="glass" d="M-6 0l-4 -19h20l-4 19z"/>
   <path class="cap" d="M-13 -18l10 -8l3 -5l3 5l10 8z"/>
+}
+
+view Hint(words: Str) {
+  <g class="hint">
+    <path d="M-34 -112h68a12 12 0 0 1 0 24h-28l-6 8l-6 -8h-28a12 12 0 0 1 0 -24z"/>
+    <text y="-95">{words}</text>
+  </g>
 }

@@ -2,6 +2,7 @@
 import ../game
 import ../rules/power { count_lit }
 import ../town/families { Family }
+import ../town/hints
 import ./backdrop { Backdrop }
 import ./circuits { Badge, Cables, FuseBox }
 import ./frame { Frame }
@@ -58,9 +59,13 @@ view Circuits() {
 }
 
 view Lamps() {
+  live shows_hints = @town.day == :monday and game.phase != :over
+  live hinted = if @shows_hints { hints.lamp_to_tap(@town, game.evening) } else { none }
+
   for index, lamp in @grid.lamps key index {
     <Streetlamp
       lamp={lamp}
+      is_hinted={@hinted == some(index)}
       has_power={not @grid.fuses[lamp.circuit].is_blown()}
       streets={@town.streets}
       frame={@frame}

@@ -1,0 +1,43 @@
+// A line that introduces each evening, and then explains whatever has gone wrong.
+import ../game
+import ../picture/circuits { Badge }
+import ../rules/evening { Evening }
+import ../town/families { Family }
+import ../town/week { Day }
+
+pub view Coach() {
+  <p class="coach" role="status">
+    match game.phase {
+      :planning => "{briefing(game.puzzle.town.day)}"
+      :paused => "Paused, and the suppers will keep. Tap a lamp or Resume to carry on."
+      else => "{commentary(game.evening)}"
+    }
+  </p>
+}
+
+table briefing(day: Day) -> Str {
+  :monday    => "Supper's ready! Children walk to the brightest lamp along their street. Tap lamps to lead each one past their own door."
+  :tuesday   => "A fuse blows if more of its lamps are lit than its number allows. The clock waits for your first tap."
+  :wednesday => "A lamp beckons everyone in sight, so gather a group and drop them off door by door. Mind the fuse marked 1."
+  :thursday  => "Scooters are quick and toddlers are slow. Light a side street to peel off whoever reaches the corner first."
+  :friday    => "A grand lamp has three lanterns. Once it's warm, it pulls children away from any plain one."
+  :saturday  => "Seven suppers won't wait in line. Keep a lamp going at each end of town."
+  :sunday    => "Eight children are out, and the whole town has power for three lamps. Plan before you tap."
+}
+
+fn commentary(evening: Evening) -> Text {
+  if evening.grid.fuses.find_where(fuse => fuse.is_blown()) is some(circuit) {
+    lamps = evening.grid.fuses[circuit].limit.with_noun("lamp", "lamps")
+    return "Pop! The {Badge.all[circuit].name} fuse allows only {lamps} at a time. It's being mended."
+  }
+
+  if evening.children.find_where(child => evening.activity_of(child) == :torn) is some(index) {
+    return "{Family.all[index].child} can't choose between equally bright lamps. Put one out."
+  }
+
+  if evening.children.find_where(child => child.is_running_late()) is some(index) {
+    return "{Family.all[index].child}'s supper is nearly cold!"
+  }
+
+  "{evening.children.count(child => not child.is_home()).with_noun("child is", "children are")} still out."
+}

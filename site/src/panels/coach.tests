@@ -1,0 +1,36 @@
+import test_tabs { BrowserTab, css, wait }
+import ../playing { lead_ada_home, open_game, tap_lamps }
+
+with test_tabs
+
+fn coach_says(tab: BrowserTab) -> Text { tab.texts(css(".coach"))[0] }
+
+test "the coach explains a tie, a blown fuse and a supper that's going cold" {
+  tab = open_game()
+  expect coach_says(tab).starts_with("Supper's ready!")
+  tap_lamps(tab, "C3 B3")
+  expect coach_says(tab) == "2 children are still out."
+  wait(2s)
+  expect coach_says(tab) == "Ben can't choose between equally bright lamps. Put one out."
+  tap_lamps(tab, "A2 A3")
+  expect coach_says(tab) == "Pop! The round fuse allows only 3 lamps at a time. It's being mended."
+  wait(12s)
+  expect coach_says(tab) == "Ada's supper is nearly cold!"
+  lead_ada_home(tab)
+  expect coach_says(tab) == "1 child is still out."
+}
+
+test "doing what Monday's hints say wins the evening, and Tuesday has none" {
+  tab = open_game()
+  var said = List<Text>()
+  while tab.count(css(".lamp .hint")) == 1 {
+    said.extend(tab.texts(css(".hint")))
+    tab.click(css(".hint"))
+    wait(3s)
+  }
+
+  expect said[..3] == ["Light me", "Put me out", "Light me"]
+  expect tab.is_visible("2 of 2 suppers were still warm.")
+  tab.click("On to Tuesday")
+  expect tab.count(css(".hint")) == 0
+}
