@@ -1,6 +1,7 @@
 // Whole evenings, played on the page. Monday's town is mapped in picture/scene.tests.
-import test_tabs { css, wait }
+import test_tabs { becomes_true, css, wait }
 import ./playing { count_lit_lamps, lead_ada_home, lead_ben_home, open_game, tap_lamps, win_monday }
+import ./town/week { Day }
 
 with test_tabs
 
@@ -66,4 +67,21 @@ test "suppers keep while the tab is hidden" {
   tab.show()
   wait(200ms)
   expect tab.texts(css(".suppers li")) == ["Ada 22s", "Ben 41s"]
+}
+
+test "the lamplighter has every supper warm despite stray taps, and it isn't the player's score" {
+  set_time_limit(120s)
+  day = Day.all[each(0..7)]
+  tab = open_game("/?day={day.name}")
+  tap_lamps(tab, "A1")
+  wait(2s)
+  tab.click("Watch the lamplighter")
+  tap_lamps(tab, "A1 A2 A3 B1")
+  expect becomes_true(90s, () => tab.is_visible("That's the lamplighter's way"))
+  expect tab.is_visible("{day.children} of {day.children} suppers were still warm.")
+  tab.click("Your turn")
+  tap_lamps(tab, "A1")
+  expect count_lit_lamps(tab) == 1
+  tab.click(css(".today"))
+  expect tab.texts(css(".day small"))[Int(day)] == "{day.children} children"
 }

@@ -12,6 +12,9 @@ pub var puzzle = first_puzzle()
 pub var evening = @puzzle.town.dusk()
 pub var phase = Phase.planning
 
+// While this is true, the lamplighter works the lamps and the player can only watch.
+pub var is_watching = false
+
 // A link can name a town, as in "?day=friday&town=42".
 fn first_puzzle() -> Puzzle {
   day = Day.from_name(router.query("day") else "") else progress.day_to_play()
@@ -30,14 +33,23 @@ pub fn visit_new_town() { visit(@puzzle.town.day, 10_000 + Random.below(90_000))
 pub fn restart() {
   @evening = @puzzle.town.dusk()
   @phase = :planning
+  @is_watching = false
+}
+
+pub fn watch_lamplighter() {
+  restart()
+  @is_watching = true
+  @phase = :playing
 }
 
 // A tap also ends a pause, so nobody can work the lamps while time stands still.
 pub fn tap(lamp: Size) {
   if @phase == :over { return }
   @phase = :playing
-  _ = @evening.grid.toggle(lamp)
+  if not @is_watching { flip_switch(lamp) }
 }
+
+fn flip_switch(lamp: Size) { _ = @evening.grid.toggle(lamp) }
 
 pub fn pause() {
   if @phase == :playing { @phase = :paused }
@@ -62,14 +74,26 @@ task keep_time {
     last_frame = now
     while owed_ms >= ms_per_tick {
       owed_ms -= ms_per_tick
-      @evening.tick()
+      tick()
     }
   }
 
   finish()
 }
 
+fn tick() {
+  clock = @evening.clock
+  if @is_watching and @puzzle.solution.first_where(it => it.clock == clock) is some(due) {
+    flip_switch(due.lamp)
+  }
+
+  @evening.tick()
+}
+
 fn finish() {
-  if @puzzle.town.number == home_town { progress.record(@puzzle.town.day, @evening.score()) }
+  if @puzzle.town.number == home_town and not @is_watching {
+    progress.record(@puzzle.town.day, @evening.score())
+  }
+
   @phase = :over
 }

@@ -10,6 +10,8 @@ pub view Coach() {
     match game.phase {
       :planning => "{briefing(game.puzzle.town.day)}"
       :paused => "Paused, and the suppers will keep. Tap a lamp or Resume to carry on."
+      :playing
+        if game.is_watching => "This is how the old lamplighter does it. Start over to take your turn."
       else => "{commentary(game.evening)}"
     }
   </p>

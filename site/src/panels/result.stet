@@ -1,12 +1,13 @@
 // How the evening went. It takes the place of the suppers, and leaves the lit windows in view.
 import icons { Icon }
 import ../game
+import ../rules/evening { Evening }
 import ../town/week { home_town }
 
 pub view Result() {
   live score = game.evening.score()
   live total = game.evening.children.size
-  live is_perfect = @score == @total
+  live has_won = @score == @total and not game.is_watching
   live next_day = if game.puzzle.town.number == home_town {
     game.puzzle.town.day.next()
   } else {
@@ -19,7 +20,7 @@ pub view Result() {
 
   <section class="result" aria-label="Result">
     <div role="status">
-      <h2>{headline(@score, @total, game.evening.is_everyone_home())}</h2>
+      <h2>{headline(game.evening, game.is_watching)}</h2>
       <p>"{@score} of {@total} suppers {if @score == 1 { "was" } else { "were" }} still warm."</p>
     </div>
     <div class="bowls">
@@ -30,19 +31,20 @@ pub view Result() {
       }
     </div>
     <div class="row">
-      <button class.primary={not @is_perfect} autofocus={not @is_perfect} on.click={game.restart()}>
-        "Try again"
+      <button class.primary={not @has_won} autofocus={not @has_won} on.click={game.restart()}>
+        if game.is_watching { "Your turn" } else { "Try again" }
       </button>
-      <button class.primary={@is_perfect} autofocus={@is_perfect} on.click={go_on()}>
+      <button class.primary={@has_won} autofocus={@has_won} on.click={go_on()}>
         if @next_day is some(day) { "On to {day.title()}" } else { "Another town" }
       </button>
     </div>
   </section>
 }
 
-fn headline(score: Size, total: Size, is_everyone_home: Bool) -> Str {
-  if score == total { return "Every window is glowing" }
-  if is_everyone_home {
+fn headline(evening: Evening, is_watching: Bool) -> Str {
+  if is_watching { return "That's the lamplighter's way" }
+  if evening.score() == evening.children.size { return "Every window is glowing" }
+  if evening.is_everyone_home() {
     "Everyone is home at last"
   } else {
     "Night fell, and the parents went out to look"

@@ -34,6 +34,13 @@ pub view TopBar(on.open_week) {
       <button aria-label="Start over" data-tip="Start over" on.click={game.restart()}>
         <Icon name={icons.rotate_ccw}/>
       </button>
+      <button
+        aria-label="Watch the lamplighter"
+        data-tip="Watch the lamplighter"
+        on.click={game.watch_lamplighter()}
+      >
+        <Icon name={icons.eye}/>
+      </button>
     </div>
   </header>
 }
