@@ -1,25 +1,27 @@
+import widgets/shortcuts
 import widgets/toasts
 import widgets/tooltips
+import ./commands
 import ./game
 import ./panels/coach { Coach }
+import ./panels/help { Help }
 import ./panels/result { Result }
 import ./panels/suppers { Suppers }
 import ./panels/top_bar { TopBar }
 import ./panels/week_picker { WeekPicker }
 import ./picture/scene { Scene }
 
-type Popup = week | help
-
-var popup: Popup? = none
-
-fn open(chosen: Popup) {
-  game.pause()
-  @popup = chosen
-}
-
 view Page() {
-  <main class="game dark">
-    <TopBar on.open_week={open(:week)}/>
+  var listener = shortcuts.Listener()
+
+  <main
+    class="game dark"
+    on.keydown={
+      scene.follow_arrow(event)
+      if @listener.press(event, commands.all) is some(command) { commands.run(command) }
+    }
+  >
+    <TopBar/>
     <Scene/>
     <footer>
       if game.phase == :over {
@@ -29,7 +31,8 @@ view Page() {
         <Suppers/>
       }
     </footer>
-    if @popup is some(:week) { <WeekPicker on.close={@popup = none}/> }
+    if commands.popup is some(:week) { <WeekPicker on.close={commands.close_popup()}/> }
+    if commands.popup is some(:help) { <Help on.close={commands.close_popup()}/> }
     <toasts.ToastList/>
     <tooltips.Tooltips/>
   </main>

@@ -1,8 +1,10 @@
+// The title, the day, the score and the toolbar.
 import icons { Icon }
+import ../commands { Command }
 import ../game
 import ../town/week { home_town }
 
-pub view TopBar(on.open_week) {
+pub view TopBar() {
   live town = game.puzzle.town
   live pause_label = if game.phase == :paused { "Resume" } else { "Pause" }
 
@@ -12,7 +14,7 @@ pub view TopBar(on.open_week) {
       class="today"
       data-tip="Choose an evening"
       aria-haspopup="dialog"
-      on.click={on.open_week()}
+      on.click={commands.run(:choose_day)}
     >
       {@town.day.title()}
       if @town.number != home_town { <small>" no. {@town.number}"</small> }
@@ -23,24 +25,18 @@ pub view TopBar(on.open_week) {
       "{game.evening.score()} of {game.evening.children.size} warm"
     </p>
     <div class="tools">
-      <button
-        aria-label={@pause_label}
-        data-tip={@pause_label}
-        disabled={game.phase is :planning | :over}
-        on.click={game.toggle_pause()}
-      >
+      <Tool label={@pause_label} command={:pause} disabled={game.phase is :planning | :over}>
         <Icon name={if game.phase == :paused { icons.play } else { icons.pause }}/>
-      </button>
-      <button aria-label="Start over" data-tip="Start over" on.click={game.restart()}>
-        <Icon name={icons.rotate_ccw}/>
-      </button>
-      <button
-        aria-label="Watch the lamplighter"
-        data-tip="Watch the lamplighter"
-        on.click={game.watch_lamplighter()}
-      >
-        <Icon name={icons.eye}/>
-      </button>
+      </Tool>
+      <Tool label="Start over" command={:restart}><Icon name={icons.rotate_ccw}/></Tool>
+      <Tool label="Watch the lamplighter" command={:watch}><Icon name={icons.eye}/></Tool>
+      <Tool label="How to play" command={:help}><Icon name={icons.circle_question_mark}/></Tool>
     </div>
   </header>
+}
+
+view Tool(label: Str, command: Command, children: view(), ...button) {
+  <button aria-label={label} data-tip={label} on.click={commands.run(command)} ...>
+    children()
+  </button>
 }

@@ -32,6 +32,7 @@ pub view Streetlamp(
   streets: [Street],
   frame: Frame,
   on.tap,
+  ...g,
 ) {
   live badge = Badge.all[lamp.circuit]
   live level = lamp.brightness()
@@ -42,13 +43,13 @@ pub view Streetlamp(
     class.warming={lamp.is_lit and @level < lamp.kind.peak}
     transform={frame.point(lamp.spot).transform()}
     role="button"
-    tabindex="0"
     aria-label={name_of(lamp)}
     aria-description="{lamp.kind.name} lamp on the {@badge.name} fuse"
     aria-pressed={lamp.is_lit}
     on.click={on.tap()}
     on.keydown.enter={if not event.repeat { on.tap() }}
     on.keydown.space.prevent={if not event.repeat { on.tap() }}
+    ...
   >
     <circle class="target" cy="-24" r="52"/>
     <path class="base" d={@badge.outline} transform="scale(1.5 1.2)"/>

@@ -3,6 +3,7 @@ import ../game
 import ../rules/power { count_lit }
 import ../town/families { Family }
 import ../town/hints
+import ./arrow_keys { lamp_beside }
 import ./backdrop { Backdrop }
 import ./circuits { Badge, Cables, FuseBox }
 import ./frame { Frame }
@@ -14,6 +15,17 @@ live town = game.puzzle.town
 live grid = game.evening.grid
 live frame = Frame { day: @town.day }
 live darkness = 100 * game.evening.clock / game.evening.nightfall
+
+// The lamps are one stop for the Tab key, which comes back to the one that last had the focus.
+var last_focused: Size = 0
+live current_lamp: Size = if @last_focused < @town.lamps.size { @last_focused } else { 0 }
+
+pub fn follow_arrow(event: KeyEvent) {
+  if event.alt or event.ctrl or event.meta { return }
+  next = lamp_beside(@town.lamps, @current_lamp, event.key, @frame) else return
+  event.prevent_default()
+  Window.focus("lamp-{next}")
+}
 
 pub view Scene() {
   <div class="scene">
@@ -69,6 +81,9 @@ view Lamps() {
       has_power={not @grid.fuses[lamp.circuit].is_blown()}
       streets={@town.streets}
       frame={@frame}
+      id="lamp-{index}"
+      tabindex={if index == @current_lamp { 0 } else { -1 }}
+      on.focus={@last_focused = index}
       on.tap={game.tap(index)}
     />
   }

@@ -1,0 +1,57 @@
+import test_tabs { css, role, wait }
+import ./playing { count_lit_lamps, open_game, tap_lamps }
+
+with test_tabs
+
+test "Monday can be won, and Tuesday begun, by the keyboard alone" {
+  tab = open_game()
+  for keys in ["right space", "space down enter", "space right space", "space left space"] {
+    for key in keys.split(' ') { tab.press(key) }
+    wait(3s)
+  }
+
+  expect tab.is_visible("2 of 2 suppers were still warm.")
+  tab.press("enter")
+  expect tab.texts(css(".today")) == ["Tuesday"]
+}
+
+test "the arrows stop at the town's edge, and start again in a smaller town" {
+  tab = open_game("/?day=sunday")
+  tab.press_in("Lamp G4", "right")
+  expect tab.is_focused("Lamp G4")
+  tab.press("e")
+  tab.click("Monday")
+  tab.press("down")
+  expect tab.is_focused("Lamp A2")
+}
+
+test "holding Space switches a lamp just once" {
+  tab = open_game()
+  tab.focus("Lamp A1")
+  tab.key_down("space")
+  tab.key_repeat("space")
+  tab.key_up("space")
+  expect count_lit_lamps(tab) == 1
+}
+
+test "P pauses and resumes, and R starts over" {
+  tab = open_game()
+  tap_lamps(tab, "A1")
+  tab.press("p")
+  expect tab.is_visible("Resume")
+  tab.press("p")
+  expect tab.is_enabled("Pause")
+  tab.press("r")
+  expect count_lit_lamps(tab) == 0
+}
+
+test "suppers keep while the rules are being read" {
+  tab = open_game()
+  tap_lamps(tab, "A1")
+  tab.click("How to play")
+  expect tab.is_visible(role(:dialog, "The rules"))
+  tab.press("p")
+  wait(60s)
+  tab.click("Got it")
+  expect tab.texts(css(".suppers li")) == ["Ada 23s", "Ben 42s"]
+}
