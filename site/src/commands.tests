@@ -55,3 +55,12 @@ test "suppers keep while the rules are being read" {
   tab.click("Got it")
   expect tab.texts(css(".suppers li")) == ["Ada 23s", "Ben 42s"]
 }
+
+test "muting is remembered" {
+  tab = open_game()
+  tab.click("Mute")
+  tab.reload()
+  expect tab.is_visible("Unmute")
+  tab.press("m")
+  expect tab.is_visible("Mute")
+}

@@ -2,6 +2,7 @@
 import router
 import ./progress
 import ./rules/ticks { ticks_per_second }
+import ./sound
 import ./town/lamplighter { Puzzle }
 import ./town/week { Day, home_town }
 
@@ -49,7 +50,7 @@ pub fn tap(lamp: Size) {
   if not @is_watching { flip_switch(lamp) }
 }
 
-fn flip_switch(lamp: Size) { _ = @evening.grid.toggle(lamp) }
+fn flip_switch(lamp: Size) { sound.play_switch(lamp, @evening.grid.toggle(lamp)) }
 
 pub fn pause() {
   if @phase == :playing { @phase = :paused }
@@ -87,7 +88,11 @@ fn tick() {
     flip_switch(due.lamp)
   }
 
+  was_home = @evening.children.map(child => child.is_home())
   @evening.tick()
+  for index, child in @evening.children {
+    if child.is_home() and not was_home[index] { sound.play_homecoming(child.had_warm_supper()) }
+  }
 }
 
 fn finish() {

@@ -2,6 +2,7 @@
 import icons { Icon }
 import ../commands { Command }
 import ../game
+import ../sound
 import ../town/week { home_town }
 
 pub view TopBar() {
@@ -30,6 +31,9 @@ pub view TopBar() {
       </Tool>
       <Tool label="Start over" command={:restart}><Icon name={icons.rotate_ccw}/></Tool>
       <Tool label="Watch the lamplighter" command={:watch}><Icon name={icons.eye}/></Tool>
+      <Tool label={if sound.is_muted { "Unmute" } else { "Mute" }} command={:mute}>
+        <Icon name={if sound.is_muted { icons.volume_x } else { icons.volume_2 }}/>
+      </Tool>
       <Tool label="How to play" command={:help}><Icon name={icons.circle_question_mark}/></Tool>
     </div>
   </header>
