@@ -35,6 +35,13 @@ body { background: var(--ink) }
   background: #14152fee;
 }
 
+/* A phone on its side has no height to spare, so the suppers go beside the town. */
+@media (max-height: 500px) and (orientation: landscape) {
+  .game { grid-template: auto minmax(0, 1fr) / minmax(0, 1fr) 190px }
+  .game > header { grid-column: span 2 }
+  .game > footer { margin: 8px 6px 6px 0; padding: 6px; border-radius: var(--radius) }
+}
+
 dialog { background: var(--panel); color: var(--cream) }
 dialog h2 { font: italic 600 1.6rem/1.2 var(--font-heading) }
 dialog.wide-dialog { width: 680px; max-width: calc(100vw - 24px) }

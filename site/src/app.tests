@@ -1,5 +1,5 @@
 // Whole evenings, played on the page. Monday's town is mapped in picture/scene.tests.
-import test_tabs { becomes_true, css, wait }
+import test_tabs { css, wait }
 import ./playing { count_lit_lamps, lead_ada_home, lead_ben_home, open_game, tap_lamps, win_monday }
 import ./town/week { Day }
 
@@ -77,7 +77,8 @@ test "the lamplighter has every supper warm despite stray taps, and it isn't the
   wait(2s)
   tab.click("Watch the lamplighter")
   tap_lamps(tab, "A1 A2 A3 B1")
-  expect becomes_true(90s, () => tab.is_visible("That's the lamplighter's way"))
+  wait(90s)
+  expect tab.is_visible("That's the lamplighter's way")
   expect tab.is_visible("{day.children} of {day.children} suppers were still warm.")
   tab.click("Your turn")
   tap_lamps(tab, "A1")

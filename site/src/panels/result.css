@@ -27,3 +27,9 @@ p { margin: 0 }
 .bowls .warm { background: var(--lamplight); color: var(--ink); box-shadow: 0 0 14px #ffc45c66 }
 
 @keyframes serve { from { opacity: 0; scale: 0.3 } }
+
+@media (max-width: 700px), (max-height: 500px) {
+  .result { text-align: center }
+  h2 { font-size: 1.15rem }
+  .bowls { display: none }
+}

@@ -23,3 +23,9 @@ span { margin-left: auto; font-variant-numeric: tabular-nums }
 .warm { color: var(--ink); background: var(--lamplight) }
 .warm :global(svg) { color: inherit }
 .warm .heat { display: none }
+
+@media (max-width: 1170px) {
+  .suppers { gap: 4px }
+  li { gap: 3px; width: 82px; padding: 3px 6px 6px; font-size: 0.8rem }
+  li :global(svg) { display: none }
+}

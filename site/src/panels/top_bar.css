@@ -26,3 +26,23 @@ button:hover:enabled { background: #2f2f62 }
 
 .tools { display: flex; gap: 6px; margin-left: auto }
 .tools button { width: 40px; padding: 0 }
+
+@media (max-width: 900px) {
+  header { gap: 6px; padding: 8px 10px 0 }
+  h1 { font-size: 1.25rem }
+}
+
+/* On a phone, the title and the score have one row, and the buttons another. */
+@media (max-width: 700px) and (orientation: portrait) {
+  header { display: grid; grid-template: "title title score" "today tools tools" / auto 1fr auto }
+  h1 { grid-area: title }
+  .score { grid-area: score; height: 30px; padding: 0 12px }
+  .today { grid-area: today; justify-self: start }
+  .tools { grid-area: tools; gap: 3px }
+}
+
+@media (max-width: 760px) {
+  button { height: 36px; min-height: 0 }
+  .tools button { width: 36px; min-width: 0 }
+  .today small { display: none }
+}

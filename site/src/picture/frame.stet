@@ -30,7 +30,7 @@ pub fn Frame.point(self, spot: Spot) -> Point {
 
 // The margins leave room for the houses that stand north and west of the outermost streets.
 pub fn Frame.view_box(self) -> Text {
-  "-125 -165 {(@columns() - 1) * block + 195} {(@rows() - 1) * block + 215}"
+  "-135 -165 {(@columns() - 1) * block + 205} {(@rows() - 1) * block + 215}"
 }
 
 pub fn Frame.path(self, streets: [Street]) -> Text {

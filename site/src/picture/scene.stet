@@ -11,9 +11,23 @@ import ./homes { Home }
 import ./lamps { Lamplight, Streetlamp }
 import ./walkers { Walker }
 
+var is_upright = is_window_upright()
+
+fn is_window_upright() -> Bool {
+  (width, height) = Window.size()
+  4 * height > 5 * width
+}
+
+task follow_window {
+  loop {
+    await Window.wait_for(["resize"])
+    @is_upright = is_window_upright()
+  }
+}
+
 live town = game.puzzle.town
 live grid = game.evening.grid
-live frame = Frame { day: @town.day }
+live frame = Frame { day: @town.day, is_upright: @is_upright }
 live darkness = 100 * game.evening.clock / game.evening.nightfall
 
 // The lamps are one stop for the Tab key, which comes back to the one that last had the focus.

@@ -92,3 +92,28 @@ test "a parent waits under a countdown, and then the family sits down in a glowi
   expect tab.texts(css(".sign")) == ["Ada ✓", "Ben 37"] and tab.count(css(".parent")) == 1
   expect tab.name_of(css(".house.warm")) == "Ada's house" and tab.count(css(".diners")) == 1
 }
+
+test "the largest town fits the screen, and holds still when play begins" {
+  (width, height) = each((360, 680), (390, 844), (667, 375), (820, 1180), (1280, 800))
+  tab = open_game("/?day=sunday")
+  tab.resize(width, height)
+  expect not tab.overflows_horizontally(css("html, header, footer"))
+  room = tab.bounding_box(css(".scene"))
+  for box in tab.bounding_boxes(css(".lamp, .sign, .cabinet")) {
+    expect room.x <= box.x and box.x + box.width <= room.x + room.width
+    expect room.y <= box.y and box.y + box.height <= room.y + room.height
+  }
+
+  expect tab.bounding_box("Lamp A1").width >= 36.0
+  tab.tap("Lamp A1")
+  expect count_lit_lamps(tab) == 1 and tab.bounding_box(css(".scene")) == room
+}
+
+test "turning the phone turns the town, and the evening carries on" {
+  tab = open_game("/?day=sunday")
+  tap_lamps(tab, "G2")
+  expect tab.attribute("Lamp G2", "transform") == "translate(960 160)"
+  tab.resize(390, 844)
+  expect tab.attribute("Lamp G2", "transform") == "translate(160 960)"
+  expect count_lit_lamps(tab) == 1
+}
