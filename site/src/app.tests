@@ -86,3 +86,8 @@ test "the lamplighter has every supper warm despite stray taps, and it isn't the
   tab.click(css(".today"))
   expect tab.texts(css(".day small"))[Int(day)] == "{day.children} children"
 }
+
+test "clicking about at random breaks nothing" {
+  set_time_limit(120s)
+  open_game(each("/", "/?day=friday")).run_random_steps(60)
+}

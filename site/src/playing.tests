@@ -1,9 +1,12 @@
 // Steps and questions that the page tests share.
-import test_tabs { BrowserTab, css, open_tab, wait }
+import test_tabs { BrowserTab, css, open_blank_tab, wait }
 
 // A low frame rate makes whole evenings quick to play, and doesn't change what happens in them.
+// The game is muted, since sound needs a real browser, which is slower.
 pub fn open_game(address: Str = "/") -> BrowserTab {
-  tab = open_tab(address)
+  tab = open_blank_tab()
+  tab.store(:local, "muted", "true")
+  tab.visit(address)
   tab.set_frame_rate(10)
   tab
 }

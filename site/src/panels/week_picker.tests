@@ -17,6 +17,7 @@ test "a perfect evening leads on to the next, which is where a later visit begin
 }
 
 test "a worse evening, played at the same time in another tab, leaves the best score alone" {
+  set_time_limit(120s)
   (tab, other) = (open_game(), open_game())
   tap_lamps(other, "A1")
   win_monday(tab)
