@@ -35,11 +35,11 @@ fn Evening.spots(self) -> List<Spot> { @children.map(child => child.spot) }
 
 test "a lamp draws everyone in sight, each at their own pace, once it has begun to glow" {
   var evening =
-    junction(Gait.all.map(gait => child_at(at(0, 0), gait: gait)) + [child_at(at(40, 1))])
+    junction(Gait.all.map(gait => child_at(at(0, 0), gait: gait)) + [child_at(at(40, 6))])
   evening.play([east], 24)
-  expect evening.spots() == [at(0, 0), at(0, 0), at(0, 0), at(40, 1)]
+  expect evening.spots() == [at(0, 0), at(0, 0), at(0, 0), at(40, 6)]
   evening.play([], 60)
-  expect evening.spots() == [at(20, 0), at(30, 0), at(60, 0), at(40, 1)]
+  expect evening.spots() == [at(20, 0), at(30, 0), at(60, 0), at(40, 6)]
 }
 
 test "a child stays put in a tie, even if both lamps lie the same way" {
@@ -79,6 +79,12 @@ test "a quick child can be peeled off at a corner before a slow one reaches it" 
   evening.play([middle], 64)
   evening.play([middle, south], 300)
   expect evening.spots() == [at(40, 20), at(20, 0)]
+}
+
+test "a child who stopped just short of a corner turns it, and doesn't miss their door" {
+  var evening = junction([34, 35, 39, 45, 46].map(x => child_at(at(x, 0))))
+  evening.play([south], 300)
+  expect evening.children.map(child => child.is_home()) == [false, true, true, true, false]
 }
 
 test "a supper counts only if it's still warm as the child comes in" {

@@ -1,21 +1,30 @@
 // Places in a neighborhood, and what can be seen from them. Distances are in a child's paces.
 
-pub data Spot { x: Int, y: Int }
+// The largest town is 240 paces across. This far looser limit shows that no distance can overflow.
+type Coordinate = Int where -1_000_000 <= it <= 1_000_000
+
+pub data Spot { x: Coordinate, y: Coordinate }
 
 pub fn Spot.distance_to(self, other: Spot) -> Int { (@x - other.x).abs() + (@y - other.y).abs() }
 
+// The shorter way comes first, which takes a child to the middle of a street before going along it.
 pub fn Spot.step_toward(self, goal: Spot) -> Spot {
   claim if self == goal { result == self } else { @distance_to(result) == 1 }
   claim if self != goal { result.distance_to(goal) == @distance_to(goal) - 1 }
 
-  if @x < goal.x { return Spot { x: @x + 1, y: @y } }
-  if @x > goal.x { return Spot { x: @x - 1, y: @y } }
-  if @y < goal.y { return Spot { x: @x, y: @y + 1 } }
-  if @y > goal.y { return Spot { x: @x, y: @y - 1 } }
-  self
+  (east, south) = (goal.x - @x, goal.y - @y)
+  if south == 0 or 0 < east.abs() < south.abs() {
+    Spot { x: @x + east.clamp(-1, 1), y: @y }
+  } else {
+    Spot { x: @x, y: @y + south.clamp(-1, 1) }
+  }
 }
 
-// A straight stretch of road, which runs east or south from its start.
+// A street reaches this far to each side of its middle. So a child who stops a pace short of a
+// corner, and looks to be standing in the crossing, can see down both streets.
+const half_width = 5
+
+// A straight stretch of road, whose middle runs east or south from its start.
 pub data Street { start: Spot, end: Spot }
 
 // The two spots have to be in line with each other.
@@ -27,7 +36,8 @@ pub fn Street.between(a: Spot, b: Spot) -> Street {
 }
 
 pub fn Street.has(self, spot: Spot) -> Bool {
-  @start.x <= spot.x <= @end.x and @start.y <= spot.y <= @end.y
+  @start.x - half_width <= spot.x <= @end.x + half_width
+    and @start.y - half_width <= spot.y <= @end.y + half_width
 }
 
 pub fn Street.meets(self, other: Street) -> Bool {

@@ -9,7 +9,8 @@ test "sight runs along a street, and stops at corners and gaps" {
 
   expect are_in_sight(streets, at(3, 0), at(80, 0))
   expect are_in_sight(streets, at(80, 0), at(80, 40))
-  expect not are_in_sight(streets, at(79, 0), at(80, 40))
+  expect are_in_sight(streets, at(75, 0), at(80, 40))
+  expect not are_in_sight(streets, at(74, 0), at(80, 40))
   expect not are_in_sight(streets, at(80, 0), at(120, 0))
 }
 

@@ -46,3 +46,19 @@ test "a number always gives the same town, and the next gives another" {
   expect generate(:friday, 7) == generate(:friday, 7)
   expect generate(:friday, 7).streets != generate(:friday, 8).streets
 }
+
+test "whatever is tapped, children keep to the middle of the road, where the doors are" (
+  number: u16,
+  taps: List<(u8, u8)>,
+) {
+  var town = generate(:thursday, number)
+  for edit child in town.children { child.supper_ticks = 1_000_000 }
+  var evening = town.dusk()
+  for (lamp, ticks) in taps {
+    _ = evening.grid.toggle(lamp % 20)
+    for _ in 0..ticks {
+      evening.tick()
+      expect evening.children.all(child => child.spot.x % 40 == 0 or child.spot.y % 40 == 0)
+    }
+  }
+}
