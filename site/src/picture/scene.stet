@@ -8,6 +8,7 @@ import ./backdrop { Backdrop }
 import ./circuits { Badge, Cables, FuseBox }
 import ./frame { Frame }
 import ./homes { Home }
+import ./huddle { place_in_huddle }
 import ./lamps { Lamplight, Streetlamp }
 import ./walkers { Walker }
 
@@ -62,10 +63,7 @@ pub view Scene() {
         <Home child={child} family={Family.all[index]} frame={@frame}/>
       }
       <Lamps/>
-      for index, child in game.evening.children key index {
-        activity = game.evening.activity_of(child)
-        <Walker child={child} family={Family.all[index]} activity={activity} frame={@frame}/>
-      }
+      <Walkers/>
     </svg>
   </div>
 }
@@ -99,6 +97,18 @@ view Lamps() {
       tabindex={if index == @current_lamp { 0 } else { -1 }}
       on.focus={@last_focused = index}
       on.tap={game.tap(index)}
+    />
+  }
+}
+
+view Walkers() {
+  for index, child in game.evening.children key index {
+    <Walker
+      child={child}
+      family={Family.all[index]}
+      activity={game.evening.activity_of(child)}
+      place={place_in_huddle(game.evening.children, index)}
+      frame={@frame}
     />
   }
 }

@@ -2,15 +2,10 @@
 import ../rules/children { Child, Gait }
 import ../rules/evening { Activity }
 import ../town/families { Family }
-import ./frame { Frame }
+import ./frame { Frame, Point }
 
-// Each child keeps to their own part of the road, so that all of a group can be seen.
-const places: List<(Int, Int)> = [
-  (-15, -3), (15, -3), (0, 12), (-27, 12), (27, 12), (-17, 26), (17, 26), (0, 31),
-]
-
-pub view Walker(child: Child, family: Family, activity: Activity, frame: Frame) {
-  live place = places[Int(family)]
+// `place` is the child's place in their group.
+pub view Walker(child: Child, family: Family, activity: Activity, place: Point, frame: Frame) {
   live at = frame.point(child.spot)
 
   <g
@@ -20,7 +15,11 @@ pub view Walker(child: Child, family: Family, activity: Activity, frame: Frame) 
     aria-label={family.child}
     aria-hidden={child.is_home()}
   >
-    <g transform="translate({@place.0} {@place.1}) scale({if child.gait == :toddling { 0.85 } else { 1.0 }})">
+    <g
+      class="place"
+      class.toddler={child.gait == :toddling}
+      style.translate="{place.x}px {place.y + 5}px"
+    >
       <ellipse class="shadow" rx="11" ry="3.5"/>
       <Figure initial={family.child[..1]} gait={child.gait}/>
       if activity == :torn {
