@@ -32,7 +32,7 @@ body { background: var(--ink) }
   min-height: 96px;
   padding: 10px 16px;
   border-top: 1px solid #ffffff14;
-  background: #14152fee;
+  background: #14152f;
 }
 
 /* A phone on its side has no height to spare, so the suppers go beside the town. */
@@ -43,11 +43,12 @@ body { background: var(--ink) }
 }
 
 dialog { background: var(--panel); color: var(--cream) }
+:is(dialog, footer) .row button:not(.primary, .ghost) { background-color: #34376b }
 dialog h2 { font: italic 600 1.6rem/1.2 var(--font-heading) }
 dialog.wide-dialog { width: 680px; max-width: calc(100vw - 24px) }
 
 /* The pictures lie on top of each other, and spill out behind the bars to fill the window. */
-.scene { position: relative; user-select: none; -webkit-user-select: none }
+.scene { position: relative; touch-action: manipulation; user-select: none; -webkit-user-select: none }
 
 .scene > svg {
   position: absolute;
@@ -59,6 +60,8 @@ dialog.wide-dialog { width: 680px; max-width: calc(100vw - 24px) }
 }
 
 .scene text { font-weight: 700; text-anchor: middle; font-variant-numeric: tabular-nums }
+
+.scene.still .child * { animation-play-state: paused }
 
 /* Each family's colors. */
 .coral { --family: #ff7d6e; --skin: #f3c9a5 }

@@ -37,7 +37,7 @@ test "night ends the evening, and the lamps then do nothing until the next try" 
   wait(51s)
   expect tab.count(css(".result")) == 0
   wait(2s)
-  expect tab.is_visible("Night fell, and the parents went out to look")
+  expect tab.is_visible("Night fell before everyone was in")
   expect tab.is_visible("0 of 2 suppers were still warm.")
   tap_lamps(tab, "B2")
   expect count_lit_lamps(tab) == 1

@@ -47,6 +47,6 @@ fn headline(evening: Evening, is_watching: Bool) -> Str {
   if evening.is_everyone_home() {
     "Everyone is home at last"
   } else {
-    "Night fell, and the parents went out to look"
+    "Night fell before everyone was in"
   }
 }

@@ -6,6 +6,6 @@
 .night { fill: #060818 }
 
 .sidewalk, .road, .cobbles { fill: none; stroke-linecap: round }
-.sidewalk { stroke: #4b4f7a; stroke-width: 50 }
-.road { stroke: #33375e; stroke-width: 42 }
+.sidewalk { stroke: #5a5e8e; stroke-width: 50 }
+.road { stroke: #3a3e6a; stroke-width: 42 }
 .cobbles { stroke: url(#cobbles); stroke-width: 42 }

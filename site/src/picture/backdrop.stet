@@ -22,14 +22,7 @@ pub view Backdrop(town: Town, frame: Frame, darkness: Int) {
     for index, prop in @props key index {
       <use href="#prop-{prop.shape.name}" x={prop.at.x} y={prop.at.y}/>
     }
-    <rect
-      class="night"
-      x="-3000"
-      y="-1500"
-      width="7000"
-      height="4500"
-      opacity="{darkness * 2 / 5}%"
-    />
+    <rect class="night" x="-3000" y="-1500" width="7000" height="4500" opacity="{darkness / 3}%"/>
   </svg>
 }
 

@@ -1,4 +1,4 @@
-.garden-path { stroke: var(--family); stroke-width: 14; stroke-dasharray: 6 4; opacity: 0.5 }
+.garden-path { stroke: var(--family); stroke-width: 11; stroke-dasharray: 5 4; opacity: 0.75 }
 .wall { fill: #7c739c; transition: fill 1s }
 .roof { fill: var(--family) }
 .tiles { stroke: var(--ink); opacity: 0.2; stroke-width: 1.5 }

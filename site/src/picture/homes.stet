@@ -18,7 +18,7 @@ pub view Home(child: Child, family: Family, frame: Frame) {
     role="img"
     aria-label="{family.child}'s house"
   >
-    <path class="garden-path" d={if @is_north { "M10 -30V20" } else { "M-56 13H21" }}/>
+    <path class="garden-path" d={if @is_north { "M10 -30V20" } else { "M-31 -2H23" }}/>
     <g transform={if @is_north { "translate(10 -31)" } else { "translate(-48 9)" }}>
       <Building/>
       if child.is_home() { <Table is_warm={child.had_warm_supper()}/> } else { <Parent/> }

@@ -19,7 +19,7 @@ fn reach(lamp: Lamp, streets: [Street], frame: Frame) -> Text {
 pub view Lamplight(lamp: Lamp, streets: [Street], frame: Frame) {
   live level = lamp.brightness()
 
-  <g class="lamplight" style.opacity={F64(@level) / 5.0}>
+  <g class="lamplight" style.opacity={(F64(@level) / 5.0).sqrt()}>
     <path class="beam" d={reach(lamp, streets, frame)}/>
     <ellipse transform={frame.point(lamp.spot).transform()} rx="125" ry="105" fill="url(#glow)"/>
   </g>

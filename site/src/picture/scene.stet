@@ -43,7 +43,7 @@ pub fn follow_arrow(event: KeyEvent) {
 }
 
 pub view Scene() {
-  <div class="scene">
+  <div class="scene" class.still={game.phase != :playing}>
     <Backdrop town={@town} frame={@frame} darkness={@darkness}/>
     <svg viewBox={@frame.view_box()} role="group" aria-label="The neighborhood">
       <defs>
