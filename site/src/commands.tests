@@ -10,8 +10,10 @@ test "Monday can be won, and Tuesday begun, by the keyboard alone" {
     wait(3s)
   }
 
+  // This was meant for the last lamp, and mustn't skip the result.
+  tab.press("space")
   expect tab.is_visible("2 of 2 suppers were still warm.")
-  tab.press("enter")
+  for key in ["tab", "tab", "enter"] { tab.press(key) }
   expect tab.texts(css(".today")) == ["Tuesday"]
 }
 

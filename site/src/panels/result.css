@@ -4,6 +4,7 @@
   align-items: center;
   justify-content: center;
   gap: 8px 32px;
+  outline: none;
 }
 
 h2 { margin: 0; color: var(--lamplight); font: italic 600 1.5rem/1.2 var(--font-heading) }

@@ -18,7 +18,8 @@ pub view Result() {
     if @next_day is some(day) { game.visit(day, home_town) } else { game.visit_new_town() }
   }
 
-  <section class="result" aria-label="Result">
+  // No button takes the focus, or a late Space that was meant for a lamp would press it.
+  <section class="result" aria-label="Result" tabindex="-1" autofocus>
     <div role="status">
       <h2>{headline(game.evening, game.is_watching)}</h2>
       <p>"{@score} of {@total} suppers {if @score == 1 { "was" } else { "were" }} still warm."</p>
@@ -31,10 +32,10 @@ pub view Result() {
       }
     </div>
     <div class="row">
-      <button class.primary={not @has_won} autofocus={not @has_won} on.click={game.restart()}>
+      <button class.primary={not @has_won} on.click={game.restart()}>
         if game.is_watching { "Your turn" } else { "Try again" }
       </button>
-      <button class.primary={@has_won} autofocus={@has_won} on.click={go_on()}>
+      <button class.primary={@has_won} on.click={go_on()}>
         if @next_day is some(day) { "On to {day.title()}" } else { "Another town" }
       </button>
     </div>

@@ -29,6 +29,7 @@ pub view Streetlamp(
   lamp: Lamp,
   has_power: Bool,
   is_hinted: Bool,
+  is_tab_stop: Bool,
   streets: [Street],
   frame: Frame,
   on.tap,
@@ -43,6 +44,7 @@ pub view Streetlamp(
     class.warming={lamp.is_lit and @level < lamp.kind.peak}
     transform={frame.point(lamp.spot).transform()}
     role="button"
+    tabindex={if is_tab_stop { 0 } else { -1 }}
     aria-label={name_of(lamp)}
     aria-description="{lamp.kind.name} lamp on the {@badge.name} fuse"
     aria-pressed={lamp.is_lit}

@@ -94,7 +94,7 @@ view Lamps() {
       streets={@town.streets}
       frame={@frame}
       id="lamp-{index}"
-      tabindex={if index == @current_lamp { 0 } else { -1 }}
+      is_tab_stop={index == @current_lamp}
       on.focus={@last_focused = index}
       on.tap={game.tap(index)}
     />
