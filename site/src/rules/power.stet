@@ -51,6 +51,12 @@ pub fn Grid.new(lamps: [Lamp], limits: [Size]) -> Grid {
   Grid { lamps: lamps.map(lamp => lamp.put_out()), fuses: limits.map(limit => Fuse { limit }) }
 }
 
+// Whether this lamp's circuit can carry one more.
+pub fn Grid.has_room_for(self, lamp: Size) -> Bool {
+  circuit = @lamps[lamp].circuit
+  count_lit(@lamps, circuit) < @fuses[circuit].limit
+}
+
 pub type Outcome = lit | put_out | blew_fuse | no_power
 
 // Flips one lamp's switch.

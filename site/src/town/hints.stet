@@ -1,6 +1,5 @@
 // Which lamp a beginner should tap next, whatever they've done so far.
 import ../rules/evening { Evening }
-import ../rules/power { count_lit }
 import ../rules/streets { are_in_sight }
 import ./routes { WayHome }
 import ./town { Town }
@@ -20,8 +19,7 @@ pub fn lamp_to_tap(town: Town, evening: Evening) -> Size? {
   }
 
   circuit = lamps[wanted].circuit
-  fuse = evening.grid.fuses[circuit]
-  if lamps[wanted].is_lit or fuse.is_blown() { return none }
-  if count_lit(lamps, circuit) < fuse.limit { return wanted }
+  if lamps[wanted].is_lit or evening.grid.fuses[circuit].is_blown() { return none }
+  if evening.grid.has_room_for(wanted) { return wanted }
   lamps.find_where(lamp => lamp.is_lit and lamp.circuit == circuit)
 }

@@ -1,7 +1,6 @@
 // The lamplighter plays each town before the player does, by the same rules and at a person's
 // speed. Suppers are timed from his round, so every one of them can be had warm.
 import ../rules/evening { Evening }
-import ../rules/power { count_lit }
 import ../rules/streets { are_in_sight }
 import ../rules/ticks { seconds_in, ticks_per_second }
 import ./routes { Move }
@@ -53,12 +52,16 @@ fn choose_lamp(evening: Evening, edit burning: List<Move>, edit waiting: List<Mo
     return burning.remove(index).lamp
   }
 
-  for index in 0..waiting.size {
-    if can_start(evening, waiting[index], burning + waiting[..index]) {
-      move = waiting.remove(index)
-      burning.push(move)
-      return move.lamp
-    }
+  move = waiting.remove(try first_ready(evening, burning, waiting))
+  burning.push(move)
+  move.lamp
+}
+
+// A move can jump the queue if it has nothing to do with those that it passes.
+fn first_ready(evening: Evening, burning: [Move], waiting: [Move]) -> Size? {
+  for index, move in waiting {
+    is_clear = keeps_clear(evening, move, burning) and keeps_clear(evening, move, waiting[..index])
+    if is_clear and evening.grid.has_room_for(move.lamp) { return index }
   }
 
   none
@@ -73,12 +76,8 @@ fn is_finished(evening: Evening, move: Move) -> Bool {
   )
 }
 
-fn can_start(evening: Evening, move: Move, earlier: [Move]) -> Bool {
-  circuit = evening.grid.lamps[move.lamp].circuit
-  count_lit(evening.grid.lamps, circuit) < evening.grid.fuses[circuit].limit
-    and earlier.all(
-      other => not distracts(evening, move, other) and not distracts(evening, other, move)
-    )
+fn keeps_clear(evening: Evening, move: Move, others: [Move]) -> Bool {
+  not others.any(other => distracts(evening, move, other) or distracts(evening, other, move))
 }
 
 // Whether one move's lamp can be seen from anywhere on the walks of another.
