@@ -21,7 +21,11 @@ pub fn Evening.new(streets: [Street], take grid: Grid, children: [Child]) -> Eve
   Evening { streets, grid, children, nightfall: last_supper + twilight_ticks }
 }
 
-pub fn Evening.score(self) -> Size { @children.count(child => child.had_warm_supper()) }
+pub fn Evening.score(self) -> Size {
+  claim result == @children.count(child => child.spot == child.door and child.supper_ticks > 0)
+
+  @children.count(child => child.had_warm_supper())
+}
 
 pub fn Evening.is_everyone_home(self) -> Bool { @children.all(child => child.is_home()) }
 

@@ -21,6 +21,9 @@ pub data Lamp {
 }
 
 pub fn Lamp.brightness(self) -> Size {
+  claim (result > 0) == (@is_lit and 2 * @warmth >= ticks_per_second)
+  claim result <= @kind.peak
+
   if @is_lit { min(@warmth / ticks_per_level, @kind.peak) } else { 0 }
 }
 
