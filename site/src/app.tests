@@ -29,6 +29,14 @@ test "a late child still goes in, but her supper doesn't count" {
   expect tab.is_visible("Everyone is home at last")
   expect tab.is_visible("1 of 2 suppers was still warm.") and tab.count(css(".bowls .warm")) == 1
   expect tab.texts(css(".sign")) == ["Ada cold", "Ben ✓"]
+  expect tab.count(css(".house.seated")) == 2 and tab.name_of(css(".house.warm")) == "Ben's house"
+}
+
+test "a supper's bar shows how much of its heat is left" {
+  tab = open_game()
+  tap_lamps(tab, "A1")
+  wait(10_400ms)
+  expect tab.attribute(css(".sky .heat"), "style") == "width: 75%;"
 }
 
 test "night ends the evening, and the lamps then do nothing until the next try" {

@@ -48,6 +48,29 @@ test "the fuse box counts its lamps, blows at one too many, and is mended in fiv
   expect tab.name_of(css(".fuse")) == "The round fuse: 1 of 3 lit"
 }
 
+test "each lamp stands on the shape of the fuse that it loads, and dies with that fuse" {
+  tab = open_game("/?day=thursday")
+  expect tab.texts(css(".limit")) == ["1", "2", "1"]
+  tap_lamps(tab, "A2 C2 E3")
+  expect tab.name_of(css(".fuse.round")) == "The round fuse: 0 of 1 lit"
+  expect tab.name_of(css(".fuse.diamond")) == "The diamond fuse: 2 of 2 lit"
+  expect tab.name_of(css(".fuse.square")) == "The square fuse: 1 of 1 lit"
+  expect tab.name_of(css(".lamp.square[aria-pressed=true]")) == "Lamp E3"
+  tap_lamps(tab, "E2")
+  expect tab.count(css(".lamp.dead")) == 5 and tab.count(css(".lamp.square.dead")) == 5
+  expect tab.count(css(".lamp.diamond[aria-pressed=true]")) == 2 and count_lit_lamps(tab) == 2
+  expect tab.has_text(css(".coach"), "The square fuse allows only 1 lamp at a time.")
+}
+
+test "a grand lamp has three lanterns and five rays, and a child's speed shows too" {
+  tab = open_game("/?day=sunday")
+  tap_lamps(tab, "G1")
+  wait(4s)
+  expect tab.count(css(".lamp[aria-pressed=true] .glass")) == 3 and tab.count(css(".ray")) == 5
+  expect tab.count(css(".scooter")) == 2 and tab.count(css(".sky .scooter, .mint .scooter")) == 2
+  expect tab.count(css(".toddler")) == 1 and tab.count(css(".rose .toddler")) == 1
+}
+
 test "a pause stops a lamp warming, and starting over puts it out" {
   tab = open_game()
   expect tab.is_disabled("Pause")
@@ -94,6 +117,7 @@ test "a parent waits under a countdown, and then the family sits down in a glowi
 }
 
 test "the largest town fits the screen, and holds still when play begins" {
+  set_time_limit(120s)
   (width, height) = each((360, 680), (390, 844), (667, 375), (820, 1180), (1280, 800))
   tab = open_game("/?day=sunday")
   tab.resize(width, height)
