@@ -37,6 +37,8 @@ pub fn look(streets: [Street], lamps: [Lamp], spot: Spot) -> Sight {
     invariant best == 0 or glow(streets, lamps[leader], spot) == best
     invariant best == 0 or glow(streets, lamps[rival], spot) == best
     invariant every seen in 0..index { glow(streets, lamps[seen], spot) <= best }
+
+    // This is why a leader who is also the rival outshines all the others.
     invariant every seen in 0..index {
       best == 0 or leader <= seen <= rival or glow(streets, lamps[seen], spot) < best
     }
