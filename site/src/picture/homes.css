@@ -31,7 +31,7 @@
 .smoke { fill: #e9e2f5; opacity: 0; animation: rise 3s infinite linear }
 
 @keyframes wave { to { rotate: -30deg } }
-@keyframes throb { to { fill: var(--ink) } }
+@keyframes throb { to { opacity: 0.45 } }
 
 @keyframes call {
   0%, 22% { opacity: 0 }
