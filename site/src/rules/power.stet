@@ -24,7 +24,18 @@ pub fn Lamp.brightness(self) -> Size {
   claim (result > 0) == (@is_lit and 2 * @warmth >= ticks_per_second)
   claim result <= @kind.peak
 
+  // It's one level for each half second, up to 3, or 5 for a grand lamp.
+  spec half_seconds = 2 * @warmth / ticks_per_second
+  claim if @is_lit {
+    result == min(half_seconds, if @kind == :grand { 5 } else { 3 })
+  }
+
   if @is_lit { min(@warmth / ticks_per_level, @kind.peak) } else { 0 }
+}
+
+// Whether these are one and the same lamp, however it's switched and however warm it is.
+pub spec fn is_same_lamp(a: Lamp, b: Lamp) -> Bool {
+  a.spot == b.spot and a.kind == b.kind and a.circuit == b.circuit
 }
 
 fn Lamp.put_out(self) -> Lamp { Lamp { ..self, is_lit: false, warmth: 0 } }
@@ -36,9 +47,15 @@ fn Lamp.warmed(self) -> Lamp {
 // `limit` is the number that's printed on the fuse.
 pub data Fuse { limit: Size, ticks_to_repair: Size = 0 }
 
-pub fn Fuse.is_blown(self) -> Bool { @ticks_to_repair > 0 }
+pub fn Fuse.is_blown(self) -> Bool {
+  claim result == (@ticks_to_repair != 0)
+
+  @ticks_to_repair > 0
+}
 
 pub fn count_lit(lamps: [Lamp], circuit: Int) -> Size {
+  claim result == lamps.count(lamp => lamp.circuit == circuit and lamp.is_lit)
+
   lamps.count(lamp => lamp.is_lit and lamp.circuit == circuit)
 }
 
@@ -48,9 +65,17 @@ pub type Grid { pub readonly lamps: List<Lamp>, pub readonly fuses: List<Fuse> }
   claim every circuit, fuse in @fuses {
     if fuse.is_blown() { count_lit(@lamps, circuit) == 0 }
   }
+  // A lamp goes cold as soon as it's put out.
+  claim every lamp in @lamps { lamp.is_lit or lamp.warmth == 0 }
 
 // Every lamp starts dark.
 pub fn Grid.new(lamps: [Lamp], limits: [Size]) -> Grid {
+  claim result.lamps.size == lamps.size and result.fuses.size == limits.size
+  claim every index, lamp in result.lamps { is_same_lamp(lamp, lamps[index]) and not lamp.is_lit }
+  claim every circuit, fuse in result.fuses {
+    fuse.limit == limits[circuit] and not fuse.is_blown()
+  }
+
   Grid { lamps: lamps.map(lamp => lamp.put_out()), fuses: limits.map(limit => Fuse { limit }) }
 }
 
@@ -80,9 +105,15 @@ pub fn Grid.toggle(edit self, index: Size) -> Outcome {
     }
   }
 
+  // It then takes five seconds to mend.
+  claim if result == :blew_fuse {
+    @fuses[tapped.circuit].ticks_to_repair == 5 * ticks_per_second
+  }
+
   // The lamp obeys its switch if it has power, and has to warm up from cold.
   claim @lamps[index].is_lit == (had_power and not tapped.is_lit and result != :blew_fuse)
-  claim @lamps[index].brightness() == 0
+  claim @lamps[index].brightness() == 0 and @lamps[index].warmth == 0
+  claim (result == :lit) == @lamps[index].is_lit and (result == :put_out) == tapped.is_lit
 
   // No other lamp is touched, unless it shares a fuse that has just blown.
   claim every other, lamp in old @lamps {
@@ -90,6 +121,9 @@ pub fn Grid.toggle(edit self, index: Size) -> Outcome {
       or @lamps[other] == lamp
       or (result == :blew_fuse and lamp.circuit == tapped.circuit)
   }
+
+  // Even then, every lamp keeps its place, its kind and its circuit.
+  claim every other, lamp in old @lamps { is_same_lamp(@lamps[other], lamp) }
 
   circuit = @lamps[index].circuit
   if @lamps[index].is_lit {
@@ -108,9 +142,27 @@ pub fn Grid.toggle(edit self, index: Size) -> Outcome {
   :lit
 }
 
-// Lit lamps warm up, and blown fuses get nearer to being mended.
+// All that one tick does: each lit lamp gets warmer until it's at its peak, and each blown fuse
+// gets nearer to being mended, whatever the others are doing.
+pub spec fn is_one_tick_later(before: Grid, after: Grid) -> Bool {
+  after.lamps.size == before.lamps.size
+    and after.fuses.size == before.fuses.size
+    and (every index, lamp in before.lamps {
+      is_warming = lamp.is_lit and lamp.brightness() < lamp.kind.peak
+      is_same_lamp(after.lamps[index], lamp)
+        and after.lamps[index].is_lit == lamp.is_lit
+        and after.lamps[index].warmth == lamp.warmth + (if is_warming { 1 } else { 0 })
+    })
+    and every circuit, fuse in before.fuses {
+      after.fuses[circuit].limit == fuse.limit
+        and after.fuses[circuit].ticks_to_repair
+          == fuse.ticks_to_repair - (if fuse.is_blown() { 1 } else { 0 })
+    }
+}
+
 pub fn Grid.tick(edit self) {
   claim @lamps.size == old @lamps.size and @fuses.size == old @fuses.size
+  claim is_one_tick_later(old self, self)
 
   // Time alone never blows a fuse, switches a lamp or dims one.
   claim every circuit, fuse in old @fuses {

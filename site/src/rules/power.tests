@@ -50,3 +50,26 @@ test "a fuse takes five seconds to mend, however often its lamps are tapped" {
   grid.run(1)
   expect grid.toggle(3) == :lit
 }
+
+test "two fuses that are blown at once are each mended in their own five seconds" {
+  var grid = two_circuits(), blown = List<List<Bool>>()
+  for index in [3, 4] { _ = grid.toggle(index) }
+  grid.run(100)
+  for index in [0, 1, 2] { _ = grid.toggle(index) }
+  for ticks in [149, 1, 99, 1] {
+    grid.run(ticks)
+    blown.push(grid.fuses.map(fuse => fuse.is_blown()))
+  }
+
+  expect blown == [[true, true], [true, false], [true, false], [false, false]]
+}
+
+test "a grand lamp is as bright as ever once its fuse is mended" {
+  var grid = two_circuits()
+  expect grid.toggle(4) == :lit
+  expect grid.toggle(3) == :blew_fuse
+  grid.run(250)
+  expect grid.toggle(4) == :lit
+  grid.run(125)
+  expect grid.lamps[4].brightness() == 5
+}
