@@ -64,7 +64,11 @@ pub table Gait | ticks_per_pace: Int {
 // `supper_ticks` is how much longer supper stays warm. It stops counting once the child is in.
 pub data Child { spot: Spot, door: Spot, gait: Gait = :walking, supper_ticks: Size }
 
-pub fn Child.is_home(self) -> Bool { @spot == @door }
+pub fn Child.is_home(self) -> Bool {
+  claim result == (@spot.distance_to(@door) == 0)
+
+  @spot == @door
+}
 
 pub fn Child.had_warm_supper(self) -> Bool { @is_home() and @supper_ticks > 0 }
 

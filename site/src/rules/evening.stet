@@ -1,6 +1,6 @@
 // One evening's play, from the first tap until everyone is in or night has fallen.
 import ./children { Child, look }
-import ./power { Grid }
+import ./power { Grid, is_one_tick_later }
 import ./streets { Street }
 import ./ticks { ticks_per_second }
 
@@ -17,6 +17,14 @@ pub data Evening {
 }
 
 pub fn Evening.new(streets: [Street], take grid: Grid, children: [Child]) -> Evening {
+  claim result.streets == streets and result.grid == grid and result.children == children
+  claim result.clock == 0
+
+  // Night falls ten seconds after the longest supper's time is up.
+  spec longest_supper = result.nightfall - 10 * ticks_per_second
+  claim every child in children { child.supper_ticks <= longest_supper }
+  claim children.is_empty() or any child in children { child.supper_ticks == longest_supper }
+
   last_supper = children.map(child => child.supper_ticks).max() else 0
   Evening { streets, grid, children, nightfall: last_supper + twilight_ticks }
 }
@@ -29,7 +37,11 @@ pub fn Evening.score(self) -> Size {
 
 pub fn Evening.is_everyone_home(self) -> Bool { @children.all(child => child.is_home()) }
 
-pub fn Evening.is_over(self) -> Bool { @clock >= @nightfall or @is_everyone_home() }
+pub fn Evening.is_over(self) -> Bool {
+  claim result == (@clock >= @nightfall or every child in @children { child.spot == child.door })
+
+  @clock >= @nightfall or @is_everyone_home()
+}
 
 pub type Activity = in_the_dark | walking | under_a_lamp | torn | home
 
@@ -44,6 +56,19 @@ pub fn Evening.activity_of(self, child: Child) -> Activity {
 }
 
 pub fn Evening.tick(edit self) {
+  claim @streets == old @streets and @nightfall == old @nightfall
+  claim old @is_over() or (@clock == old @clock + 1 and is_one_tick_later(old @grid, @grid))
+
+  // Time alone never blows a fuse, switches a lamp or dims one.
+  claim every circuit, fuse in @grid.fuses {
+    not fuse.is_blown() or (old @grid).fuses[circuit].is_blown()
+  }
+
+  claim every index, lamp in old @grid.lamps {
+    @grid.lamps[index].is_lit == lamp.is_lit
+      and @grid.lamps[index].brightness() >= lamp.brightness()
+  }
+
   // Every child keeps the same rules, by the light that there is now.
   claim if old @is_over() {
     identical(self, old self)
