@@ -50,7 +50,7 @@ pub fn tap(lamp: Size) {
   if not @is_watching { flip_switch(lamp) }
 }
 
-fn flip_switch(lamp: Size) { sound.play_switch(lamp, @evening.grid.toggle(lamp)) }
+fn flip_switch(lamp: Size) { sound.play_switch(lamp, @evening.tap(lamp)) }
 
 pub fn pause() {
   if @phase == :playing { @phase = :paused }

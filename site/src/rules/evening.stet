@@ -1,19 +1,19 @@
 // One evening's play, from the first tap until everyone is in or night has fallen.
 import ./children { Child, look }
-import ./power { Grid, is_one_tick_later }
+import ./power { Grid, Outcome, is_one_tick_later }
 import ./streets { Street }
 import ./ticks { ticks_per_second }
 
 // After the last supper has gone cold, there's this long to bring in the stragglers.
 const twilight_ticks = 10 * ticks_per_second
 
-// `clock` and `nightfall` are in ticks.
-pub data Evening {
-  streets: List<Street>,
-  grid: Grid,
-  children: List<Child>,
-  nightfall: Size,
-  clock: Size = 0,
+// Only a tap or a tick can change an evening. `clock` and `nightfall` are in ticks.
+pub type Evening {
+  pub readonly streets: List<Street>,
+  pub readonly grid: Grid,
+  pub readonly children: List<Child>,
+  pub readonly nightfall: Size,
+  pub readonly clock: Size = 0,
 }
 
 pub fn Evening.new(streets: [Street], take grid: Grid, children: [Child]) -> Evening {
@@ -53,6 +53,24 @@ pub fn Evening.activity_of(self, child: Child) -> Activity {
     :brightest(index) if @grid.lamps[index].spot == child.spot => :under_a_lamp
     :brightest(_) => :walking
   }
+}
+
+spec fn toggled(grid: Grid, lamp: Size) -> (Grid, Outcome) {
+  require lamp < grid.lamps.size and grid.lamps[lamp].circuit < grid.fuses.size
+
+  var after = grid
+  outcome = after.toggle(lamp)
+  (after, outcome)
+}
+
+// A tap flips one switch, by the grid's rules. It takes no time, and moves nobody.
+pub fn Evening.tap(edit self, lamp: Size) -> Outcome {
+  require lamp < @grid.lamps.size and @grid.lamps[lamp].circuit < @grid.fuses.size
+  claim (@grid, result) == toggled(old @grid, lamp)
+  claim @streets == old @streets and @children == old @children
+  claim @clock == old @clock and @nightfall == old @nightfall
+
+  @grid.toggle(lamp)
 }
 
 pub fn Evening.tick(edit self) {

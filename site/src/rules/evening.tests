@@ -27,7 +27,7 @@ fn child_at(spot: Spot, gait: Gait = :walking, supper_ticks: Size = 5000) -> Chi
 }
 
 fn Evening.play(edit self, taps: [Int], ticks: Int) {
-  for lamp in taps { _ = @grid.toggle(lamp) }
+  for lamp in taps { _ = @tap(lamp) }
   for _ in 0..ticks { @tick() }
 }
 

@@ -8,14 +8,12 @@ test "the hints get everyone home from any muddle, and blow no fuse" (
   for edit child in town.children { child.supper_ticks = 1_000_000 }
   var evening = town.dusk()
   for (lamp, ticks) in muddle {
-    _ = evening.grid.toggle(lamp % 9)
+    _ = evening.tap(lamp % 9)
     for _ in 0..ticks { evening.tick() }
   }
 
   for _ in 0..200 {
-    if lamp_to_tap(town, evening) is some(lamp) {
-      expect evening.grid.toggle(lamp) is :lit | :put_out
-    }
+    if lamp_to_tap(town, evening) is some(lamp) { expect evening.tap(lamp) is :lit | :put_out }
 
     for _ in 0..25 { evening.tick() }
   }

@@ -36,7 +36,7 @@ fn walk_round(edit evening: Evening, take moves: List<Move>) -> List<Tap> {
   var burning = List<Move>(), taps = List<Tap>()
   while not evening.is_over() {
     if choose_lamp(evening, edit burning, edit moves) is some(lamp) {
-      _ = evening.grid.toggle(lamp)
+      _ = evening.tap(lamp)
       taps.push(Tap { clock: evening.clock, lamp })
     }
 

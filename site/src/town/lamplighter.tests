@@ -7,7 +7,7 @@ test "the solution has every supper warm, and blows no fuse" (day: Day, number: 
     expect tap.clock - last_tap >= 25
     last_tap = tap.clock
     for _ in evening.clock..tap.clock { evening.tick() }
-    expect evening.grid.toggle(tap.lamp) is :lit | :put_out
+    expect evening.tap(tap.lamp) is :lit | :put_out
   }
 
   while not evening.is_over() { evening.tick() }

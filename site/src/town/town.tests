@@ -55,7 +55,7 @@ test "whatever is tapped, children keep to the middle of the road, where the doo
   for edit child in town.children { child.supper_ticks = 1_000_000 }
   var evening = town.dusk()
   for (lamp, ticks) in taps {
-    _ = evening.grid.toggle(lamp % 20)
+    _ = evening.tap(lamp % 20)
     for _ in 0..ticks {
       evening.tick()
       expect evening.children.all(child => child.spot.x % 40 == 0 or child.spot.y % 40 == 0)
