@@ -1,6 +1,5 @@
 // Where a town's spots go in the picture.
-import ../rules/streets { Spot, Street }
-import ../town/layout { paces_per_block }
+import ../rules/streets { Spot, Street, paces_per_block }
 import ../town/week { Day }
 
 const units_per_pace = 4

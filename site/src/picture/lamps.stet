@@ -1,7 +1,6 @@
 // The streetlamps, and the light that they throw.
 import ../rules/power { Lamp }
-import ../rules/streets { Street }
-import ../town/layout { paces_per_block }
+import ../rules/streets { Street, paces_per_block }
 import ./circuits { Badge }
 import ./frame { Frame }
 

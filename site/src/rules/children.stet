@@ -1,6 +1,6 @@
 // What a child sees, and where that makes them walk.
 import ./power { Lamp }
-import ./streets { Spot, Street, are_in_sight }
+import ./streets { Spot, Street, are_in_sight, is_mid_road, step_keeps_to_middle }
 import ./ticks { ticks_per_second }
 
 pub type Sight = darkness | tie | brightest(lamp: Size)
@@ -97,9 +97,15 @@ pub fn Child.after_tick(self, streets: [Street], lamps: [Lamp], clock: Size) -> 
   claim result.spot == @spot or are_in_sight(streets, @spot, result.spot)
   claim @is_home() or result.supper_ticks == max(@supper_ticks - 1, 0)
 
+  // In a town that's laid out on the grid, a child keeps to the middle of the road.
+  spec is_on_grid = (every street in streets { street.runs_between_corners() })
+    and every lamp in lamps { lamp.spot.is_corner() }
+  claim if is_on_grid and is_mid_road(streets, @spot) { is_mid_road(streets, result.spot) }
+
   if @is_home() { return self }
   var spot = @spot
   if clock % @gait.ticks_per_pace == 0 and look(streets, lamps, spot) is :brightest(index) {
+    proof step_keeps_to_middle(streets, spot, lamps[index].spot)
     spot = spot.step_toward(lamps[index].spot)
   }
 

@@ -1,7 +1,7 @@
 // One evening's play, from the first tap until everyone is in or night has fallen.
 import ./children { Child, look }
 import ./power { Grid, Outcome, is_one_tick_later }
-import ./streets { Street }
+import ./streets { Street, are_abreast, is_mid_road, paces_per_block }
 import ./ticks { ticks_per_second }
 
 // After the last supper has gone cold, there's this long to bring in the stragglers.
@@ -15,8 +15,17 @@ pub type Evening {
   pub readonly nightfall: Size,
   pub readonly clock: Size = 0,
 }
+  claim every street in @streets { street.runs_between_corners() }
+  claim every lamp in @grid.lamps { lamp.spot.is_corner() }
+  // Children keep to the middle of the road, where the doors are.
+  claim every child in @children {
+    is_mid_road(@streets, child.spot) and child.door.is_mid_block()
+  }
 
 pub fn Evening.new(streets: [Street], take grid: Grid, children: [Child]) -> Evening {
+  require streets.all(street => street.runs_between_corners())
+  require grid.lamps.all(lamp => lamp.spot.is_corner())
+  require children.all(child => is_mid_road(streets, child.spot) and child.door.is_mid_block())
   claim result.streets == streets and result.grid == grid and result.children == children
   claim result.clock == 0
 
@@ -101,4 +110,12 @@ pub fn Evening.tick(edit self) {
   @clock += 1
   @grid.tick()
   @children = @children.map(child => child.after_tick(@streets, @grid.lamps, @clock))
+}
+
+// In any evening at all, nobody can walk past their door to one side of it.
+pub proof fn nobody_misses_their_door(evening: Evening, child: Child, street: Street) {
+  require evening.children.has(child) and evening.streets.has(street)
+  claim if are_abreast(street, child.spot, child.door) { child.is_home() }
+
+  prove child.spot.x % paces_per_block == 0 or child.spot.y % paces_per_block == 0
 }

@@ -1,8 +1,6 @@
 // Lays out a neighborhood's streets, by closing some of the blocks in a square grid.
 import random { Rng }
-import ../rules/streets { Spot, Street }
-
-pub const paces_per_block = 40
+import ../rules/streets { Spot, Street, paces_per_block }
 
 // The corners, in reading order.
 pub fn grid_corners(columns: Size, rows: Size) -> List<Spot> {

@@ -3,8 +3,8 @@ import random { Rng }
 import ../rules/children { Child, Gait }
 import ../rules/evening { Evening }
 import ../rules/power { Grid, Lamp }
-import ../rules/streets { Spot, Street, are_in_sight }
-import ./layout { paces_per_block }
+import ../rules/streets { Spot, Street, are_in_sight, paces_per_block }
+import ./layout
 import ./week { Day }
 
 // Each circuit's fuse box stands by one of its lamps.

@@ -48,14 +48,15 @@ test "a number always gives the same town, and the next gives another" {
 }
 
 test "whatever is tapped, children keep to the middle of the road, where the doors are" (
+  day: Day,
   number: u16,
   taps: List<(u8, u8)>,
 ) {
-  var town = generate(:thursday, number)
+  var town = generate(day, number)
   for edit child in town.children { child.supper_ticks = 1_000_000 }
   var evening = town.dusk()
   for (lamp, ticks) in taps {
-    _ = evening.tap(lamp % 20)
+    _ = evening.tap(Int(lamp) % town.lamps.size)
     for _ in 0..ticks {
       evening.tick()
       expect evening.children.all(child => child.spot.x % 40 == 0 or child.spot.y % 40 == 0)
