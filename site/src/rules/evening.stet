@@ -23,9 +23,12 @@ pub type Evening {
   }
 
 pub fn Evening.new(streets: [Street], take grid: Grid, children: [Child]) -> Evening {
-  require streets.all(street => street.runs_between_corners())
-  require grid.lamps.all(lamp => lamp.spot.is_corner())
-  require children.all(child => is_mid_road(streets, child.spot) and child.door.is_mid_block())
+  proved require every street in streets { street.runs_between_corners() }
+  proved require every lamp in grid.lamps { lamp.spot.is_corner() }
+  proved require every child in children {
+    is_mid_road(streets, child.spot) and child.door.is_mid_block()
+  }
+
   claim result.streets == streets and result.grid == grid and result.children == children
   claim result.clock == 0
 

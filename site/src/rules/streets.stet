@@ -85,6 +85,9 @@ pub spec fn are_abreast(street: Street, a: Spot, b: Spot) -> Bool {
 // A corner that's in sight is either straight ahead, or down a side street that's a few paces off.
 pub proof fn step_keeps_to_middle(streets: [Street], spot: Spot, goal: Spot) {
   require are_in_sight(streets, spot, goal)
+
   spec is_on_grid = goal.is_corner() and every street in streets { street.runs_between_corners() }
-  claim if is_on_grid and is_mid_road(streets, spot) { is_mid_road(streets, spot.step_toward(goal)) }
+  claim if is_on_grid and is_mid_road(streets, spot) {
+    is_mid_road(streets, spot.step_toward(goal))
+  }
 }

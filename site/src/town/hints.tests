@@ -5,7 +5,7 @@ test "the hints get everyone home from any muddle, and blow no fuse" (
   muddle: List<(u8, u8)>,
 ) {
   var town = generate(:monday, number)
-  for edit child in town.children { child.supper_ticks = 1_000_000 }
+  for index in 0..town.children.size { town.time_supper(index, 1_000_000) }
   var evening = town.dusk()
   for (lamp, ticks) in muddle {
     _ = evening.tap(lamp % 9)

@@ -17,15 +17,17 @@ pub data Tap { clock: Size, lamp: Size }
 pub data Puzzle { town: Town, solution: List<Tap> }
 
 pub fn Puzzle.new(day: Day, number: Int) -> Puzzle {
+  claim result.town.day == day and result.town.number == number
+
   var town = generate(day, number)
-  for edit child in town.children { child.supper_ticks = longest_round }
+  for index in 0..town.children.size { town.time_supper(index, longest_round) }
   var evening = town.dusk()
   solution = walk_round(edit evening, routes.plan(town))
 
   for index, child in evening.children {
     ticks_taken = longest_round - child.supper_ticks
     seconds = seconds_in(ticks_taken * day.patience / 100) + spare_seconds
-    town.children[index].supper_ticks = seconds * ticks_per_second
+    town.time_supper(index, seconds * ticks_per_second)
   }
 
   Puzzle { town, solution }

@@ -4,15 +4,25 @@ import ../rules/streets { Spot, Street, paces_per_block }
 
 // The corners, in reading order.
 pub fn grid_corners(columns: Size, rows: Size) -> List<Spot> {
+  claim every corner in result { corner.is_corner() }
+
   List.filled_by(columns * rows, i => Spot {
     x: i % columns * paces_per_block,
     y: i / columns * paces_per_block,
   })
 }
 
-// A block is the stretch of street between two neighboring corners. About one in four is closed,
-// which cuts the sight lines short, but every corner can still be reached.
+// A block is the stretch of street between two neighboring corners.
+pub spec fn is_block(street: Street) -> Bool {
+  street.runs_between_corners() and street.start.distance_to(street.end) == paces_per_block
+}
+
+// About one block in four is closed, which cuts the sight lines short, but every corner can still
+// be reached.
 pub fn open_blocks(corners: [Spot], edit rng: Rng) -> List<Street> {
+  proved require every corner in corners { corner.is_corner() }
+  claim every block in result { is_block(block) }
+
   var blocks = corners.flat_map(corner => blocks_ending_at(corner))
   wanted = blocks.size - blocks.size / 4
   for closed in rng.sample(blocks, blocks.size) {
@@ -25,6 +35,10 @@ pub fn open_blocks(corners: [Spot], edit rng: Rng) -> List<Street> {
 }
 
 fn blocks_ending_at(end: Spot) -> List<Street> {
+  claim if end.is_corner() {
+    every block in result { is_block(block) }
+  }
+
   starts = [Spot { ..end, x: end.x - paces_per_block }, Spot { ..end, y: end.y - paces_per_block }]
   starts.filter(start => start.x >= 0 and start.y >= 0).map(start => Street { start, end })
 }
@@ -49,6 +63,9 @@ fn other_end(block: Street, corner: Spot) -> Spot? {
 
 // Joins the blocks that run on in a straight line. They have to be in reading order.
 pub fn join_blocks(blocks: [Street]) -> List<Street> {
+  proved require every block in blocks { is_block(block) }
+  claim every street in result { street.runs_between_corners() }
+
   var joined = List<Street>()
   for block in blocks {
     if joined.find_where(street => runs_into(street, block)) is some(index) {

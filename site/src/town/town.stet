@@ -2,7 +2,7 @@
 import random { Rng }
 import ../rules/children { Child, Gait }
 import ../rules/evening { Evening }
-import ../rules/power { Grid, Lamp }
+import ../rules/power { Grid, Lamp, is_same_lamp }
 import ../rules/streets { Spot, Street, are_in_sight, paces_per_block }
 import ./layout
 import ./week { Day }
@@ -15,21 +15,42 @@ fn Circuit.reaches(self, corner: Spot) -> Bool {
 }
 
 // There's a lamp at every corner. `number` is the seed that it all came from.
-pub data Town {
-  day: Day,
-  number: Int,
-  streets: List<Street>,
-  circuits: List<Circuit>,
-  lamps: List<Lamp>,
-  children: List<Child>,
+pub type Town {
+  pub readonly day: Day,
+  pub readonly number: Int,
+  pub readonly streets: List<Street>,
+  pub readonly circuits: List<Circuit>,
+  pub readonly lamps: List<Lamp>,
+  pub readonly children: List<Child>,
+}
+  // The rules rely on this layout to keep a child from missing their door.
+  claim every street in @streets { street.runs_between_corners() }
+  claim every lamp in @lamps { lamp.spot.is_corner() and lamp.circuit < @circuits.size }
+  claim every child in @children { child.spot.is_corner() and child.door.is_mid_block() }
+
+pub fn Town.time_supper(edit self, child: Size, ticks: Size) {
+  @children[child].supper_ticks = ticks
 }
 
 pub fn Town.dusk(self) -> Evening {
+  // The evening that's played is in the town that's drawn.
+  claim result.streets == @streets and result.children == @children and result.clock == 0
+  claim result.grid.lamps.size == @lamps.size and result.grid.fuses.size == @circuits.size
+  claim every index, lamp in result.grid.lamps {
+    is_same_lamp(lamp, @lamps[index]) and not lamp.is_lit
+  }
+
+  claim every index, fuse in result.grid.fuses {
+    fuse.limit == @circuits[index].limit and not fuse.is_blown()
+  }
+
   Evening(@streets, Grid(@lamps, @circuits.map(circuit => circuit.limit)), @children)
 }
 
 // The suppers aren't timed yet, since that takes a walk round the town.
 pub fn generate(day: Day, number: Int) -> Town {
+  claim result.day == day and result.number == number
+
   var rng = random.stream(number, Int(day))
   corners = layout.grid_corners(day.columns, day.rows)
   blocks = layout.open_blocks(corners, edit rng)
@@ -77,6 +98,8 @@ fn wire_circuits(day: Day, blocks: [Street], edit rng: Rng) -> List<Circuit> {
 }
 
 fn put_up_lamps(day: Day, corners: [Spot], circuits: [Circuit], edit rng: Rng) -> List<Lamp> {
+  claim every lamp in result { corners.has(lamp.spot) and lamp.circuit < circuits.size }
+
   grand_corners = rng.sample(corners, day.grand_lamps)
   corners.map(spot => Lamp {
     spot,
@@ -89,6 +112,9 @@ fn put_up_lamps(day: Day, corners: [Spot], circuits: [Circuit], edit rng: Rng) -
 // A door is halfway along a block. Its house takes the plot to the north-west of the block's end,
 // which it can't share with another house or a fuse box.
 fn choose_doors(day: Day, blocks: [Street], circuits: [Circuit], edit rng: Rng) -> List<Spot> {
+  proved require every block in blocks { layout.is_block(block) }
+  claim every door in result { door.is_mid_block() }
+
   var doors = List<Spot>(), taken = circuits.map(circuit => circuit.box)
   for block in rng.sample(blocks, blocks.size) {
     if doors.size == day.children or taken.has(block.end) { continue }

@@ -53,7 +53,7 @@ test "whatever is tapped, children keep to the middle of the road, where the doo
   taps: List<(u8, u8)>,
 ) {
   var town = generate(day, number)
-  for edit child in town.children { child.supper_ticks = 1_000_000 }
+  for index in 0..town.children.size { town.time_supper(index, 1_000_000) }
   var evening = town.dusk()
   for (lamp, ticks) in taps {
     _ = evening.tap(Int(lamp) % town.lamps.size)
