@@ -15,6 +15,9 @@ pub table Day | columns: Size | rows: Size | children: Size | grand_lamps: Size 
   sunday      | 7             | 4          | 8              | 5                 | 110
 }
 
+// No supper goes cold sooner than the lamplighter can bring its child home.
+claim every day: Day { day.patience >= 100 }
+
 // The number that's printed on each circuit's fuse.
 pub fn Day.fuse_limits(self) -> List<Size> {
   match self {
@@ -32,4 +35,11 @@ pub fn Day.has_mixed_gaits(self) -> Bool { Int(self) >= Int(Day.thursday) }
 
 pub fn Day.title(self) -> Text { @name[..1].upper_ascii() + @name[1..] }
 
-pub fn Day.next(self) -> Day? { Day.all.get(Int(self) + 1) }
+pub fn Day.next(self) -> Day? {
+  claim if result is some(day) { Int(day) == Int(self) + 1 } else { self == :sunday }
+
+  // Each evening is harder than the last.
+  claim if result is some(day) { day.children > @children and day.patience < @patience }
+
+  Day.all.get(Int(self) + 1)
+}
