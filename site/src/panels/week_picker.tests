@@ -48,13 +48,27 @@ test "a new town outlasts a reload, and its link shows a friend the same streets
   tab.click("Somewhere new")
   fresh = roads(tab)
   expect fresh != usual
+  title = tab.texts(css(".today"))[0]
+  number = title.strip_prefix("Friday no. ") else panic("it isn't a Friday")
+  expect number.size == 5
   tab.reload()
   expect roads(tab) == fresh
 
   tab.click(css(".today"))
   tab.click("Copy a link to this town")
   link = tab.copied() else panic("nothing was copied")
+  expect link.ends_with("/?day=friday&town={number}")
   expect roads(open_game("/?{link.cut('?').1 else ""}")) == fresh
+}
+
+// Like the fingerprints in town/town.tests, this was recorded from the first version of the game.
+test "a link that was shared long ago opens the same town, with the same suppers" {
+  tab = open_game("/?day=friday&town=70001")
+  expect tab.texts(css(".today")) == ["Friday no. 70001"]
+  expect roads(tab)
+    == "M0 0L480 0M640 0L800 0M0 0L0 160M160 0L160 480M160 160L800 160M320 0L320 480"
+      + "M480 0L480 320M640 0L640 320M320 320L800 320M800 160L800 480M0 320L0 480M0 480L640 480"
+  expect tab.texts(css(".sign")) == ["Ada 83", "Ben 59", "Cleo 48", "Dev 31", "Esi 54", "Finn 72"]
 }
 
 test "another town's score isn't counted as the week's" {
