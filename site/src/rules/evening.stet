@@ -1,5 +1,5 @@
 // One evening's play, from the first tap until everyone is in or night has fallen.
-import ./children { Child, look }
+import ./children { Child, look, outshines_all }
 import ./power { Grid, Outcome, is_one_tick_later }
 import ./streets { Street, are_abreast, is_mid_road, paces_per_block }
 import ./ticks { ticks_per_second }
@@ -58,6 +58,14 @@ pub fn Evening.is_over(self) -> Bool {
 pub type Activity = in_the_dark | walking | under_a_lamp | torn | home
 
 pub fn Evening.activity_of(self, child: Child) -> Activity {
+  // A child is shown walking just when there's a lamp for them to walk to.
+  spec is_beckoned = any index, lamp in @grid.lamps {
+    lamp.spot != child.spot and outshines_all(@streets, @grid.lamps, index, child.spot)
+  }
+
+  claim (result == :walking) == (is_beckoned and not child.is_home())
+  claim (result == :home) == child.is_home()
+
   if child.is_home() { return :home }
   match look(@streets, @grid.lamps, child.spot) {
     :darkness => :in_the_dark

@@ -100,3 +100,10 @@ test "night falls ten seconds after the last supper goes cold" {
   evening.play([], 1000)
   expect evening.is_over() and evening.clock == 600 and evening.score() == 0
 }
+
+test "a child who has reached the lamp is told apart from one who can't see it" {
+  var evening = junction([at(0, 0), at(80, 0), at(40, 40), at(40, 20)].map(spot => child_at(spot)))
+  evening.play([east], 30)
+  activities = evening.children.map(child => evening.activity_of(child))
+  expect activities == [:walking, :under_a_lamp, :in_the_dark, :home]
+}

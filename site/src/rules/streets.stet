@@ -53,6 +53,10 @@ pub fn Street.runs_between_corners(self) -> Bool {
 }
 
 pub fn Street.has(self, spot: Spot) -> Bool {
+  // A street reaches five paces beyond its middle, on every side.
+  spec paces_off = max(max(@start.x - spot.x, spot.x - @end.x), max(@start.y - spot.y, spot.y - @end.y))
+  claim result == (paces_off <= 5)
+
   @start.x - half_width <= spot.x <= @end.x + half_width
     and @start.y - half_width <= spot.y <= @end.y + half_width
 }
@@ -64,6 +68,8 @@ pub fn Street.meets(self, other: Street) -> Bool {
 
 // A child can see to both ends of a street, but not round a corner or across a garden.
 pub fn are_in_sight(streets: [Street], a: Spot, b: Spot) -> Bool {
+  claim result == any street in streets { street.has(a) and street.has(b) }
+
   streets.any(street => street.has(a) and street.has(b))
 }
 
