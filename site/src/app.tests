@@ -54,6 +54,16 @@ test "night ends the evening, and the lamps then do nothing until the next try" 
   expect count_lit_lamps(tab) == 0 and tab.texts(css(".suppers li")) == ["Ada 23s", "Ben 42s"]
 }
 
+test "the clock keeps time on a screen whose frames don't line up with its ticks" {
+  tab = open_game()
+  tab.set_frame_rate(each(7, 30, 60, 144))
+  tap_lamps(tab, "A1")
+  wait(4900ms)
+  expect tab.texts(css(".suppers li")) == ["Ada 19s", "Ben 38s"]
+  wait(500ms)
+  expect tab.texts(css(".suppers li")) == ["Ada 18s", "Ben 37s"]
+}
+
 test "suppers keep during a pause, and tapping a lamp ends it" {
   tab = open_game()
   tap_lamps(tab, "A1")
@@ -93,6 +103,22 @@ test "the lamplighter has every supper warm despite stray taps, and it isn't the
   expect count_lit_lamps(tab) == 1
   tab.click(css(".today"))
   expect tab.texts(css(".day small"))[Int(day)] == "{day.children} children"
+}
+
+test "Sunday, and any town outside the week, leads on to a new town that's just as hard" {
+  set_time_limit(120s)
+  (address, day) = each(("/?day=sunday", "Sunday"), ("/?day=monday&town=2", "Monday"))
+  tab = open_game(address)
+  tab.set_frame_rate(4)
+  tab.click("Watch the lamplighter")
+  expect tab.count(css(".hint")) == 0
+  wait(70s)
+  expect tab.texts(css(".result .primary")) == ["Your turn"]
+  tab.click("Another town")
+  title = tab.texts(css(".today"))[0]
+  expect title.strip_prefix("{day} no. ") is some(number) and number.size == 5
+  tap_lamps(tab, "A1")
+  expect count_lit_lamps(tab) == 1
 }
 
 test "clicking about at random breaks nothing" {

@@ -12,7 +12,9 @@ pub fn keep_best(edit scores: Map<Text, Int>, day: Day, score: Int) {
 
   // No best score is ever lost or lowered, and no other day's is touched.
   claim every name, best in old scores { scores.get(name) is some(now) and now >= best }
-  claim every other: Day { other == day or scores.get(other.name) == (old scores).get(other.name) }
+  claim every other: Day {
+    other == day or scores.get(other.name) == (old scores).get(other.name)
+  }
 
   scores[day.name] = max(score, scores.get(day.name) else 0)
 }
@@ -23,7 +25,10 @@ spec fn is_perfect(scores: Map<Text, Int>, day: Day) -> Bool {
 
 // The first evening on which there's still a supper to save, or Sunday if there's none.
 pub fn first_unfinished(scores: Map<Text, Int>) -> Day {
-  claim every day: Day { if Int(day) < Int(result) { is_perfect(scores, day) } }
+  claim every day: Day {
+    if Int(day) < Int(result) { is_perfect(scores, day) }
+  }
+
   claim result == :sunday or not is_perfect(scores, result)
 
   Day.all.first_where(day => (scores.get(day.name) else 0) < day.children) else :sunday

@@ -27,6 +27,22 @@ test "the arrows stop at the town's edge, and start again in a smaller town" {
   expect tab.is_focused("Lamp A2")
 }
 
+test "each arrow goes the way it points, even when the town is turned upright" {
+  (width, height, lamps) =
+    each((1280, 800, ["C2", "C3", "B3", "B2"]), (390, 844, ["B3", "C3", "C2", "B2"]))
+  tab = open_game()
+  tab.resize(width, height)
+  tab.focus("Lamp B2")
+  for index, key in ["right", "down", "left", "up"] {
+    tab.press(key)
+    expect tab.is_focused("Lamp {lamps[index]}")
+  }
+
+  // These belong to the browser.
+  for key in ["alt+right", "ctrl+right", "meta+right"] { tab.press(key) }
+  expect tab.is_focused("Lamp B2")
+}
+
 test "holding Space switches a lamp just once" {
   tab = open_game()
   tab.focus("Lamp A1")
@@ -45,6 +61,24 @@ test "P pauses and resumes, and R starts over" {
   expect tab.is_enabled("Pause")
   tab.press("r")
   expect count_lit_lamps(tab) == 0
+}
+
+test "P doesn't start the clock before the first tap, or hide the result" {
+  tab = open_game()
+  for _ in 0..2 { tab.press("p") }
+  wait(3s)
+  expect tab.texts(css(".suppers li")) == ["Ada 23s", "Ben 42s"]
+  win_monday(tab)
+  tab.press("p")
+  expect tab.is_visible("2 of 2 suppers were still warm.")
+}
+
+test "L calls the lamplighter, and ? opens the rules" {
+  tab = open_game()
+  tab.press("l")
+  expect tab.has_text(css(".coach"), "This is how the old lamplighter does it.")
+  tab.press("?")
+  expect tab.is_visible(role(:dialog, "The rules"))
 }
 
 test "suppers keep while the rules are being read" {

@@ -62,6 +62,19 @@ test "each lamp stands on the shape of the fuse that it loads, and dies with tha
   expect tab.has_text(css(".coach"), "The square fuse allows only 1 lamp at a time.")
 }
 
+test "two blown fuses each count down by themselves" {
+  tab = open_game("/?day=thursday")
+  tap_lamps(tab, "E2 E3")
+  wait(2s)
+  tap_lamps(tab, "A2 B2 C2")
+  wait(1500ms)
+  expect tab.texts(css(".repair")) == ["4s", "2s"] and tab.count(css(".cable.blown")) == 2
+  wait(2s)
+  expect tab.name_of(css(".fuse.blown")) == "The diamond fuse: blown"
+  wait(2s)
+  expect tab.count(css(".blown, .lamp.dead")) == 0
+}
+
 test "a grand lamp has three lanterns and five rays, and a child's speed shows too" {
   tab = open_game("/?day=sunday")
   tap_lamps(tab, "G1")

@@ -81,7 +81,8 @@ pub fn Grid.new(lamps: [Lamp], limits: [Size]) -> Grid {
 
 // Whether this lamp's circuit can carry one more.
 pub fn Grid.has_room_for(self, lamp: Size) -> Bool {
-  claim result == (count_lit(@lamps, @lamps[lamp].circuit) + 1 <= @fuses[@lamps[lamp].circuit].limit)
+  claim result
+    == (count_lit(@lamps, @lamps[lamp].circuit) + 1 <= @fuses[@lamps[lamp].circuit].limit)
 
   circuit = @lamps[lamp].circuit
   count_lit(@lamps, circuit) < @fuses[circuit].limit

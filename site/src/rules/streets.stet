@@ -54,7 +54,8 @@ pub fn Street.runs_between_corners(self) -> Bool {
 
 pub fn Street.has(self, spot: Spot) -> Bool {
   // A street reaches five paces beyond its middle, on every side.
-  spec paces_off = max(max(@start.x - spot.x, spot.x - @end.x), max(@start.y - spot.y, spot.y - @end.y))
+  spec paces_off =
+    max(max(@start.x - spot.x, spot.x - @end.x), max(@start.y - spot.y, spot.y - @end.y))
   claim result == (paces_off <= 5)
 
   @start.x - half_width <= spot.x <= @end.x + half_width
