@@ -25,6 +25,7 @@ test "a late child still goes in, but her supper doesn't count" {
   expect tab.texts(css(".suppers .urgent b")) == ["Ada"]
   wait(9500ms)
   expect tab.texts(css(".suppers li")) == ["Ada cold", "Ben 19s"]
+  expect tab.count(css(".urgent")) == 0
   win_monday(tab)
   expect tab.is_visible("Everyone is home at last")
   expect tab.is_visible("1 of 2 suppers was still warm.") and tab.count(css(".bowls .warm")) == 1

@@ -80,6 +80,13 @@ test "another town's score isn't counted as the week's" {
   expect tab.texts(css(".day small"))[0] == "2 children"
 }
 
+test "choosing a day from another town goes back to the week's own" {
+  tab = open_game("/?day=monday&town=2")
+  tab.click(css(".today"))
+  tab.click("Tuesday")
+  expect tab.texts(css(".today")) == ["Tuesday"] and tab.address() == "/?day=tuesday&town=1"
+}
+
 test "a broken link opens Monday" {
   tab = open_game(each("/?day=someday&town=x", "/?town=99999999999999999999999", "/?day=&town="))
   expect tab.texts(css(".today")) == ["Monday"]

@@ -62,6 +62,20 @@ test "each lamp stands on the shape of the fuse that it loads, and dies with tha
   expect tab.has_text(css(".coach"), "The square fuse allows only 1 lamp at a time.")
 }
 
+test "a fuse's cable runs to every lamp that shares it, and to no other" {
+  tab = open_game("/?day=tuesday")
+  badge = each("round", "diamond")
+  cable = tab.attribute(css(".cable.{badge}"), "d") else panic("there's no cable")
+  points = cable.replace("L", "M").split('M').list()
+  for column, letter in ["A", "B", "C", "D"] {
+    for row in 0..3 {
+      description = tab.attribute("Lamp {letter}{row + 1}", "aria-description")
+      is_wired = points.has("{column * 160} {row * 160}")
+      expect is_wired == (description == "plain lamp on the {badge} fuse")
+    }
+  }
+}
+
 test "two blown fuses each count down by themselves" {
   tab = open_game("/?day=thursday")
   tap_lamps(tab, "E2 E3")
@@ -127,6 +141,18 @@ test "a parent waits under a countdown, and then the family sits down in a glowi
   wait(2500ms)
   expect tab.texts(css(".sign")) == ["Ada ✓", "Ben 37"] and tab.count(css(".parent")) == 1
   expect tab.name_of(css(".house.warm")) == "Ada's house" and tab.count(css(".diners")) == 1
+  expect tab.attribute(css(".child.coral"), "aria-hidden") == "true"
+  expect tab.attribute(css(".child.sky"), "aria-hidden") == "false"
+}
+
+test "the sky darkens as the evening goes on" {
+  tab = open_game()
+  expect tab.attribute(css(".night"), "opacity") == "0%"
+  tap_lamps(tab, "A1")
+
+  // This is a quarter of the way to nightfall, when the shade is 33%.
+  wait(13s)
+  expect tab.attribute(css(".night"), "opacity") == "8%"
 }
 
 test "the largest town fits the screen, and holds still when play begins" {

@@ -20,3 +20,12 @@ test "the hints get everyone home from any muddle, and blow no fuse" (
 
   expect evening.is_everyone_home()
 }
+
+test "the hints see first to the supper that's nearest to going cold, and last to one that has" {
+  // Ada's way home starts at lamp 1, which is B1, and Ben's at lamp 5, which is C2.
+  (ada_ticks, ben_ticks, lamp) = each((100, 200, 1), (200, 100, 5), (0, 200, 5), (200, 0, 1))
+  var town = generate(:monday, 1)
+  town.time_supper(0, ada_ticks)
+  town.time_supper(1, ben_ticks)
+  expect lamp_to_tap(town, town.dusk()) == some(lamp)
+}
