@@ -128,5 +128,6 @@ pub proof fn nobody_misses_their_door(evening: Evening, child: Child, street: St
   require evening.children.has(child) and evening.streets.has(street)
   claim if are_abreast(street, child.spot, child.door) { child.is_home() }
 
+  // The child is on one of the grid's lines, and only the door's own line comes abreast of it.
   prove child.spot.x % paces_per_block == 0 or child.spot.y % paces_per_block == 0
 }
