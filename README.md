@@ -22,7 +22,8 @@ It's written in Stet, whose pages are experimental. It has been tried only in Ch
 - **A child heads for the brightest visible lamp, and stays put in a tie** or in the dark. They see
   to both ends of their street, and down both streets at a crossing. Distance makes no difference.
   The lamp overhead counts, and so does a tie between two lamps that lie the same way.
-- **A child always goes in on reaching home.** From Thursday on, some are faster than others.
+- **A child always goes in on reaching home.** From Thursday on, there are quick scooters and slow
+  toddlers among them.
 - **A lamp warms up** by one level each half second, to 3, or 5 if it's a grand one. It goes cold as
   soon as it's put out.
 - **A fuse blows exactly when its circuit has more lamps lit than its printed number allows.** A
@@ -30,39 +31,66 @@ It's written in Stet, whose pages are experimental. It has been tried only in Ch
   for five seconds.
 - **The score** counts the children who came in while their supper was warm. The evening ends when
   everyone is in, or ten seconds after the longest supper's time is up.
+- **The best score** of each day is kept, however low, from the week's evenings that you played to
+  the end. A later visit opens on the first day that isn't perfect, or on Sunday if they all are.
+- **A link always opens the same town.**
 
 ## What's proved
 
-These hold for any streets, lamps and children. The claims are in site/src/rules.
+These hold in any town, whatever is tapped, since only a tap or a tick can change an evening. The
+claims are in site/src, in rules/, town/ and best_scores.stet. A second here is 50 ticks.
 
 - Whenever a child who's out is due a pace, and one shining lamp in sight is brighter than all the
   others, they take one pace nearer to it, unless they're already under it. Otherwise they stay put.
-- A child moves at most one pace at a time, and only within a street. Once they're at their door,
-  they never move again and their supper stops cooling.
+  A lamp is in sight if it shares a street with them, which reaches five paces beyond its middle.
+- Nobody can walk past their door. A child moves at most one pace at a time and keeps to the middle
+  of the road, so one who draws level with their door in its street is at it. They then never move
+  again, and their supper stops cooling.
+- Every generated town has the layout that this needs: straight streets from corner to corner,
+  lamps and children at corners, and doors halfway between two.
 - A tap blows its lamp's fuse if and only if the circuit has power and would go over its number.
-  It changes no other fuse, and no other lamp except those of a circuit that it blows.
+  It changes no other fuse, and no other lamp except those of a circuit that it blows. It moves
+  nobody, and takes no time.
 - No circuit ever has more lamps lit than its number, and a blown one has none.
-- Time alone never blows a fuse, switches a lamp or dims one. A lamp that's just been switched on
-  gives no light, and it gains at most one level at a time.
+- An evening starts with its town's streets, children, lamps and fuses, with nothing lit or blown.
+  The streets, each fuse's number, and each lamp's place, kind and circuit never change.
+- Until the evening ends, each tick moves the clock on by one. A lamp starts cold, and gains a level
+  each half second, to 3 or 5. A fuse is mended in five seconds, however many others are blown.
+  Time alone never blows a fuse, switches a lamp or dims one.
+- The evening ends just when everyone is in, or ten seconds after the longest supper's time is up.
 - The score is the number of children who are home with warmth left in their supper, and it never
-  falls as time passes.
+  falls.
+- Recording a score keeps the better of it and that day's best, and changes no other day's. The day
+  to open on is the first that isn't perfect, or else Sunday.
+- Each day has more children than the last, and allows a smaller share of the lamplighter's time.
+
+The proofs stop at the page. They don't say that it taps the lamp you pressed, ticks on time, draws
+what's there or records the right score. Nor do they say that a call ends, or doesn't panic.
 
 ## What's only tested
 
-- The shape of a street, and so just what counts as being in sight, and that children keep to the
-  middle of the road, where the doors are.
-- The timings: walking speeds, warming up, mending a fuse and nightfall.
-- That a generated town is connected and properly wired, and that every supper in it can be had
-  warm. The lamplighter plays each town by the real rules, at under two taps a second, and the
-  suppers are timed from his round. The tests replay his taps in generated towns.
-- That Monday's hints get everyone home from any muddle.
-- All of the page: what it draws, its controls, pausing, saved scores, links and small screens.
-  Tests run the code for the sounds, but nothing checks how they sound.
+- How fast each kind of child walks, and which days have scooters, toddlers and grand lamps.
+- That a generated town is connected and properly wired, with each door on a street, and that every
+  supper in it can be had warm. The lamplighter plays each town by the real rules, at under two taps
+  a second, and the suppers are timed from his round. The tests replay his taps in generated towns.
+- That a link opens the town that it always did. The tests have fingerprints of 63 towns, and open
+  one with a five-digit number on the page.
+- That Monday's hints get everyone home from any muddle, if there's time before nightfall.
+- All of the page: what it draws, its controls, its clock, pausing, links and small screens, which
+  evenings count toward a best score, and saving and loading those scores.
+
+Tests run the code for the sounds, but nothing checks how they sound, or that muting silences them.
+
+## What's checked at run time
+
+A tap has to name a real lamp. The generator panics if a corner has no wire, or a child has nowhere
+to start. Any index or sum that isn't proved safe is checked too. No test has set one of these off.
 
 ## The code
 
 In site/src, rules/ has the rules and town/ generates and solves neighborhoods. Neither has vars or
-views. game.stet holds the state and the clock, picture/ draws the SVG, and panels/ has the rest.
+views, and nor does best_scores.stet, whose scores progress.stet saves. game.stet holds the state
+and the clock, picture/ draws the SVG, and panels/ has the rest.
 
 The page uses Stet's look, icons, dialog, toasts, tooltips and shortcuts. It leaves out
 extra/zoomable, since the player has to see the whole town at once, and two quick taps on a lamp
