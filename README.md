@@ -73,6 +73,7 @@ what's there or records the right score. Nor do they say that a call ends, or do
 - That a generated town is connected and properly wired, with each door on a street, and that every
   supper in it can be had warm. The lamplighter plays each town by the real rules, at under two taps
   a second, and the suppers are timed from his round. The tests replay his taps in generated towns.
+  That was also done once, by hand, for all 630,000 towns that "Somewhere new" can choose.
 - That a link opens the town that it always did. The tests have fingerprints of 63 towns, and open
   one with a five-digit number on the page.
 - That Monday's hints get everyone home from any muddle, if there's time before nightfall.
