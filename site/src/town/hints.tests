@@ -29,3 +29,19 @@ test "the hints see first to the supper that's nearest to going cold, and last t
   town.time_supper(1, ben_ticks)
   expect lamp_to_tap(town, town.dusk()) == some(lamp)
 }
+
+test "a child who has stopped just short of his door is led on to it, and not back" {
+  // Ben comes by C2, which is lamp 5, and lives halfway from there to B2, which is lamp 4.
+  var town = generate(:monday, 1)
+  town.time_supper(1, 1000)
+  var evening = town.dusk()
+  for (lamp, ticks) in [(5, 150), (4, 60)] {
+    _ = evening.tap(lamp)
+    for _ in 0..ticks { evening.tick() }
+    _ = evening.tap(lamp)
+  }
+
+  ben = evening.children[1]
+  expect ben.spot.distance_to(ben.door) == 2
+  expect lamp_to_tap(town, evening) == some(4)
+}
