@@ -1,3 +1,5 @@
+import ../rules/children { Child }
+import ../rules/streets { Spot }
 import ./town { generate }
 
 test "the hints get everyone home from any muddle, and blow no fuse" (
@@ -44,4 +46,41 @@ test "a child who has stopped just short of his door is led on to it, and not ba
   ben = evening.children[1]
   expect ben.spot.distance_to(ben.door) == 2
   expect lamp_to_tap(town, evening) == some(4)
+}
+
+// Whether this lamp alone would bring the child in, by the paces that they'd really take.
+fn brings_home(town: Town, child: Child, lamp: Size) -> Bool {
+  goal = town.lamps[lamp].spot
+  var spot = child.spot
+  while spot != goal and spot != child.door and are_in_sight(town.streets, spot, goal) {
+    spot = spot.step_toward(goal)
+  }
+
+  spot == child.door
+}
+
+fn every_pace(town: Town) -> List<Spot> {
+  var spots = List<Spot>()
+  for street in town.streets {
+    for x in street.start.x..=street.end.x {
+      for y in street.start.y..=street.end.y { spots.push(Spot { x, y }) }
+    }
+  }
+
+  spots
+}
+
+test "wherever a child stops, if one lamp would bring them in, so does the hinted one" (
+  number: u16,
+) {
+  town = generate(:monday, number)
+  for spot in every_pace(town) {
+    child = Child { ..town.children[0], spot, supper_ticks: 1 }
+    if child.is_home() { continue }
+    evening = Evening(town.streets, town.dusk().grid, [child])
+    hinted = lamp_to_tap(town, evening) else panic("there's no hint")
+    for lamp in 0..town.lamps.size {
+      if brings_home(town, child, lamp) { expect brings_home(town, child, hinted) }
+    }
+  }
 }
