@@ -22,10 +22,15 @@ pub fn WayHome.new(town: Town, door: Spot) -> WayHome {
   }
 }
 
+// A door that's behind the child isn't on the way, however near it is.
+fn passes(from: Spot, goal: Spot, door: Spot) -> Bool {
+  Street.between(from, goal).has_in_middle(door)
+}
+
 fn WayHome.distance_by(self, town: Town, from: Spot, lamp: Size) -> Int {
   goal = town.lamps[lamp].spot
   if goal == from or not are_in_sight(town.streets, from, goal) { return out_of_reach }
-  if Street.between(from, goal).has(@door) { return from.distance_to(@door) }
+  if passes(from, goal, @door) { return from.distance_to(@door) }
   min(from.distance_to(goal) + paces_per_change + @distances[lamp], out_of_reach)
 }
 
@@ -45,7 +50,7 @@ fn beckon(town: Town, edit children: List<Child>, lamp: Size) -> Move {
   var move = Move { lamp }
   for edit child in children {
     if child.is_home() or not are_in_sight(town.streets, child.spot, goal) { continue }
-    stop = if Street.between(child.spot, goal).has(child.door) { child.door } else { goal }
+    stop = if passes(child.spot, goal, child.door) { child.door } else { goal }
     move.walks.push(Street.between(child.spot, stop))
     move.ticks = max(move.ticks, child.spot.distance_to(stop) * child.gait.ticks_per_pace)
     child.spot = stop
