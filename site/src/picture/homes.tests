@@ -1,6 +1,8 @@
 // Monday's town is mapped in scene.tests.
 import test_tabs { BoundingBox, css, wait }
 import ../playing { open_game, tap_lamps }
+import ../town/town { generate }
+import ../town/week { Day, home_town }
 
 with test_tabs
 
@@ -22,4 +24,30 @@ test "a child who's still out hasn't yet reached the middle of his garden path" 
   (ben_x, _) = middle(tab.bounding_box(css(".sky .shadow")))
   (path_x, _) = middle(tab.bounding_box(css(".sky .garden-path")))
   expect ben_x > path_x
+}
+
+test "every garden path crosses the road just where its child goes in, whichever way up it is" {
+  set_time_limit(120s)
+  (width, height, is_upright) = each((1280, 800, false), (820, 1180, true))
+  day = each(Day.monday, Day.sunday)
+  tab = open_game("/?day={day.name}")
+  tab.resize(width, height)
+
+  // The screen's scale is read from two lamps, whose targets are centered 24 units above the road.
+  (west, north) = middle(tab.bounding_box(css("#lamp-0 .target")))
+  (east, south) = middle(tab.bounding_box(css("#lamp-1 .target")))
+  unit = (east - west + south - north) / F64(block)
+
+  paths = tab.bounding_boxes(css(".garden-path"))
+  for index, child in generate(day, home_town).children {
+    door = Frame { day, is_upright }.point(child.door)
+    (door_x, door_y) = (west + F64(door.x) * unit, north + F64(door.y + 24) * unit)
+    path = paths[index]
+    (path_x, path_y) = middle(path)
+    if path.height > path.width {
+      expect (path_x - door_x).abs() < unit and path.y < door_y < path.y + path.height
+    } else {
+      expect (path_y - door_y).abs() < unit and path.x < door_x < path.x + path.width
+    }
+  }
 }
