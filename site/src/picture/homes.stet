@@ -4,7 +4,8 @@ import ../rules/ticks { seconds_in }
 import ../town/families { Family }
 import ./frame { Frame, block }
 
-// A house's front door is at its origin. It stands north of its street, or else west of it.
+// A house's front door is at its origin. It stands north of its street, or else west of it. Its
+// garden path has to cross the road at the very spot where the child goes in.
 pub view Home(child: Child, family: Family, frame: Frame) {
   live gate = frame.point(child.door)
   live is_north = @gate.y % block == 0
@@ -18,11 +19,11 @@ pub view Home(child: Child, family: Family, frame: Frame) {
     role="img"
     aria-label="{family.child}'s house"
   >
-    <path class="garden-path" d={if @is_north { "M10 -30V20" } else { "M-31 -2H23" }}/>
-    <g transform={if @is_north { "translate(10 -31)" } else { "translate(-48 9)" }}>
+    <path class="garden-path" d={if @is_north { "M0 -30V20" } else { "M-31 0H23" }}/>
+    <g transform={if @is_north { "translate(4 -31)" } else { "translate(-48 9)" }}>
       <Building/>
       if child.is_home() { <Table is_warm={child.had_warm_supper()}/> } else { <Parent/> }
-      <g transform="translate({if @is_north { "-12 -88" } else { "-32 29" }})">
+      <g transform="translate({if @is_north { "-6 -88" } else { "-32 29" }})">
         <Sign child={child} family={family}/>
       </g>
       if not child.is_home() { <Call family={family}/> }
