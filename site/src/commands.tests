@@ -63,6 +63,16 @@ test "P pauses and resumes, and R starts over" {
   expect count_lit_lamps(tab) == 0
 }
 
+test "the game stays paused if P is held a little too long" {
+  tab = open_game()
+  tap_lamps(tab, "A1")
+  tab.key_down("p")
+  tab.key_repeat("p")
+  tab.key_up("p")
+  wait(60s)
+  expect tab.texts(css(".suppers li")) == ["Ada 23s", "Ben 42s"]
+}
+
 test "P doesn't start the clock before the first tap, or hide the result" {
   tab = open_game()
   for _ in 0..2 { tab.press("p") }
