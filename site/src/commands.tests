@@ -73,6 +73,24 @@ test "the game stays paused if P is held a little too long" {
   expect tab.texts(css(".suppers li")) == ["Ada 23s", "Ben 42s"]
 }
 
+// What the page shows after a key is held down in the middle of an evening.
+fn screen_after_holding(key: Str, repeats: Int) -> Text {
+  tab = open_game()
+  tap_lamps(tab, "A1")
+  tab.key_down(key)
+  wait(1400ms)
+  for _ in 0..repeats { tab.key_repeat(key) }
+  tab.key_up(key)
+  wait(1s)
+  tab.screen()
+}
+
+test "holding any key but an arrow does just what pressing it once does" {
+  keys: List<Text> = all.map(command => Text(command.keys)) + ["space", "enter"]
+  key = keys[each(0..keys.size)]
+  expect screen_after_holding(key, 1) == screen_after_holding(key, 0)
+}
+
 test "P doesn't start the clock before the first tap, or hide the result" {
   tab = open_game()
   for _ in 0..2 { tab.press("p") }
