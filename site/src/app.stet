@@ -18,7 +18,9 @@ view Page() {
     class="game dark"
     on.keydown={
       scene.follow_arrow(event)
-      if @listener.press(event, commands.all) is some(command) { commands.run(command) }
+      if @listener.press(event, commands.all) is some(command) and not event.repeat {
+        commands.run(command)
+      }
     }
   >
     <TopBar/>
