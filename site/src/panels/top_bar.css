@@ -1,7 +1,14 @@
 header { z-index: 1; display: flex; align-items: center; gap: 6px 16px; padding: 12px 20px }
 
+/* If there's too little room, it's the title that gives way. */
+header > :not(h1) { flex: none }
+
 h1 {
   margin: 0;
+  padding-right: 2px;
+  min-width: 0;
+  overflow-x: clip;
+  text-overflow: ellipsis;
   font: italic 600 1.75rem/1.2 var(--font-heading);
   text-shadow: 0 1px 10px #1d1b4b;
   white-space: nowrap;
@@ -32,8 +39,15 @@ button:hover:enabled { background: #2f2f62 }
   h1 { font-size: 1.25rem }
 }
 
+/* A small phone on its side has no height for a second row, so the title takes two lines. */
+@media (min-width: 561px) and (max-width: 660px) and (orientation: landscape) {
+  h1 { font-size: 0.9rem; white-space: normal }
+  .score { padding: 0 12px }
+  .tools { gap: 3px }
+}
+
 /* On a phone, the title and the score have one row, and the buttons another. */
-@media (max-width: 700px) and (orientation: portrait) {
+@media (max-width: 700px) and (orientation: portrait), (max-width: 560px) {
   header { display: grid; grid-template: "title title score" "today tools tools" / auto 1fr auto }
   h1 { grid-area: title }
   .score { grid-area: score; height: 30px; padding: 0 12px }
@@ -45,4 +59,9 @@ button:hover:enabled { background: #2f2f62 }
   button { height: 36px; min-height: 0 }
   .tools button { width: 36px; min-width: 0 }
   .today small { display: none }
+}
+
+@media (max-width: 359px) {
+  .today { padding: 0 10px }
+  .today :global(svg) { display: none }
 }
