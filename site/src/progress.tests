@@ -68,6 +68,12 @@ test "a visit opens on the first day that isn't perfect, or on Sunday if they al
   expect tab.texts(css(".today")) == ["Wednesday"]
 }
 
+test "a link with a town but no day opens the same town after Monday is won" {
+  tab = come_back_with(`{"monday":2}`)
+  tab.visit("/?town=42")
+  expect tab.texts(css(".today")) == ["Monday no. 42"]
+}
+
 test "the game can be won when its saved scores can't be read, and it then saves new ones" {
   tab = come_back_with(`"nonsense"`)
   win_monday(tab)
