@@ -74,6 +74,18 @@ test "a link with a town but no day opens the same town after Monday is won" {
   expect tab.texts(css(".today")) == ["Monday no. 42"]
 }
 
+test "any link that names a day or a town opens it whatever has been won" {
+  set_time_limit(120s)
+  query = each("town=1", "day=&town=-7", "day=Friday&town=70001", "day=friday", "day=monday&town=x")
+  newcomer = open_game("/?{query}")
+  first_seen = newcomer.screen()
+
+  days_won = Day.all[..each(1, 4, 7)]
+  tab = come_back_with("\{{days_won.map(day => "\"{day.name}\":{day.children}").join(",")}}")
+  tab.visit("/?{query}")
+  expect tab.screen() == first_seen
+}
+
 test "the game can be won when its saved scores can't be read, and it then saves new ones" {
   tab = come_back_with(`"nonsense"`)
   win_monday(tab)
