@@ -16,10 +16,13 @@ pub var phase = Phase.planning
 // While this is true, the lamplighter works the lamps and the player can only watch.
 pub var is_watching = false
 
-// A link can name a town, as in "?day=friday&town=42".
+// A link can name a town, as in "?day=friday&town=42". It has to open the same one for everybody,
+// so the player's progress counts only if there's neither a day nor a number.
 fn first_puzzle() -> Puzzle {
-  day = Day.from_name(router.query("day") else "") else progress.day_to_play()
-  Puzzle(day, (router.query("town") else "").to_int() else home_town)
+  day = Day.from_name(router.query("day") else "")
+  number = (router.query("town") else "").to_int()
+  if day is none and number is none { return Puzzle(progress.day_to_play(), home_town) }
+  Puzzle(day else :monday, number else home_town)
 }
 
 pub fn visit(day: Day, number: Int) {
