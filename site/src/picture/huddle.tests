@@ -1,4 +1,6 @@
 import ../rules/streets { Spot }
+import ../town/lamplighter { Puzzle }
+import ./frame { Frame }
 
 // Everyone lives at 20.
 fn places(xs: [Int]) -> List<Point> {
@@ -15,4 +17,32 @@ test "a pair stand side by side, and nobody makes room for a child who has gone 
 test "no two of a crowd are drawn in the same place" {
   size = each(1..=8)
   expect Set.of(places(List.filled(size, 40))).size == size
+}
+
+// A coat is 22 units wide, and a head 15 high. So this means that half of one child is covered.
+fn is_anyone_hidden(children: [Child], frame: Frame) -> Bool {
+  var drawn = List<Point>()
+  for index, child in children {
+    if child.is_home() { continue }
+    place = place_in_huddle(children, index)
+    at = frame.point(child.spot).moved(place.x, place.y)
+    if drawn.any(other => (other.x - at.x).abs() <= 11 and (other.y - at.y).abs() <= 15) {
+      return true
+    }
+
+    drawn.push(at)
+  }
+
+  false
+}
+
+test "nobody is hidden when Thursday's children stop a few paces apart" {
+  var evening = Puzzle(:thursday, 1).town.dusk()
+  for (lamp, ticks) in [(10, 170), (15, 60), (16, 115), (19, 105), (11, 130)] {
+    _ = evening.tap(lamp)
+    for _ in 0..ticks { evening.tick() }
+    _ = evening.tap(lamp)
+  }
+
+  expect not is_anyone_hidden(evening.children, Frame { day: :thursday })
 }
