@@ -46,3 +46,25 @@ test "nobody is hidden when Thursday's children stop a few paces apart" {
 
   expect not is_anyone_hidden(evening.children, Frame { day: :thursday })
 }
+
+// Each child has stopped near one crossing, on the street that runs east or the one that runs
+// south.
+type Paces = Int where -12 <= it <= 12
+type Stops = List<(Bool, Paces)> where it.size <= 8
+
+test "however children stop around a crossing, each can be seen, near where they are" (
+  stops: Stops,
+  is_upright: Bool,
+) {
+  children = stops.map(((is_east, paces)) => Child {
+    spot: if is_east { Spot { x: 40 + paces, y: 40 } } else { Spot { x: 40, y: 40 + paces } },
+    door: Spot { x: 20, y: 0 },
+    supper_ticks: 1,
+  })
+
+  expect not is_anyone_hidden(children, Frame { day: :sunday, is_upright })
+  for index in 0..children.size {
+    place = place_in_huddle(children, index)
+    expect place.x.abs() <= 48 and place.y.abs() <= 20
+  }
+}
