@@ -1,12 +1,49 @@
 // Children who are at the same place spread out, so that every one of them can be seen.
 import ../rules/children { Child }
-import ./frame { Point }
+import ./frame { Frame, Point }
 
 const elbow_room = 4
 const most_abreast = 4
 
-// How far from their spot a child is drawn. One who's alone stands right on it.
-pub fn place_in_huddle(children: [Child], index: Size) -> Point {
+// How far from their spot each child is drawn. Children who stand a few paces apart can be spread
+// onto each other, and then the later one takes the nearest place that's free.
+pub fn spread_out(children: [Child], frame: Frame) -> List<Point> {
+  var places = List<Point>(), taken = List<Point>()
+  for index, child in children {
+    var place = place_in_huddle(children, index)
+    if not child.is_home() {
+      at = frame.point(child.spot)
+      place = nearest_free(place, taken.map(other => other.moved(-at.x, -at.y)))
+      taken.push(at.moved(place.x, place.y))
+    }
+
+    places.push(place)
+  }
+
+  places
+}
+
+fn is_free(place: Point, taken: [Point]) -> Bool {
+  taken.all(other => (other.x - place.x).abs() >= 16 or (other.y - place.y).abs() >= 20)
+}
+
+// Eight of these places are so far apart that nobody can stand in the way of two. A town has at
+// most eight children, so there's always one left.
+fn nearest_free(wanted: Point, taken: [Point]) -> Point {
+  if is_free(wanted, taken) { return wanted }
+  var free = List<Point>()
+  for y in -20..=20 by 4 {
+    for x in -48..=48 by 4 {
+      if is_free(Point { x, y }, taken) { free.push(Point { x, y }) }
+    }
+  }
+
+  free.min_by(place => (place.x - wanted.x).abs() + (place.y - wanted.y).abs())
+    else panic("there are too many children to draw")
+}
+
+// A child who's alone stands right on their spot.
+fn place_in_huddle(children: [Child], index: Size) -> Point {
   spot = children[index].spot
   is_near = children.map(it => not it.is_home() and it.spot.distance_to(spot) <= elbow_room)
   rank = is_near[..index].count(it => it)

@@ -1,12 +1,11 @@
 import ../rules/streets { Spot }
 import ../town/lamplighter { Puzzle }
-import ./frame { Frame }
 
 // Everyone lives at 20.
 fn places(xs: [Int]) -> List<Point> {
   children =
     xs.map(x => Child { spot: Spot { x, y: 0 }, door: Spot { x: 20, y: 0 }, supper_ticks: 1 })
-  List.filled_by(children.size, index => place_in_huddle(children, index))
+  spread_out(children, Frame { day: :sunday })
 }
 
 test "a pair stand side by side, and nobody makes room for a child who has gone in" {
@@ -22,9 +21,9 @@ test "no two of a crowd are drawn in the same place" {
 // A coat is 22 units wide, and a head 15 high. So this means that half of one child is covered.
 fn is_anyone_hidden(children: [Child], frame: Frame) -> Bool {
   var drawn = List<Point>()
-  for index, child in children {
+  for index, place in spread_out(children, frame) {
+    child = children[index]
     if child.is_home() { continue }
-    place = place_in_huddle(children, index)
     at = frame.point(child.spot).moved(place.x, place.y)
     if drawn.any(other => (other.x - at.x).abs() <= 11 and (other.y - at.y).abs() <= 15) {
       return true
@@ -62,9 +61,7 @@ test "however children stop around a crossing, each can be seen, near where they
     supper_ticks: 1,
   })
 
-  expect not is_anyone_hidden(children, Frame { day: :sunday, is_upright })
-  for index in 0..children.size {
-    place = place_in_huddle(children, index)
-    expect place.x.abs() <= 48 and place.y.abs() <= 20
-  }
+  frame = Frame { day: :sunday, is_upright }
+  expect not is_anyone_hidden(children, frame)
+  for place in spread_out(children, frame) { expect place.x.abs() <= 48 and place.y.abs() <= 20 }
 }

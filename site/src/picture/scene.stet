@@ -8,7 +8,7 @@ import ./backdrop { Backdrop }
 import ./circuits { Badge, Cables, FuseBox }
 import ./frame { Frame }
 import ./homes { Home }
-import ./huddle { place_in_huddle }
+import ./huddle { spread_out }
 import ./lamps { Lamplight, Streetlamp }
 import ./walkers { Walker }
 
@@ -102,12 +102,14 @@ view Lamps() {
 }
 
 view Walkers() {
+  live places = spread_out(game.evening.children, @frame)
+
   for index, child in game.evening.children key index {
     <Walker
       child={child}
       family={Family.all[index]}
       activity={game.evening.activity_of(child)}
-      place={place_in_huddle(game.evening.children, index)}
+      place={@places[index]}
       frame={@frame}
     />
   }
