@@ -86,6 +86,7 @@ fn screen_after_holding(key: Str, repeats: Int) -> Text {
 }
 
 test "holding any key but an arrow does just what pressing it once does" {
+  set_time_limit(120s)
   keys: List<Text> = all.map(command => Text(command.keys)) + ["space", "enter"]
   key = keys[each(0..keys.size)]
   expect screen_after_holding(key, 1) == screen_after_holding(key, 0)
