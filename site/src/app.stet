@@ -10,6 +10,9 @@ import ./panels/suppers { Suppers }
 import ./panels/top_bar { TopBar }
 import ./panels/week_picker { WeekPicker }
 import ./picture/scene { Scene }
+import ./sound { Speaker, WebAudio }
+
+with Speaker = WebAudio {}
 
 view Page() {
   var listener = shortcuts.Listener()

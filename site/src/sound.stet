@@ -28,9 +28,23 @@ pub fn play_homecoming(is_warm: Bool) {
   if is_warm { play([523.25, 659.25, 783.99, 1046.5], 1.2) } else { play([329.63, 261.63], 0.7) }
 }
 
-// Each note dies away over `seconds`, and starts `gap` seconds after the one before.
 fn play(pitches: [F64], seconds: F64, gap: F64 = 0.11) {
-  if @is_muted { return }
+  if not @is_muted { Speaker.pluck(pitches, seconds, gap) }
+}
+
+// Every sound goes through here, so that a test can listen.
+pub port Speaker {
+  // Each note dies away over `seconds`, and starts `gap` seconds after the one before.
+  pluck(pitches: [F64], seconds: F64, gap: F64)
+}
+
+pub data WebAudio {}
+
+pub WebAudio is Speaker {
+  fn pluck(self, pitches: [F64], seconds: F64, gap: F64) { schedule(pitches, seconds, gap) }
+}
+
+fn schedule(pitches: [F64], seconds: F64, gap: F64) {
   if @audio is none and window.supports("AudioContext") { @audio = AudioContext() }
   context = @audio else return
   for index, pitch in pitches {

@@ -1,0 +1,37 @@
+import test_tabs { open_tab, wait }
+import ./playing { tap_lamps, win_monday }
+
+data QuietSpeaker {}
+
+QuietSpeaker is Speaker {
+  fn pluck(self, _pitches: [F64], _seconds: F64, _gap: F64) {}
+}
+
+with test_tabs, Speaker = QuietSpeaker {}
+
+test "each tap and each homecoming is heard, unless the game is muted" {
+  tab = open_tab("/")
+  tab.set_frame_rate(10)
+  is_silenced = each(false, true)
+  if is_silenced { tab.click("Mute") }
+
+  // These blow the fuse and try a dead lamp. Winning takes seven more taps.
+  tap_lamps(tab, "A1 A2 A3 B3 A1")
+  wait(6s)
+  win_monday(tab)
+  expect Speaker.pluck.calls.size == if is_silenced { 0 } else { 5 + 7 + 2 }
+}
+
+test "muting midway silences the lamplighter too, until it's undone" {
+  tab = open_tab("/")
+  tab.set_frame_rate(10)
+  tap_lamps(tab, "A1")
+  tab.press("m")
+  tab.press("l")
+  wait(20s)
+  expect tab.is_visible("That's the lamplighter's way") and Speaker.pluck.calls.size == 1
+  tab.click("Your turn")
+  tab.click("Unmute")
+  tap_lamps(tab, "A1")
+  expect Speaker.pluck.calls.size == 2
+}
