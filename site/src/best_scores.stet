@@ -1,13 +1,11 @@
 // The rules for the week's best scores. They're kept by the day's name.
 import ./town/week { Day }
 
-pub fn keep_best(edit scores: Map<Text, Int>, day: Day, score: Int) {
+pub fn keep_best(edit scores: Map<Text, Int>, day: Day, score: Size) {
   // Any first score is kept, however poor, and then only a better one.
-  claim if score >= 0 {
-    match (old scores).get(day.name) {
-      none => scores.get(day.name) == score
-      some(best) => scores.get(day.name) == (if score > best { score } else { best })
-    }
+  claim match (old scores).get(day.name) {
+    none => scores.get(day.name) == score
+    some(best) => scores.get(day.name) == (if score > best { score } else { best })
   }
 
   // No best score is ever lost or lowered, and no other day's is touched.

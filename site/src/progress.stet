@@ -12,7 +12,7 @@ live saved = storage.slot("progress", Progress {})
 
 pub fn best_score(day: Day) -> Int? { @saved.value.best_scores.get(day.name) }
 
-pub fn record(day: Day, score: Int) {
+pub fn record(day: Day, score: Size) {
   @saved.change(it => keep_best(edit it.best_scores, day, score))
 }
 

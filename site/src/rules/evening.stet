@@ -1,7 +1,7 @@
 // One evening's play, from the first tap until everyone is in or night has fallen.
 import ./children { Child, look, outshines_all }
 import ./power { Grid, Outcome, is_one_tick_later }
-import ./streets { Street, are_abreast, is_mid_road, paces_per_block }
+import ./streets { Street, are_abreast, are_in_sight, is_mid_road, paces_per_block }
 import ./ticks { ticks_per_second }
 
 // After the last supper has gone cold, there's this long to bring in the stragglers.
@@ -65,6 +65,17 @@ pub fn Evening.activity_of(self, child: Child) -> Activity {
 
   claim (result == :walking) == (is_beckoned and not child.is_home())
   claim (result == :home) == child.is_home()
+
+  // They're shown torn just when they can see lamps shining, and none is the brightest.
+  spec sees_light = any lamp in @grid.lamps {
+    lamp.brightness() > 0 and are_in_sight(@streets, child.spot, lamp.spot)
+  }
+
+  spec has_favorite = any index in 0..@grid.lamps.size {
+    outshines_all(@streets, @grid.lamps, index, child.spot)
+  }
+
+  claim (result == :torn) == (sees_light and not has_favorite and not child.is_home())
 
   if child.is_home() { return :home }
   match look(@streets, @grid.lamps, child.spot) {

@@ -5,7 +5,12 @@ type Coordinate = Int where -1_000_000 <= it <= 1_000_000
 
 pub data Spot { x: Coordinate, y: Coordinate }
 
-pub fn Spot.distance_to(self, other: Spot) -> Int { (@x - other.x).abs() + (@y - other.y).abs() }
+pub fn Spot.distance_to(self, other: Spot) -> Int {
+  // Every pace counts for one, whichever way it goes. The claims about walking rest on this.
+  claim result == max(@x, other.x) - min(@x, other.x) + max(@y, other.y) - min(@y, other.y)
+
+  (@x - other.x).abs() + (@y - other.y).abs()
+}
 
 pub const paces_per_block = 40
 
