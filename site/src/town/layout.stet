@@ -66,6 +66,13 @@ pub fn join_blocks(blocks: [Street]) -> List<Street> {
   proved require every block in blocks { is_block(block) }
   claim every street in result { street.runs_between_corners() }
 
+  // No block is left out, so a door that's on one is on a street.
+  claim every block in blocks {
+    any street in result {
+      street.has_in_middle(block.start) and street.has_in_middle(block.end)
+    }
+  }
+
   var joined = List<Street>()
   for block in blocks {
     if joined.find_where(street => runs_into(street, block)) is some(index) {

@@ -27,6 +27,9 @@ pub type Town {
   claim every street in @streets { street.runs_between_corners() }
   claim every lamp in @lamps { lamp.spot.is_corner() and lamp.circuit < @circuits.size }
   claim every child in @children { child.spot.is_corner() and child.door.is_mid_block() }
+  claim every child in @children {
+    any street in @streets { street.has_in_middle(child.door) }
+  }
 
 pub fn Town.time_supper(edit self, child: Size, ticks: Size) {
   @children[child].supper_ticks = ticks
@@ -114,6 +117,9 @@ fn put_up_lamps(day: Day, corners: [Spot], circuits: [Circuit], edit rng: Rng) -
 fn choose_doors(day: Day, blocks: [Street], circuits: [Circuit], edit rng: Rng) -> List<Spot> {
   proved require every block in blocks { layout.is_block(block) }
   claim every door in result { door.is_mid_block() }
+  claim every door in result {
+    any block in blocks { block.has_in_middle(door) }
+  }
 
   var doors = List<Spot>(), taken = circuits.map(circuit => circuit.box)
   for block in rng.sample(blocks, blocks.size) {
