@@ -23,14 +23,26 @@ pub fn Puzzle.new(day: Day, number: Int) -> Puzzle {
   for index in 0..town.children.size { town.time_supper(index, longest_round) }
   var evening = town.dusk()
   solution = walk_round(edit evening, routes.plan(town))
+  if evening.score() != day.children { panic("the lamplighter couldn't bring everyone home") }
 
   for index, child in evening.children {
-    ticks_taken = longest_round - child.supper_ticks
-    seconds = seconds_in(ticks_taken * day.patience / 100) + spare_seconds
-    town.time_supper(index, seconds * ticks_per_second)
+    town.time_supper(index, time_allowed(day, longest_round - child.supper_ticks))
   }
 
   Puzzle { town, solution }
+}
+
+// How long a supper stays warm, if the lamplighter took this many ticks to bring its child home.
+fn time_allowed(day: Day, ticks_taken: Size) -> Size {
+  // It's the day's share of his time and eight seconds more, rounded up to a whole second.
+  spec spare_ticks = result - ticks_taken * day.patience / 100
+  claim 8 * ticks_per_second <= spare_ticks < 9 * ticks_per_second
+  claim result % ticks_per_second == 0
+
+  // So no supper goes cold before he has brought its child home.
+  claim result > ticks_taken
+
+  (seconds_in(ticks_taken * day.patience / 100) + spare_seconds) * ticks_per_second
 }
 
 // Plays the moves, several at a time where they don't get in each other's way.

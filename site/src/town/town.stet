@@ -23,6 +23,8 @@ pub type Town {
   pub readonly lamps: List<Lamp>,
   pub readonly children: List<Child>,
 }
+  // A perfect score is the day's number of children, so a town can't have fewer.
+  claim @children.size == @day.children
   // The rules rely on this layout to keep a child from missing their door.
   claim every street in @streets { street.runs_between_corners() }
   claim every lamp in @lamps { lamp.spot.is_corner() and lamp.circuit < @circuits.size }
@@ -32,6 +34,12 @@ pub type Town {
   }
 
 pub fn Town.time_supper(edit self, child: Size, ticks: Size) {
+  claim identical(self, Town { ..old self, children: @children })
+  claim every index, before in old @children {
+    @children[index]
+      == if index == child { Child { ..before, supper_ticks: ticks } } else { before }
+  }
+
   @children[child].supper_ticks = ticks
 }
 
@@ -116,6 +124,7 @@ fn put_up_lamps(day: Day, corners: [Spot], circuits: [Circuit], edit rng: Rng) -
 // which it can't share with another house or a fuse box.
 fn choose_doors(day: Day, blocks: [Street], circuits: [Circuit], edit rng: Rng) -> List<Spot> {
   proved require every block in blocks { layout.is_block(block) }
+  claim result.size == day.children
   claim every door in result { door.is_mid_block() }
   claim every door in result {
     any block in blocks { block.has_in_middle(door) }
@@ -128,6 +137,7 @@ fn choose_doors(day: Day, blocks: [Street], circuits: [Circuit], edit rng: Rng) 
     doors.push(Spot { x: (block.start.x + block.end.x) / 2, y: (block.start.y + block.end.y) / 2 })
   }
 
+  if doors.size != day.children { panic("the town has too few plots") }
   doors
 }
 

@@ -15,7 +15,7 @@ pub table Day | columns: Size | rows: Size | children: Size | grand_lamps: Size 
   sunday      | 7             | 4          | 8              | 5                 | 110
 }
 
-// No supper goes cold sooner than the lamplighter can bring its child home.
+// No day allows less than the whole of the lamplighter's time.
 claim every day: Day { day.patience >= 100 }
 
 // The number that's printed on each circuit's fuse.
