@@ -22,8 +22,8 @@ It's written in Stet, whose pages are experimental. It has been tried only in Ch
 - **A child heads for the brightest visible lamp, and stays put in a tie** or in the dark. They see
   to both ends of their street, and down both streets at a crossing. Distance makes no difference.
   The lamp overhead counts, and so does a tie between two lamps that lie the same way.
-- **A child always goes in on reaching home.** From Thursday on, there are quick scooters and slow
-  toddlers among them.
+- **A child always goes in on reaching home,** which is the middle of their garden path. From
+  Thursday on, there are quick scooters and slow toddlers among them.
 - **A lamp warms up** by one level each half second, to 3, or 5 if it's a grand one. It goes cold as
   soon as it's put out.
 - **A fuse blows exactly when its circuit has more lamps lit than its printed number allows.** A
@@ -33,7 +33,8 @@ It's written in Stet, whose pages are experimental. It has been tried only in Ch
   everyone is in, or ten seconds after the longest supper's time is up.
 - **The best score** of each day is kept, however low, from the week's evenings that you played to
   the end. A later visit opens on the first day that isn't perfect, or on Sunday if they all are.
-- **A link always opens the same town.**
+- **A link always opens the same town,** with the same suppers. One that has a town's number but no
+  day opens its Monday.
 
 ## What's proved
 
@@ -43,11 +44,12 @@ claims are in site/src, in rules/, town/ and best_scores.stet. A second here is 
 - Whenever a child who's out is due a pace, and one shining lamp in sight is brighter than all the
   others, they take one pace nearer to it, unless they're already under it. Otherwise they stay put.
   A lamp is in sight if it shares a street with them, which reaches five paces beyond its middle.
+  They count as torn just when they can see lamps shining, and none is the brightest.
 - Nobody can walk past their door. A child moves at most one pace at a time and keeps to the middle
   of the road, so one who draws level with their door in its street is at it. They then never move
   again, and their supper stops cooling.
 - Every generated town has the layout that this needs: straight streets from corner to corner,
-  lamps and children at corners, and doors halfway between two.
+  lamps and children at corners, and each door on a street, halfway between two.
 - A tap blows its lamp's fuse if and only if the circuit has power and would go over its number.
   It changes no other fuse, and no other lamp except those of a circuit that it blows. It moves
   nobody, and takes no time.
@@ -63,6 +65,8 @@ claims are in site/src, in rules/, town/ and best_scores.stet. A second here is 
 - Recording a score keeps the better of it and that day's best, and changes no other day's. The day
   to open on is the first that isn't perfect, or else Sunday.
 - Each day has more children than the last, and allows a smaller share of the lamplighter's time.
+  The time worked out for a supper is that share and eight seconds more, rounded up, which is always
+  longer than he took. That each child is given the right one is only tested.
 
 The proofs stop at the page. They don't say that it taps the lamp you pressed, ticks on time, draws
 what's there or records the right score. Nor do they say that a call ends, or doesn't panic.
@@ -70,22 +74,27 @@ what's there or records the right score. Nor do they say that a call ends, or do
 ## What's only tested
 
 - How fast each kind of child walks, and which days have scooters, toddlers and grand lamps.
-- That a generated town is connected and properly wired, with each door on a street, and that every
-  supper in it can be had warm. The lamplighter plays each town by the real rules, at under two taps
-  a second, and the suppers are timed from his round. The tests replay his taps in generated towns.
-  That was also done once, by hand, for all 630,000 towns that "Somewhere new" can choose.
-- That a link opens the town that it always did. The tests have fingerprints of 63 towns, and open
-  one with a five-digit number on the page.
-- That Monday's hints get everyone home from any muddle, if there's time before nightfall.
-- All of the page: what it draws, its controls, its clock, pausing, links and small screens, which
-  evenings count toward a best score, and saving and loading those scores.
-
-Tests run the code for the sounds, but nothing checks how they sound, or that muting silences them.
+- That a generated town is connected and properly wired, and that every supper in it can be had
+  warm. The lamplighter plays each town by the real rules, at under two taps a second, and the
+  suppers are timed from his round. The tests replay his taps in generated towns. That was also done
+  once, by hand, for all 630,000 towns that "Somewhere new" can choose.
+- That a link opens the town that it always did, whatever the player has won. The tests have
+  fingerprints and total supper times for 63 towns, and open a five-digit one on the page.
+- That Monday's hints get everyone home from any muddle, if there's time before nightfall, and that
+  where one lamp would bring a child in, the hinted one does.
+- That children in a crowd don't hide each other. To that end they're drawn up to twelve paces from
+  where they stand.
+- All of the page: what it draws, its controls, its clock, pausing, links and screens from 320
+  pixels wide, which evenings count toward a best score, and saving and loading those scores.
+- That taps and homecomings make a sound, and that none starts while the game is muted. Nothing
+  checks how they sound.
 
 ## What's checked at run time
 
-A tap has to name a real lamp. The generator panics if a corner has no wire, or a child has nowhere
-to start. Any index or sum that isn't proved safe is checked too. No test has set one of these off.
+Each town is checked as it's made, and the game panics if a corner has no wire, a child has nowhere
+to start, there are fewer houses than the day has children, or the lamplighter can't bring everyone
+home. A tap has to name a real lamp, and a child in a crowd has to have a place to be drawn. Any
+index or sum that isn't proved safe is checked too. No test has set one of these off.
 
 ## The code
 
