@@ -34,6 +34,12 @@ pub fn lead_ben_home(tab: BrowserTab) {
   wait(2s)
 }
 
+// This takes five seconds too, and leaves every lamp out.
+pub fn bring_ben_in(tab: BrowserTab) {
+  lead_ben_home(tab)
+  tap_lamps(tab, "B2")
+}
+
 pub fn win_monday(tab: BrowserTab) {
   lead_ada_home(tab)
   lead_ben_home(tab)

@@ -1,5 +1,5 @@
 import test_tabs { BrowserTab, css, wait }
-import ./playing { lead_ada_home, open_game, win_monday }
+import ./playing { bring_ben_in, lead_ada_home, open_game, win_monday }
 
 with test_tabs
 
@@ -50,6 +50,15 @@ test "an evening that's given up midway saves no score" {
   expect tab.texts(css(".score")) == ["1 of 2 warm"]
   tab.click("Start over")
   expect read_week(tab, ".day small")[0] == "2 children"
+}
+
+test "a score is kept by starting over when no supper is left to save" {
+  tab = open_game()
+  bring_ben_in(tab)
+  wait(19s)
+  expect tab.texts(css(".suppers li")) == ["Ada cold", "Ben warm"]
+  tab.click("Start over")
+  expect read_week(tab, ".day small")[0] == "Best: 1 of 2"
 }
 
 test "a visit opens on the first day that isn't perfect, or on Sunday if they all are" {
