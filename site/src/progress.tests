@@ -1,5 +1,5 @@
-import test_tabs { BrowserTab, css, wait }
-import ./playing { bring_ben_in, lead_ada_home, open_game, win_monday }
+import test_tabs { BrowserTab, becomes_true, css, wait }
+import ./playing { bring_ben_in, lead_ada_home, open_game, tap_lamps, win_monday }
 
 with test_tabs
 
@@ -52,13 +52,116 @@ test "an evening that's given up midway saves no score" {
   expect read_week(tab, ".day small")[0] == "2 children"
 }
 
-test "a score is kept by starting over when no supper is left to save" {
+type Exit = start_over | reload | tuesday | new_town | lamplighter | close_tab
+
+// Returns the tab in which the player goes on.
+fn leave(tab: BrowserTab, exit: Exit) -> BrowserTab {
+  match exit {
+    :start_over => tab.click("Start over")
+    :reload => tab.reload()
+    :tuesday | :new_town => {
+      tab.click(css(".today"))
+      tab.click(if exit == :tuesday { "Tuesday" } else { "Somewhere new" })
+    }
+    :lamplighter => tab.click("Watch the lamplighter")
+    :close_tab => {
+      tab.close()
+      return open_game()
+    }
+  }
+
+  tab
+}
+
+test "a score is kept when no supper is left to save, however the player leaves" {
+  set_time_limit(120s)
   tab = open_game()
   bring_ben_in(tab)
   wait(19s)
   expect tab.texts(css(".suppers li")) == ["Ada cold", "Ben warm"]
+  next = leave(tab, Exit.all[each(0..Exit.all.size)])
+
+  // This is long enough for the lamplighter to save both suppers.
+  wait(20s)
+  expect read_week(next, ".day small")[..2] == ["Best: 1 of 2", "3 children"]
+}
+
+test "nothing is saved by starting over while the last supper has a second left" {
+  tab = open_game()
+  bring_ben_in(tab)
+  wait(17s)
   tab.click("Start over")
-  expect read_week(tab, ".day small")[0] == "Best: 1 of 2"
+  expect read_week(tab, ".day small")[0] == "2 children"
+}
+
+test "starting over when every supper is cold saves a score of nothing, in the week's town alone" {
+  set_time_limit(120s)
+  (is_won, town, time, card) = each(
+    (false, 1, 43s, "Best: 0 of 2"),
+    (true, 1, 43s, "Best: 2 of 2"),
+    (false, 42, 78s, "2 children"),
+  )
+
+  tab = open_game("/?day=monday&town={town}")
+  if is_won {
+    win_monday(tab)
+    tab.click("Try again")
+  }
+
+  other_days = read_week(tab, ".day small")
+  tap_lamps(tab, "A1 A1")
+  wait(time)
+  expect tab.texts(css(".suppers li")) == ["Ada cold", "Ben cold"]
+  tab.click("Start over")
+  cards = read_week(tab, ".day small")
+  expect cards[0] == card and cards[1..] == other_days[1..]
+}
+
+type Move = lead_ada | lead_ben | dawdle
+type Moves = List<Move> where it.size <= 5
+type MondayScore = Int where 0 <= it <= 2
+
+// A house's sign counts down for as long as its supper can be saved.
+fn is_counting_down(tab: BrowserTab) -> Bool {
+  tab.texts(css(".sign")).any(sign => sign[sign.size - 1].is_digit())
+}
+
+test "whenever and however the player leaves, the best score counts just the settled evenings" (
+  earlier: MondayScore?,
+  moves: Moves,
+  exit: Exit,
+) {
+  set_time_limit(120s)
+  tab = come_back_with(if earlier is some(score) { "\{\"monday\":{score}}" } else { "\{}" })
+  tab.visit("/?day=monday")
+  tab.set_frame_rate(4)
+  tap_lamps(tab, "A1 A1")
+  for move in moves {
+    match move {
+      :lead_ada => lead_ada_home(tab)
+      :lead_ben => bring_ben_in(tab)
+      :dawdle => _ = becomes_true(22s, () => not is_counting_down(tab))
+    }
+  }
+
+  var scores = List<Int>()
+  if earlier is some(score) { scores.push(score) }
+  if not is_counting_down(tab) { scores.push(tab.count(css(".sign"), showing: "✓")) }
+  card = if scores.max() is some(best) { "Best: {best} of 2" } else { "2 children" }
+  expect read_week(leave(tab, exit), ".day small")[0] == card
+}
+
+test "two tabs whose scores are settled at the same moment both keep them" {
+  set_time_limit(120s)
+  (monday, tuesday) = (open_game("/?day=monday"), open_game("/?day=tuesday"))
+  expect tuesday.texts(css(".suppers span")).last() == "52s"
+  tap_lamps(tuesday, "A1 A1")
+  wait(10s)
+  tap_lamps(monday, "A1 A1")
+  wait(43s)
+  monday.close()
+  tuesday.reload()
+  expect read_week(tuesday, ".day small")[..2] == ["Best: 0 of 2", "Best: 0 of 3"]
 }
 
 test "a visit opens on the first day that isn't perfect, or on Sunday if they all are" {
