@@ -31,8 +31,10 @@ It's written in Stet, whose pages are experimental. It has been tried only in Ch
   for five seconds.
 - **The score** counts the children who came in while their supper was warm. The evening ends when
   everyone is in, or ten seconds after the longest supper's time is up.
-- **The best score** of each day is kept, however low, from the week's evenings that you played to
-  the end. A later visit opens on the first day that isn't perfect, or on Sunday if they all are.
+- **The best score** of each day is kept, however low, from the week's evenings that you played. A
+  score is saved as soon as it's settled, which is when every child is in or has a cold supper.
+  Leaving before then saves nothing. A later visit opens on the first day that isn't perfect, or on
+  Sunday if they all are.
 - **A link always opens the same town,** with the same suppers. One that has a town's number but no
   day opens its Monday.
 
@@ -61,7 +63,8 @@ claims are in site/src, in rules/, town/ and best_scores.stet. A second here is 
   Time alone never blows a fuse, switches a lamp or dims one.
 - The evening ends just when everyone is in, or ten seconds after the longest supper's time is up.
 - The score is the number of children who are home with warmth left in their supper, and it never
-  falls.
+  falls. It's settled just when every child is in or has a cold supper. It then never changes, and
+  no evening ends without being settled.
 - Recording a score keeps the better of it and that day's best, and changes no other day's. The day
   to open on is the first that isn't perfect, or else Sunday.
 - Each day has more children than the last, and allows a smaller share of the lamplighter's time.

@@ -82,7 +82,7 @@ task keep_time {
     }
   }
 
-  finish()
+  @phase = :over
 }
 
 fn tick() {
@@ -92,16 +92,16 @@ fn tick() {
   }
 
   was_home = @evening.children.map(child => child.is_home())
+  was_settled = @evening.is_settled()
   @evening.tick()
+  if @evening.is_settled() and not was_settled { record_score() }
   for index, child in @evening.children {
     if child.is_home() and not was_home[index] { sound.play_homecoming(child.had_warm_supper()) }
   }
 }
 
-fn finish() {
+fn record_score() {
   if @puzzle.town.number == home_town and not @is_watching {
     progress.record(@puzzle.town.day, @evening.score())
   }
-
-  @phase = :over
 }

@@ -1,3 +1,4 @@
+import random
 import test_tabs { BrowserTab, becomes_true, css, wait }
 import ./playing { bring_ben_in, lead_ada_home, open_game, tap_lamps, win_monday }
 
@@ -118,20 +119,13 @@ test "starting over when every supper is cold saves a score of nothing, in the w
 }
 
 type Move = lead_ada | lead_ben | dawdle
-type Moves = List<Move> where it.size <= 5
-type MondayScore = Int where 0 <= it <= 2
 
 // A house's sign counts down for as long as its supper can be saved.
 fn is_counting_down(tab: BrowserTab) -> Bool {
   tab.texts(css(".sign")).any(sign => sign[sign.size - 1].is_digit())
 }
 
-test "whenever and however the player leaves, the best score counts just the settled evenings" (
-  earlier: MondayScore?,
-  moves: Moves,
-  exit: Exit,
-) {
-  set_time_limit(120s)
+fn expect_best_after(earlier: Int?, moves: [Move], exit: Exit) {
   tab = come_back_with(if earlier is some(score) { "\{\"monday\":{score}}" } else { "\{}" })
   tab.visit("/?day=monday")
   tab.set_frame_rate(4)
@@ -149,6 +143,20 @@ test "whenever and however the player leaves, the best score counts just the set
   if not is_counting_down(tab) { scores.push(tab.count(css(".sign"), showing: "✓")) }
   card = if scores.max() is some(best) { "Best: {best} of 2" } else { "2 children" }
   expect read_week(leave(tab, exit), ".day small")[0] == card
+}
+
+test "a score that's settled by a child coming in is kept too" {
+  expect_best_after(none, [:dawdle, :lead_ben], :close_tab)
+}
+
+// An evening takes seconds to play, so this draws from a few seeds, and has no parameters.
+test "whenever and however the player leaves, the best score counts just the settled evenings" {
+  set_time_limit(120s)
+  seed = each(0..24)
+  var rng = random.new(seed)
+  earlier = if rng.below(2) == 0 { none } else { some(rng.below(3)) }
+  moves = List.filled_by(rng.below(6), _ => Move.all[rng.below(Move.all.size)])
+  expect_best_after(earlier, moves, Exit.all[seed % Exit.all.size])
 }
 
 test "two tabs whose scores are settled at the same moment both keep them" {

@@ -41,5 +41,9 @@ fn commentary(evening: Evening) -> Text {
     return "{Family.all[index].child}'s supper is nearly cold!"
   }
 
+  if evening.is_settled() {
+    return "No suppers are left to save. Bring the others in, or start over."
+  }
+
   "{evening.children.count(child => not child.is_home()).with_noun("child is", "children are")} still out."
 }

@@ -1,5 +1,5 @@
 import test_tabs { BrowserTab, css, wait }
-import ../playing { lead_ada_home, open_game, tap_lamps }
+import ../playing { bring_ben_in, lead_ada_home, open_game, tap_lamps }
 
 with test_tabs
 
@@ -18,6 +18,20 @@ test "the coach explains a tie, a blown fuse and a supper that's going cold" {
   expect coach_says(tab) == "Ada's supper is nearly cold!"
   lead_ada_home(tab)
   expect coach_says(tab) == "1 child is still out."
+}
+
+test "the coach says when no supper is left to save, and the evening goes on until night" {
+  tab = open_game()
+  bring_ben_in(tab)
+  wait(17s)
+  expect coach_says(tab) == "Ada's supper is nearly cold!"
+  wait(2s)
+  expect coach_says(tab) == "No suppers are left to save. Bring the others in, or start over."
+  wait(27s)
+  expect coach_says(tab) == "No suppers are left to save. Bring the others in, or start over."
+  expect tab.count(css(".result")) == 0
+  wait(2s)
+  expect tab.is_visible("Night fell before everyone was in")
 }
 
 test "doing what Monday's hints say wins the evening, and Tuesday has none" {

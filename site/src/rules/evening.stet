@@ -21,6 +21,10 @@ pub type Evening {
   claim every child in @children {
     is_mid_road(@streets, child.spot) and child.door.is_mid_block()
   }
+  // Any supper that can still be saved goes cold before night falls.
+  claim every child in @children {
+    child.is_home() or child.supper_ticks == 0 or @clock + child.supper_ticks < @nightfall
+  }
 
 pub fn Evening.new(streets: [Street], take grid: Grid, children: [Child]) -> Evening {
   proved require every street in streets { street.runs_between_corners() }
@@ -45,6 +49,16 @@ pub fn Evening.score(self) -> Size {
   claim result == @children.count(child => child.spot == child.door and child.supper_ticks > 0)
 
   @children.count(child => child.had_warm_supper())
+}
+
+// Whether there's no supper left to save.
+pub fn Evening.is_settled(self) -> Bool {
+  claim result == every child in @children { child.spot == child.door or child.supper_ticks == 0 }
+
+  // No evening ends unsettled, so a score that's recorded once it's settled is never missed.
+  claim if @is_over() { result }
+
+  @children.all(child => child.is_home() or child.supper_ticks == 0)
 }
 
 pub fn Evening.is_everyone_home(self) -> Bool { @children.all(child => child.is_home()) }
@@ -127,6 +141,9 @@ pub fn Evening.tick(edit self) {
 
   // A warm supper is never taken back.
   claim @score() >= old @score()
+
+  // A settled score is final.
+  claim if old @is_settled() { @is_settled() and @score() == old @score() }
 
   if @is_over() { return }
   @clock += 1

@@ -101,6 +101,16 @@ test "night falls ten seconds after the last supper goes cold" {
   expect evening.is_over() and evening.clock == 600 and evening.score() == 0
 }
 
+test "the score is settled at the very tick when the last supper is saved or goes cold" {
+  // The child at the crossing comes in at tick 64, and the other never sees the lamp.
+  (other_supper, settled_at) = each((10, 64), (100, 100))
+  var evening = junction([child_at(at(40, 0)), child_at(at(0, 0), supper_ticks: other_supper)])
+  evening.play([south], settled_at - 1)
+  expect not evening.is_settled()
+  evening.play([], 1)
+  expect evening.is_settled() and evening.score() == 1 and not evening.is_over()
+}
+
 test "a child who has reached the lamp is told apart from one who can't see it" {
   var evening = junction([at(0, 0), at(80, 0), at(40, 40), at(40, 20)].map(spot => child_at(spot)))
   evening.play([east], 30)
