@@ -34,6 +34,31 @@ test "the coach says when no supper is left to save, and the evening goes on unt
   expect tab.is_visible("Night fell before everyone was in")
 }
 
+const ben_is_near = "Ben is nearly home. Light a lamp beyond the door."
+
+// Ben sets off for B2, twenty paces from his door, and the lamp is put out after this long.
+fn stop_ben_short(time: Duration) -> BrowserTab {
+  tab = open_game()
+  tab.set_frame_rate(50)
+  tap_lamps(tab, "C2")
+  wait(3s)
+  tap_lamps(tab, "C2 B2")
+  wait(time)
+  tap_lamps(tab, "B2")
+  tab
+}
+
+test "the coach says how to bring in a child who has stopped just short of his door" {
+  tab = stop_ben_short(1200ms)
+  expect coach_says(tab) == ben_is_near
+  wait(10_800ms)
+  expect tab.texts(css(".suppers .urgent b")) == ["Ada"] and coach_says(tab) == ben_is_near
+  tap_lamps(tab, "B2")
+  wait(1s)
+  expect tab.texts(css(".score")) == ["1 of 2 warm"]
+  expect coach_says(tab) == "Ada's supper is nearly cold!"
+}
+
 test "doing what Monday's hints say wins the evening, and Tuesday has none" {
   tab = open_game()
   var said = List<Text>()
