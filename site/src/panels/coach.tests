@@ -1,5 +1,8 @@
 import test_tabs { BrowserTab, css, wait }
 import ../playing { bring_ben_in, lead_ada_home, open_game, tap_lamps }
+import ../rules/children { Child }
+import ../rules/streets { Spot }
+import ../town/town { generate }
 
 with test_tabs
 
@@ -57,6 +60,84 @@ test "the coach says how to bring in a child who has stopped just short of his d
   wait(1s)
   expect tab.texts(css(".score")) == ["1 of 2 warm"]
   expect coach_says(tab) == "Ada's supper is nearly cold!"
+}
+
+test "twelve paces from the door is nearly home, and thirteen isn't" {
+  set_time_limit(120s)
+  (time, paces, remark) = each((800ms, 12, ben_is_near), (760ms, 13, "2 children are still out."))
+  tab = stop_ben_short(time)
+
+  // His door is at 240, and a pace is 4.
+  style = "transform: translate({240 + 4 * paces}px, 160px);"
+  expect tab.attribute(css(".child.sky"), "style") == style and coach_says(tab) == remark
+}
+
+// A child has stopped this far along their own street, to one side of their door or the other.
+type Paces = Int where -20 <= it <= 20
+type Supper = warm | nearly_cold | cold
+type Stops = List<(Paces, Supper)> where 1 <= it.size <= 8
+type Taps = List<u8> where it.size <= 4
+
+// Every lamp that's lit has had time to warm up.
+fn sunday_with(number: Int, stops: Stops, taps: Taps) -> Evening {
+  town = generate(:sunday, number)
+  var grid = town.dusk().grid, children = List<Child>()
+  for lamp in taps { _ = grid.toggle(lamp % town.lamps.size) }
+  for _ in 0..150 { grid.tick() }
+  for index, (paces, supper) in stops {
+    door = town.children[index].door
+    (east, south) = if door.y % 40 == 0 { (paces, 0) } else { (0, paces) }
+    spot = Spot { x: door.x + east, y: door.y + south }
+    children.push(Child { ..town.children[index], spot, supper_ticks: [2000, 100, 0][Int(supper)] })
+  }
+
+  Evening(town.streets, grid, children)
+}
+
+test "wherever children stop, the coach makes the most pressing remark that's true" (
+  number: u16,
+  stops: Stops,
+  taps: Taps,
+) {
+  evening = sunday_with(number, stops, taps)
+
+  // Even a toddler takes a pace in three ticks, if there's a lamp to walk to.
+  var later = copy evening, near = List<Text>(), warm = List<Supper>()
+  for _ in 0..3 { later.tick() }
+  for index, (paces, supper) in stops {
+    is_still = later.children[index].spot == evening.children[index].spot
+    if is_still and 1 <= paces.abs() <= 12 { near.push(Family.all[index].child) }
+    if paces != 0 and supper != :cold { warm.push(supper) }
+  }
+
+  remark = commentary(evening)
+  if evening.grid.fuses.any(fuse => fuse.is_blown()) {
+    expect remark.starts_with("Pop!")
+  } else if evening.children.any(child => evening.activity_of(child) == :torn) {
+    expect remark.ends_with("Put one out.")
+  } else if near.min() is some(name) {
+    expect remark == "{name} is nearly home. Light a lamp beyond the door."
+  } else if warm.has(:nearly_cold) {
+    expect remark.ends_with("supper is nearly cold!")
+  } else if warm.is_empty() {
+    expect remark.starts_with("No suppers are left to save.")
+  } else {
+    expect remark.ends_with("still out.")
+  }
+}
+
+test "a blown fuse and a tie come before a child who's nearly home, and cold suppers after" {
+  set_time_limit(120s)
+  tab = stop_ben_short(1200ms)
+  tab.set_frame_rate(10)
+  tap_lamps(tab, "A1 B1")
+  wait(2s)
+  expect coach_says(tab).starts_with("Ada can't choose")
+  tap_lamps(tab, "C1 A3")
+  expect coach_says(tab).starts_with("Pop!")
+  wait(37s)
+  expect tab.texts(css(".suppers li")) == ["Ada cold", "Ben cold"]
+  expect coach_says(tab) == ben_is_near
 }
 
 test "doing what Monday's hints say wins the evening, and Tuesday has none" {
