@@ -35,6 +35,11 @@ It's written in Stet, whose pages are experimental. It has been tried only in Ch
   score is saved as soon as it's settled, which is when every child is in or has a cold supper.
   Leaving before then saves nothing. A later visit opens on the first day that isn't perfect, or on
   Sunday if they all are.
+- **The coach** makes one remark at a time during play, the first of these that's true: a fuse is
+  blown, a child is in a tie, a child is nearly home, a supper is nearly cold, or no suppers are left
+  to save. Otherwise it counts the children who are out. A child is nearly home if they're out, within
+  twelve paces of their door, and have no lamp to walk to, whether their supper is warm or cold. Of
+  several children, it names the first in alphabetical order.
 - **A link always opens the same town,** with the same suppers. One that has a town's number but no
   day opens its Monday.
 
@@ -46,7 +51,8 @@ claims are in site/src, in rules/, town/ and best_scores.stet. A second here is 
 - Whenever a child who's out is due a pace, and one shining lamp in sight is brighter than all the
   others, they take one pace nearer to it, unless they're already under it. Otherwise they stay put.
   A lamp is in sight if it shares a street with them, which reaches five paces beyond its middle.
-  They count as torn just when they can see lamps shining, and none is the brightest.
+  They count as torn just when they can see lamps shining, and none is the brightest. They count as
+  nearly home just when they're one to twelve paces from their door, with no lamp to walk to.
 - Nobody can walk past their door. A child moves at most one pace at a time and keeps to the middle
   of the road, so one who draws level with their door in its street is at it. They then never move
   again, and their supper stops cooling.

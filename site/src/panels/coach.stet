@@ -37,6 +37,10 @@ fn commentary(evening: Evening) -> Text {
     return "{Family.all[index].child} can't choose between equally bright lamps. Put one out."
   }
 
+  if evening.children.find_where(child => evening.is_nearly_home(child)) is some(index) {
+    return "{Family.all[index].child} is nearly home. Light a lamp beyond the door."
+  }
+
   if evening.children.find_where(child => child.is_running_late()) is some(index) {
     return "{Family.all[index].child}'s supper is nearly cold!"
   }

@@ -100,6 +100,17 @@ pub fn Evening.activity_of(self, child: Child) -> Activity {
   }
 }
 
+// Whether a child has stopped so near their door that they may look as if they're there.
+pub fn Evening.is_nearly_home(self, child: Child) -> Bool {
+  spec has_lamp_to_walk_to = any index, lamp in @grid.lamps {
+    lamp.spot != child.spot and outshines_all(@streets, @grid.lamps, index, child.spot)
+  }
+
+  claim result == (1 <= child.spot.distance_to(child.door) <= 12 and not has_lamp_to_walk_to)
+
+  child.spot.distance_to(child.door) <= 12 and @activity_of(child) is not :walking | :home
+}
+
 spec fn toggled(grid: Grid, lamp: Size) -> (Grid, Outcome) {
   require lamp < grid.lamps.size and grid.lamps[lamp].circuit < grid.fuses.size
 
