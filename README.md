@@ -15,6 +15,7 @@ It's written in Stet, whose pages are experimental. It has been tried only in Ch
     stet run --watch    # serves it, and needs Node 22.15 or later
     stet prove          # proves the claims
     stet test           # runs the tests, some of them in Chromium
+    stet test --scripts # also reads the page's pixels, and needs Python 3.11 or later
     stet release        # writes the site to site/dist
 
 ## The rules
@@ -95,6 +96,8 @@ what's there or records the right score. Nor do they say that a call ends, or do
   where they stand.
 - All of the page: what it draws, its controls, its clock, pausing, links and screens from 320
   pixels wide, which evenings count toward a best score, and saving and loading those scores.
+- That a window glows for a warm supper, a child who's in has left the street, and parents call.
+  test/pixels.py reads these from the screen, since a page test can't see color or opacity.
 - That taps and homecomings make a sound, and that none starts while the game is muted. Nothing
   checks how they sound.
 

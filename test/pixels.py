@@ -1,0 +1,59 @@
+#!/usr/bin/env -S python3 -B
+"""What the player sees on the screen. Monday's town is mapped in site/src/picture/scene.tests."""
+import unittest
+
+from support.tab import Tab, difference
+
+LAMPLIGHT = (255, 212, 121)
+
+
+def setUpModule():
+    global tab
+    tab = unittest.enterModuleContext(Tab())
+
+
+def bring_ben_in():
+    tab.tap_lamps("C2")
+    tab.wait(3)
+    tab.tap_lamps("C2 B2")
+    tab.wait(2)
+    tab.tap_lamps("B2")
+
+
+def share(pixels, is_counted):
+    return sum(map(is_counted, pixels)) / len(pixels)
+
+
+def calls_seen():
+    """The words that stand out plainly, in dark letters on a bright bubble."""
+    letters = tab.shares_seen(".call text", contrast=150)
+    return [words for words, seen in zip(tab.texts(".call text"), letters) if seen > 0.05]
+
+
+class Looks(unittest.TestCase):
+    def test_a_window_glows_when_its_family_sits_down_to_a_warm_supper(self):
+        tab.visit()
+        bring_ben_in()
+        tab.wait(2)
+        adas, bens = tab.pixels(tab.boxes(".window"))
+        self.assertGreater(share(bens, lambda color: difference(color, LAMPLIGHT) < 20), 0.4)
+        self.assertGreater(share(adas, lambda color: max(color) < 100), 0.7)
+
+    def test_a_child_who_has_gone_in_is_not_seen_in_the_street(self):
+        tab.visit()
+        bring_ben_in()
+        tab.wait(2)
+        ada, ben = tab.shares_seen(".child", contrast=10)
+        self.assertGreater(ada, 0.4)
+        self.assertEqual(ben, 0)
+
+    def test_each_parent_calls_within_ten_seconds(self):
+        tab.visit()
+        seen = set()
+        for _ in range(10):
+            tab.wait(1)
+            seen.update(calls_seen())
+        self.assertEqual(seen, {"Ada!", "Ben!"})
+
+
+unittest.main()
