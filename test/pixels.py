@@ -55,5 +55,16 @@ class Looks(unittest.TestCase):
             seen.update(calls_seen())
         self.assertEqual(seen, {"Ada!", "Ben!"})
 
+    def test_with_reduced_motion_parents_call_without_moving_until_their_child_is_in(self):
+        tab.visit(is_motion_reduced=True)
+        self.assertEqual(calls_seen(), ["Ada!", "Ben!"])
+        callers = tab.boxes(".call, .parent")
+        at_first = tab.pixels(callers)
+        for seconds in [0.3, 1, 3, 5]:
+            tab.wait(seconds)
+            self.assertTrue(tab.pixels(callers) == at_first, "a parent or a bubble has moved")
+        bring_ben_in()
+        self.assertEqual(calls_seen(), ["Ada!"])
+
 
 unittest.main()
