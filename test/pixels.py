@@ -1,5 +1,6 @@
 #!/usr/bin/env -S python3 -B
 """What the player sees on the screen. Monday's town is mapped in site/src/picture/scene.tests."""
+import itertools
 import unittest
 
 from support.tab import Tab, difference
@@ -65,6 +66,17 @@ class Looks(unittest.TestCase):
             self.assertTrue(tab.pixels(callers) == at_first, "a parent or a bubble has moved")
         bring_ben_in()
         self.assertEqual(calls_seen(), ["Ada!"])
+
+    def test_with_reduced_motion_every_word_in_the_town_can_be_seen(self):
+        for day, size in itertools.product(["monday", "sunday"], [(1280, 800), (390, 844)]):
+            tab.visit(f"/?day={day}", size, is_motion_reduced=True)
+
+            # On Monday this shows dusk, then a child in a tie, and then a blown fuse.
+            for lamps in ["", "A1 C1", "A2 A3"]:
+                tab.tap_lamps(lamps)
+                tab.wait(2)
+                words = zip(tab.texts(".scene text"), tab.shares_seen(".scene text", contrast=40))
+                self.assertEqual([word for word, seen in words if seen < 0.05], [], (day, size))
 
 
 unittest.main()

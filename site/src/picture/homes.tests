@@ -1,12 +1,28 @@
 // Monday's town is mapped in scene.tests.
-import test_tabs { BoundingBox, css, wait }
+import test_tabs { BoundingBox, BrowserTab, css, wait }
 import ../playing { open_game, tap_lamps }
+import ./frame { Point }
 import ../town/town { generate }
 import ../town/week { Day, home_town }
 
 with test_tabs
 
 fn middle(box: BoundingBox) -> (F64, F64) { (box.x + box.width / 2.0, box.y + box.height / 2.0) }
+
+// Where the picture is on the screen, and how many pixels there are to one of its units.
+data Scale { west: F64, north: F64, unit: F64 }
+
+// This is read from two lamps, whose targets are centered 24 units above the road.
+fn scale_of(tab: BrowserTab) -> Scale {
+  (west, north) = middle(tab.bounding_box(css("#lamp-0 .target")))
+  (east, south) = middle(tab.bounding_box(css("#lamp-1 .target")))
+  unit = (east - west + south - north) / F64(block)
+  Scale { west, north: north + 24.0 * unit, unit }
+}
+
+fn Scale.place(self, point: Point) -> (F64, F64) {
+  (@west + F64(point.x) * @unit, @north + F64(point.y) * @unit)
+}
 
 test "a child who's still out hasn't yet reached the middle of his garden path" {
   set_time_limit(120s)
@@ -32,16 +48,11 @@ test "every garden path crosses the road just where its child goes in, whichever
   day = each(Day.monday, Day.sunday)
   tab = open_game("/?day={day.name}")
   tab.resize(width, height)
-
-  // The screen's scale is read from two lamps, whose targets are centered 24 units above the road.
-  (west, north) = middle(tab.bounding_box(css("#lamp-0 .target")))
-  (east, south) = middle(tab.bounding_box(css("#lamp-1 .target")))
-  unit = (east - west + south - north) / F64(block)
-
+  scale = scale_of(tab)
+  unit = scale.unit
   paths = tab.bounding_boxes(css(".garden-path"))
   for index, child in generate(day, home_town).children {
-    door = Frame { day, is_upright }.point(child.door)
-    (door_x, door_y) = (west + F64(door.x) * unit, north + F64(door.y + 24) * unit)
+    (door_x, door_y) = scale.place(Frame { day, is_upright }.point(child.door))
     path = paths[index]
     (path_x, path_y) = middle(path)
     if path.height > path.width {
@@ -50,4 +61,26 @@ test "every garden path crosses the road just where its child goes in, whichever
       expect (path_y - door_y).abs() < unit and path.x < door_x < path.x + path.width
     }
   }
+}
+
+test "no parent's bubble lies over a sign, or over a child who's walking down any street" {
+  set_time_limit(120s)
+  (width, height, is_upright) = each((1280, 800, false), (390, 844, true))
+  number = each(home_town, 42)
+  tab = open_game("/?day=sunday&town={number}")
+  tab.set_reduced_motion(true)
+  tab.resize(width, height)
+  (frame, scale) = (Frame { day: :sunday, is_upright }, scale_of(tab))
+
+  // A child reaches this far from their spot, with a scooter, a balloon or a question mark.
+  var keep_clear = tab.bounding_boxes(css(".sign"))
+  for street in generate(:sunday, number).streets {
+    (x, y) = scale.place(frame.point(street.start).moved(-22, -59))
+    (right, bottom) = scale.place(frame.point(street.end).moved(22, 11))
+    keep_clear.push(BoundingBox { x, y, width: right - x, height: bottom - y })
+  }
+
+  bubbles = tab.bounding_boxes(css(".call"))
+  expect bubbles.size == 8
+  for bubble in bubbles { expect not keep_clear.any(box => box.overlaps(bubble)) }
 }
