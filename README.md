@@ -41,6 +41,8 @@ It's written in Stet, whose pages are experimental. It has been tried only in Ch
   to save. Otherwise it counts the children who are out. A child is nearly home if they're out, within
   twelve paces of their door, and have no lamp to walk to, whether their supper is warm or cold. Of
   several children, it names the first in alphabetical order.
+- **Parents call** in turn until their child is in. With reduced motion, all their bubbles show at
+  once and hold still.
 - **A link always opens the same town,** with the same suppers. One that has a town's number but no
   day opens its Monday.
 
@@ -96,8 +98,11 @@ what's there or records the right score. Nor do they say that a call ends, or do
   where they stand.
 - All of the page: what it draws, its controls, its clock, pausing, links and screens from 320
   pixels wide, which evenings count toward a best score, and saving and loading those scores.
-- That a window glows for a warm supper, a child who's in has left the street, and parents call.
-  test/pixels.py reads these from the screen, since a page test can't see color or opacity.
+- That a window glows for a warm supper, a child who's in has left the street, and parents call,
+  with reduced motion too. test/pixels.py reads these from the screen, since a page test can't see
+  color or opacity.
+- That a parent's bubble is clear of the signs, and of a child who's walking alone. A crowd can
+  reach it, and is drawn in front.
 - That taps and homecomings make a sound, and that none starts while the game is muted. Nothing
   checks how they sound.
 

@@ -12,8 +12,13 @@
 .arm { animation: wave 0.6s infinite alternate ease-in-out }
 
 .call { opacity: 0; animation: call 8.8s infinite }
-.call path { fill: var(--cream) }
+.call :is(rect, path) { fill: var(--cream) }
 .call text { fill: var(--ink); font: italic 700 16px var(--font-heading) }
+
+/* With no animation to take turns by, all the parents call at once. */
+@media (prefers-reduced-motion: reduce) {
+  .call { opacity: 1 }
+}
 
 .sign rect { fill: var(--ink); stroke: var(--family); stroke-width: 1.5 }
 .sign text { fill: var(--cream); font-size: 16px }

@@ -26,7 +26,9 @@ pub view Home(child: Child, family: Family, frame: Frame) {
       <g transform="translate({if @is_north { "-6 -88" } else { "-32 29" }})">
         <Sign child={child} family={family}/>
       </g>
-      if not child.is_home() { <Call family={family}/> }
+      if not child.is_home() {
+        <Call family={family} shift={if @is_north { 0 } else { -28 }}/>
+      }
     </g>
   </g>
 }
@@ -49,11 +51,12 @@ view Parent() {
   </g>
 }
 
-// The parents take turns to call.
-view Call(family: Family) {
+// The parents take turns to call. `shift` moves the bubble along its tail, to keep it off the road.
+view Call(family: Family, shift: Int) {
   <g class="call" style.animation-delay="{Int(family) * 1100}ms">
-    <path d="M2 -62h40a10 10 0 0 1 0 22h-28l-8 8v-8h-4a10 10 0 0 1 0 -22z"/>
-    <text x="22" y="-46">"{family.child}!"</text>
+    <rect x={shift - 9} y="-62" width="62" height="22" rx="11"/>
+    <path d="M6 -41h9l-9 9z"/>
+    <text x={shift + 22} y="-46">"{family.child}!"</text>
   </g>
 }
 
