@@ -103,6 +103,8 @@ what's there or records the right score. Nor do they say that a call ends, or do
   color or opacity.
 - That a parent's bubble is clear of the signs, and of a child who's walking alone. A crowd can
   reach it, and is drawn in front.
+- That on a 390 by 844 screen, Sunday's signs are in type of 11 pixels or more and don't overlap.
+  The children's initials are as large, except a toddler's, which is over 9.
 - That taps and homecomings make a sound, and that none starts while the game is muted. Nothing
   checks how they sound.
 

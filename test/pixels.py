@@ -78,5 +78,17 @@ class Looks(unittest.TestCase):
                 words = zip(tab.texts(".scene text"), tab.shares_seen(".scene text", contrast=40))
                 self.assertEqual([word for word, seen in words if seen < 0.05], [], (day, size))
 
+    def test_sundays_signs_and_initials_can_be_read_on_a_phone(self):
+        tab.visit("/?day=sunday", (390, 844))
+        self.assertGreaterEqual(min(tab.type_sizes(".sign text")), 11)
+        self.assertGreaterEqual(min(tab.type_sizes(".place:not(.toddler) text")), 11)
+        self.assertGreaterEqual(min(tab.type_sizes(".toddler text")), 9)
+
+        # The result takes the place of the suppers, and mustn't shrink the town too far.
+        tab.tap_lamps("A1 A1")
+        tab.wait(84)
+        self.assertEqual(tab.texts(".result h2"), ["Night fell before everyone was in"])
+        self.assertGreaterEqual(min(tab.type_sizes(".sign text")), 11)
+
 
 unittest.main()

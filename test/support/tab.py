@@ -42,6 +42,13 @@ function boxes(selector) {
   })
 }
 
+function typeSizes(selector) {
+  return [...document.querySelectorAll(selector)].map(text => {
+    const { a, b } = text.getScreenCTM()
+    return parseFloat(getComputedStyle(text).fontSize) * Math.hypot(a, b)
+  })
+}
+
 async function pixels(png, boxes) {
   const picture = await createImageBitmap(new Blob([Uint8Array.from(atob(png), c => c.charCodeAt())]))
   const pen = new OffscreenCanvas(picture.width, picture.height).getContext("2d")
@@ -164,6 +171,10 @@ class Tab:
 
     def boxes(self, selector):
         return [Box(*box) for box in self.call("boxes", selector)]
+
+    def type_sizes(self, selector):
+        """The size of each match's type in pixels, after the picture has been scaled to fit."""
+        return self.call("typeSizes", selector)
 
     def pixels(self, boxes):
         """What's on the screen in each box, as a list of (red, green, blue)."""

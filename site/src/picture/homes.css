@@ -21,7 +21,7 @@
 }
 
 .sign rect { fill: var(--ink); stroke: var(--family); stroke-width: 1.5 }
-.sign text { fill: var(--cream); font-size: 16px }
+.sign text { fill: var(--cream); font-size: 22px }
 .sign.urgent rect { fill: #8c2537; animation: throb 0.5s infinite alternate }
 .cold .sign { opacity: 0.65 }
 

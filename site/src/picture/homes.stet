@@ -23,7 +23,7 @@ pub view Home(child: Child, family: Family, frame: Frame) {
     <g transform={if @is_north { "translate(4 -31)" } else { "translate(-48 9)" }}>
       <Building/>
       if child.is_home() { <Table is_warm={child.had_warm_supper()}/> } else { <Parent/> }
-      <g transform="translate({if @is_north { "-6 -88" } else { "-32 29" }})">
+      <g transform="translate({if @is_north { "-2 -89" } else { "-30 29" }})">
         <Sign child={child} family={family}/>
       </g>
       if not child.is_home() {
@@ -78,7 +78,7 @@ view Sign(child: Child, family: Family) {
   live note = if @seconds == 0 { "cold" } else if child.is_home() { "✓" } else { "{@seconds}" }
 
   <g class="sign" class.urgent={child.is_running_late()}>
-    <rect x="-48" y="-13" width="96" height="26" rx="13"/>
-    <text y="5.5">"{family.child} {@note}"</text>
+    <rect x="-56" y="-14" width="112" height="28" rx="10"/>
+    <text y="7.5">"{family.child} {@note}"</text>
   </g>
 }

@@ -84,3 +84,22 @@ test "no parent's bubble lies over a sign, or over a child who's walking down an
   expect bubbles.size == 8
   for bubble in bubbles { expect not keep_clear.any(box => box.overlaps(bubble)) }
 }
+
+test "on a phone, each sign holds its longest words, on the screen and clear of the others" {
+  set_time_limit(120s)
+
+  // Monday's town is as wide as the screen, and Sunday's is the most crowded.
+  (address, time) = each(("/?day=monday", 43s), ("/?day=sunday", 74s))
+  tab = open_game(address)
+  tab.resize(390, 844)
+  tab.set_frame_rate(4)
+  tap_lamps(tab, "A1 A1")
+  wait(time)
+  expect tab.texts(css(".sign")).all(sign => sign.ends_with(" cold"))
+  (signs, words) = (tab.bounding_boxes(css(".sign rect")), tab.bounding_boxes(css(".sign text")))
+  for index, sign in signs {
+    expect 0.0 <= sign.x and sign.x + sign.width <= 390.0
+    expect sign.x < words[index].x and words[index].x + words[index].width < sign.x + sign.width
+    expect not signs[..index].any(other => other.overlaps(sign))
+  }
+}

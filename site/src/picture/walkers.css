@@ -13,6 +13,7 @@
 .wheels { stroke: var(--family); stroke-width: 7; stroke-linecap: round }
 .thought { fill: var(--cream) }
 text { fill: var(--ink); font-size: 14px }
+.initial { font-size: 20px }
 
 .walking .on-foot { animation: waddle 0.22s infinite alternate ease-in-out }
 .walking .on-foot .leg { animation: step 0.22s infinite alternate }

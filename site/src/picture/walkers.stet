@@ -38,11 +38,11 @@ view Figure(initial: Str, gait: Gait) {
     }
     <path class="leg" d="M-4 -9v8"/>
     <path class="leg other" d="M4 -9v8"/>
-    <path class="coat" d="M-11 -7q0 -19 11 -19t11 19z"/>
+    <path class="coat" d="M-11 -5q-1 -21 11 -21t11 21z"/>
     <circle class="face" cy="-30" r="7.5"/>
     <path class="coat" d="M-8 -32a8 8 0 0 1 16 0zM-2.5 -41a2.5 2.5 0 1 0 5 0a2.5 2.5 0 1 0 -5 0"/>
     <path class="eyes" d="M-3 -29h0M3 -29h0"/>
-    <text y="-9.5">{initial}</text>
+    <text class="initial" y="-7">{initial}</text>
     if gait == :scooting {
       <path class="scooter" d="M-12 0h28l-3 -23h-4"/>
       <path class="wheels" d="M-12 2h0M16 2h0"/>
