@@ -29,7 +29,8 @@ It's written in Stet, whose pages are experimental. It has been tried only in Ch
   soon as it's put out.
 - **A fuse blows exactly when its circuit has more lamps lit than its printed number allows.** A
   lamp counts from the moment that it's switched on. The whole circuit goes out, and can't be lit
-  for five seconds.
+  for five seconds. Each lamp stands on its fuse's shape, and shows it on its lantern too while
+  children are in the way.
 - **The score** counts the children who came in while their supper was warm. The evening ends when
   everyone is in, or ten seconds after the longest supper's time is up.
 - **The best score** of each day is kept, however low, from the week's evenings that you played. A
@@ -95,7 +96,7 @@ what's there or records the right score. Nor do they say that a call ends, or do
 - That Monday's hints get everyone home from any muddle, if there's time before nightfall, and that
   where one lamp would bring a child in, the hinted one does.
 - That children in a crowd don't hide each other. To that end they're drawn up to twelve paces from
-  where they stand.
+  where they stand. Nor do they hide which fuse a lamp is on.
 - All of the page: what it draws, its controls, its clock, pausing, links and screens from 320
   pixels wide, which evenings count toward a best score, and saving and loading those scores.
 - That a window glows for a warm supper, a child who's in has left the street, and parents call,

@@ -6,6 +6,7 @@ import unittest
 from support.tab import Tab, difference
 
 LAMPLIGHT = (255, 212, 121)
+DIAMOND = (124, 196, 230)
 
 
 def setUpModule():
@@ -89,6 +90,17 @@ class Looks(unittest.TestCase):
         tab.wait(84)
         self.assertEqual(tab.texts(".result h2"), ["Night fell before everyone was in"])
         self.assertGreaterEqual(min(tab.type_sizes(".sign text")), 11)
+
+    def test_a_fuses_shape_stays_in_view_over_a_crowd_and_lets_a_tap_through(self):
+        tab.visit("/?day=sunday", (390, 844))
+        tab.tap_lamps("D2")
+        tab.wait(8)
+
+        # A diamond fills half of its box, whose corners are of another color.
+        [pixels] = tab.pixels(tab.boxes(".raised-badge.diamond"))
+        self.assertTrue(0.35 < share(pixels, lambda color: difference(color, DIAMOND) < 40) < 0.65)
+        tab.click(".raised-badge.diamond")
+        self.assertEqual(tab.boxes('.lamp[aria-pressed="true"]'), [])
 
 
 unittest.main()

@@ -159,12 +159,15 @@ class Tab:
     def wait(self, seconds):
         self.call("wait", round(1000 * seconds))
 
+    def click(self, selector):
+        [box] = self.boxes(selector)
+        middle = {"x": (box.left + box.right) / 2, "y": (box.top + box.bottom) / 2}
+        for kind in ["mousePressed", "mouseReleased"]:
+            self.send("Input.dispatchMouseEvent", type=kind, button="left", clickCount=1, **middle)
+
     def tap_lamps(self, names):
         for name in names.split():
-            [box] = self.boxes(f'[aria-label="Lamp {name}"] .target')
-            middle = {"x": (box.left + box.right) / 2, "y": (box.top + box.bottom) / 2}
-            for kind in ["mousePressed", "mouseReleased"]:
-                self.send("Input.dispatchMouseEvent", type=kind, button="left", clickCount=1, **middle)
+            self.click(f'[aria-label="Lamp {name}"] .target')
 
     def texts(self, selector):
         return self.call("it => [...document.querySelectorAll(it)].map(e => e.textContent)", selector)

@@ -23,6 +23,18 @@ pub fn spread_out(children: [Child], frame: Frame) -> List<Point> {
   places
 }
 
+// Whether anyone who's out is drawn over the ground at this point. `places` is from `spread_out`.
+pub fn is_ground_covered(point: Point, children: [Child], places: [Point], frame: Frame) -> Bool {
+  for index, child in children {
+    at = frame.point(child.spot).moved(places[index].x, places[index].y)
+    if not child.is_home() and (at.x - point.x).abs() < 32 and -20 < at.y - point.y < 64 {
+      return true
+    }
+  }
+
+  false
+}
+
 fn is_free(place: Point, taken: [Point]) -> Bool {
   taken.all(other => (other.x - place.x).abs() >= 16 or (other.y - place.y).abs() >= 20)
 }

@@ -65,3 +65,14 @@ test "however children stop around a crossing, each can be seen, near where they
   expect not is_anyone_hidden(children, frame)
   for place in spread_out(children, frame) { expect place.x.abs() <= 48 and place.y.abs() <= 20 }
 }
+
+test "a crowd of any size covers the ground where it stands, and nowhere a block away" {
+  (spot, frame) = (Spot { x: 40, y: 40 }, Frame { day: :sunday })
+  children = List.filled(each(1..=8), Child { spot, door: Spot { x: 20, y: 0 }, supper_ticks: 1 })
+  for x in [0, 160, 320] {
+    for y in [0, 160, 320] {
+      is_covered = is_ground_covered(Point { x, y }, children, spread_out(children, frame), frame)
+      expect is_covered == (x == 160 and y == 160)
+    }
+  }
+}

@@ -5,7 +5,7 @@
 
 .lamp { cursor: pointer; outline: none; -webkit-tap-highlight-color: transparent }
 .target { fill: transparent }
-.halo, .reach { pointer-events: none }
+.halo, .reach, .raised-badge { pointer-events: none }
 .base { fill: var(--circuit); opacity: 0.75 }
 .iron { fill: #12132b; stroke: #8f93c0; stroke-width: 1 }
 .arms { fill: none; stroke: #8f93c0; stroke-width: 2.5 }
@@ -25,6 +25,9 @@
   .lamp:hover + .reach { display: inline }
   .lamp:hover .glass { stroke: #fff }
 }
+
+/* The dark rim covers the lantern's cap, which would blur the shape. */
+.raised-badge { fill: var(--circuit); stroke: var(--ink); stroke-width: 7; stroke-linejoin: round; paint-order: stroke }
 
 .hint { animation: bob 0.6s infinite alternate ease-in-out }
 .hint path { fill: var(--lamplight) }

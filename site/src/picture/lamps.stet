@@ -77,6 +77,17 @@ pub view Streetlamp(
   <path class="reach" d={reach(lamp, streets, frame)}/>
 }
 
+// The fuse's shape again, up on the lantern, for a lamp whose base is hidden by children.
+pub view RaisedBadge(lamp: Lamp, frame: Frame) {
+  live badge = Badge.all[lamp.circuit]
+
+  <path
+    class="raised-badge {@badge.name}"
+    d={@badge.outline}
+    transform={frame.point(lamp.spot).moved(0, -66).transform()}
+  />
+}
+
 view Lantern() {
   <path class="glass" d="M-6 0l-4 -19h20l-4 19z"/>
   <path class="cap" d="M-13 -18l10 -8l3 -5l3 5l10 8z"/>

@@ -8,8 +8,8 @@ import ./backdrop { Backdrop }
 import ./circuits { Badge, Cables, FuseBox }
 import ./frame { Frame }
 import ./homes { Home }
-import ./huddle { spread_out }
-import ./lamps { Lamplight, Streetlamp }
+import ./huddle { is_ground_covered, spread_out }
+import ./lamps { Lamplight, RaisedBadge, Streetlamp }
 import ./walkers { Walker }
 
 var is_upright = is_window_upright()
@@ -112,5 +112,12 @@ view Walkers() {
       place={@places[index]}
       frame={@frame}
     />
+  }
+
+  // These come last, so that no child can hide one.
+  for index, lamp in @town.lamps key index {
+    if is_ground_covered(@frame.point(lamp.spot), game.evening.children, @places, @frame) {
+      <RaisedBadge lamp={lamp} frame={@frame}/>
+    }
   }
 }

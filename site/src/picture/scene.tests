@@ -62,6 +62,20 @@ test "each lamp stands on the shape of the fuse that it loads, and dies with tha
   expect tab.has_text(css(".coach"), "The square fuse allows only 1 lamp at a time.")
 }
 
+test "a lamp shows its fuse's shape on its lantern for as long as children hide its base" {
+  // Sunday's children start under three round lamps, three diamonds and a square.
+  tab = open_game("/?day=sunday")
+  expect tab.count(css(".raised-badge")) == 7 and tab.count(css(".raised-badge.round")) == 3
+  expect tab.attribute(css(".raised-badge.square"), "d") == Badge.square.outline
+
+  // Five of them gather at D2, from one round lamp and all three diamonds.
+  tap_lamps(tab, "D2")
+  wait(8s)
+  expect tab.count(css(".raised-badge")) == 4
+  expect tab.attribute(css(".raised-badge.diamond"), "d") == Badge.diamond.outline
+  expect tab.attribute(css(".raised-badge.diamond"), "transform") == "translate(480 94)"
+}
+
 test "a fuse's cable runs to every lamp that shares it, and to no other" {
   tab = open_game("/?day=tuesday")
   badge = each("round", "diamond")
