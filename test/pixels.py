@@ -102,5 +102,19 @@ class Looks(unittest.TestCase):
         tab.click(".raised-badge.diamond")
         self.assertEqual(tab.boxes('.lamp[aria-pressed="true"]'), [])
 
+    def test_the_weeks_cards_are_centered_and_in_line_even_when_their_words_wrap(self):
+        for width in [340, 390, 520, 1280]:
+            tab.visit("/?day=wednesday", (width, 844))
+            tab.click(".today")
+            tab.wait(1)
+            self.assertEqual(tab.texts(".day small")[-1], "As hard as Wednesday")
+            for words in [".day b", ".day small"]:
+                row_tops = {}
+                for card, lines in zip(tab.boxes(".day"), tab.lines(words), strict=True):
+                    top = row_tops.setdefault(card.top, lines[0].top)
+                    self.assertAlmostEqual(lines[0].top, top, delta=0.5)
+                    for line in lines:
+                        self.assertAlmostEqual(line.left - card.left, card.right - line.right, delta=2)
+
 
 unittest.main()

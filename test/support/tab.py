@@ -42,6 +42,14 @@ function boxes(selector) {
   })
 }
 
+function lines(selector) {
+  return [...document.querySelectorAll(selector)].map(element => {
+    const words = new Range()
+    words.selectNodeContents(element)
+    return [...words.getClientRects()].map(line => [line.left, line.top, line.right, line.bottom])
+  })
+}
+
 function typeSizes(selector) {
   return [...document.querySelectorAll(selector)].map(text => {
     const { a, b } = text.getScreenCTM()
@@ -174,6 +182,10 @@ class Tab:
 
     def boxes(self, selector):
         return [Box(*box) for box in self.call("boxes", selector)]
+
+    def lines(self, selector):
+        """For each match, the box of each line of its words."""
+        return [[Box(*line) for line in lines] for lines in self.call("lines", selector)]
 
     def type_sizes(self, selector):
         """The size of each match's type in pixels, after the picture has been scaled to fit."""

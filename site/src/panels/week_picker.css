@@ -8,12 +8,14 @@
 .day {
   display: grid;
   grid-template-columns: 100%;
+  align-content: start;
   justify-items: center;
   gap: 0;
-  padding: 4px 8px 12px;
+  padding: 4px 4px 12px;
   border: 2px solid transparent;
   border-radius: var(--radius);
   background: #282a56;
+  text-align: center;
 }
 
 .day:hover { background: #34376b }
