@@ -12,11 +12,11 @@ the other keys.
 
 It's written in Stet, whose pages are experimental. It has been tried only in Chromium.
 
-    stet run --watch    # serves it, and needs Node 22.15 or later
-    stet prove          # proves the claims
-    stet test           # runs the tests, some of them in Chromium
-    stet test --scripts # also reads the page's pixels, and needs Python 3.11 or later
-    stet release        # writes the site to site/dist
+    stet run --watch       # serves it, and needs Node 22.15 or later
+    stet prove             # proves the claims
+    stet test              # runs the tests, some of them in Chromium
+    stet test --scripts    # also reads the page's pixels, and needs Python 3.11 or later
+    stet release           # writes the site to site/dist
 
 ## The rules
 
@@ -38,12 +38,13 @@ It's written in Stet, whose pages are experimental. It has been tried only in Ch
   Leaving before then saves nothing. A later visit opens on the first day that isn't perfect, or on
   Sunday if they all are.
 - **The coach** makes one remark at a time during play, the first of these that's true: a fuse is
-  blown, a child is in a tie, a child is nearly home, a supper is nearly cold, or no suppers are left
-  to save. Otherwise it counts the children who are out. A child is nearly home if they're out, within
-  twelve paces of their door, and have no lamp to walk to, whether their supper is warm or cold. Of
-  several children, it names the first in alphabetical order.
+  blown, a child is in a tie, a child is nearly home, a supper is nearly cold, or no suppers are
+  left to save. Otherwise it counts the children who are out. A child who's out is nearly home
+  within twelve paces of their door, if they have no glowing lamp to walk to, whether their supper
+  is warm or cold. Of several children, it names the first in alphabetical order.
 - **Parents call** in turn until their child is in. With reduced motion, all their bubbles show at
   once and hold still.
+- **Muting** stops any new sound, but a chime that has begun may ring out.
 - **A link always opens the same town,** with the same suppers. One that has a town's number but no
   day opens its Monday.
 
@@ -98,7 +99,8 @@ what's there or records the right score. Nor do they say that a call ends, or do
 - That children in a crowd don't hide each other. To that end they're drawn up to twelve paces from
   where they stand. Nor do they hide which fuse a lamp is on.
 - All of the page: what it draws, its controls, its clock, pausing, links and screens from 320
-  pixels wide, which evenings count toward a best score, and saving and loading those scores.
+  pixels wide, which remark the coach makes, which evenings count toward a best score, and that a
+  score is saved once it's settled and loaded again.
 - That a window glows for a warm supper, a child who's in has left the street, and parents call,
   with reduced motion too. test/pixels.py reads these from the screen, since a page test can't see
   color or opacity.
