@@ -114,7 +114,8 @@ class Looks(unittest.TestCase):
                     top = row_tops.setdefault(card.top, lines[0].top)
                     self.assertAlmostEqual(lines[0].top, top, delta=0.5)
                     for line in lines:
-                        self.assertAlmostEqual(line.left - card.left, card.right - line.right, delta=2)
+                        margins = (line.left - card.left, card.right - line.right)
+                        self.assertAlmostEqual(*margins, delta=2)
 
 
 unittest.main()

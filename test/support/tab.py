@@ -35,6 +35,10 @@ async function wait(ms) {
   }
 }
 
+function texts(selector) {
+  return [...document.querySelectorAll(selector)].map(element => element.textContent)
+}
+
 function boxes(selector) {
   return [...document.querySelectorAll(selector)].map(element => {
     const { left, top, right, bottom } = element.getBoundingClientRect()
@@ -58,7 +62,8 @@ function typeSizes(selector) {
 }
 
 async function pixels(png, boxes) {
-  const picture = await createImageBitmap(new Blob([Uint8Array.from(atob(png), c => c.charCodeAt())]))
+  const file = new Blob([Uint8Array.from(atob(png), letter => letter.charCodeAt())])
+  const picture = await createImageBitmap(file)
   const pen = new OffscreenCanvas(picture.width, picture.height).getContext("2d")
   pen.drawImage(picture, 0, 0)
   return boxes.map(([left, top, right, bottom]) => {
@@ -178,7 +183,7 @@ class Tab:
             self.click(f'[aria-label="Lamp {name}"] .target')
 
     def texts(self, selector):
-        return self.call("it => [...document.querySelectorAll(it)].map(e => e.textContent)", selector)
+        return self.call("texts", selector)
 
     def boxes(self, selector):
         return [Box(*box) for box in self.call("boxes", selector)]

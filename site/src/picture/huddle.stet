@@ -23,7 +23,8 @@ pub fn spread_out(children: [Child], frame: Frame) -> List<Point> {
   places
 }
 
-// Whether anyone who's out is drawn over the ground at this point. `places` is from `spread_out`.
+// Whether anyone who's out is drawn over a lamp's base at this point. A child is tall, and so can
+// cover it from well to the south. `places` is from `spread_out`.
 pub fn is_ground_covered(point: Point, children: [Child], places: [Point], frame: Frame) -> Bool {
   for index, child in children {
     at = frame.point(child.spot).moved(places[index].x, places[index].y)
