@@ -4,11 +4,11 @@ A game in a web page. It's dusk, parents are calling from their doorsteps, and t
 walk only toward the brightest lamp that they can see. Tap streetlamps on and off to lead each child
 past their own door before supper goes cold, without blowing a fuse.
 
-There's a week of seven evenings, each harder than the last, and Monday points out every tap. Press
-the day's name to choose another, to generate a new town, or to copy a link to this one. The clock
-waits for your first tap. If you're stuck, the eye button shows how the old lamplighter does it.
-Best scores for the week are kept in your browser. The arrow keys and Space work too, and `?` lists
-the other keys.
+There are two weeks of seven evenings, each harder than the last. Autumn's Monday points out every
+tap, and in winter the dark costs supper. Press the day's name to choose another evening or season,
+to generate a new town, or to copy a link to this one. The clock waits for your first tap. If you're
+stuck, the eye button shows how the old lamplighter does it. Best scores for both weeks are kept in
+your browser. The arrow keys and Space work too, and `?` lists the other keys.
 
 It's written in Stet, whose pages are experimental. It has been tried only in Chromium.
 
@@ -32,21 +32,48 @@ It's written in Stet, whose pages are experimental. It has been tried only in Ch
   for five seconds. Each lamp stands on its fuse's shape, and shows it on its lantern too while
   children are in the way.
 - **The score** counts the children who came in while their supper was warm. The evening ends when
-  everyone is in, or ten seconds after the longest supper's time is up.
-- **The best score** of each day is kept, however low, from the week's evenings that you played. A
-  score is saved as soon as it's settled, which is when every child is in or has a cold supper.
-  Leaving before then saves nothing. A later visit opens on the first day that isn't perfect, or on
-  Sunday if they all are.
+  everyone is in, or when night falls. In autumn, that's ten seconds after the longest supper's time
+  is up.
+- **The best score** of each day in each season is kept, however low, from the weeks' evenings that
+  you played. A score is saved as soon as it's settled, which is when every child is in or has a
+  cold supper. Leaving before then saves nothing. Scores from before there was a winter are
+  autumn's. A visit without a link opens the first of the fourteen evenings that isn't perfect, or
+  Winter Sunday if they all are.
 - **The coach** makes one remark at a time during play, the first of these that's true: a fuse is
-  blown, a child is in a tie, a child is nearly home, a supper is nearly cold, or no suppers are
-  left to save. Otherwise it counts the children who are out. A child who's out is nearly home
-  within twelve paces of their door, if they have no glowing lamp to walk to, whether their supper
-  is warm or cold. Of several children, it names the first in alphabetical order.
+  blown, a child is in a tie, a child is nearly home, a supper is nearly cold, a supper is cooling
+  fast, or no suppers are left to save. Otherwise it counts the children who are out. A child who's
+  out is nearly home within twelve paces of their door, if they have no glowing lamp to walk to,
+  whether their supper is warm or cold. Of several children, it names the first in alphabetical
+  order.
+- **Every child's initial can be read,** even in a crowd.
 - **Parents call** in turn until their child is in. With reduced motion, all their bubbles show at
   once and hold still.
 - **Muting** stops any new sound, but a chime that has begun may ring out.
-- **A link always opens the same town,** with the same suppers. One that has a town's number but no
-  day opens its Monday.
+- **A link always opens the same town,** with the same suppers. A winter link adds
+  `&season=winter`, and any other season, or none, is autumn. One that has a town's number or a
+  season, but no day, opens its Monday.
+- **The week picker** opens on the season that's being played. Looking at the other changes nothing
+  until you choose a card, and "Somewhere new" is in the season that you're looking at. Start over,
+  the lamplighter, the next day and "Another town" keep to the season, but the autumn week's Sunday
+  leads on to winter.
+
+### Winter
+
+A winter town is the autumn town of that day and number, under snow and with its own supper times.
+
+- **A supper cools three times as fast while its child is in the dark,** which is when they're out
+  and can see no glowing lamp. A lamp doesn't glow for its first half second. A child in a tie, or
+  under a glowing lamp, is in the light. Nothing cools before the first tap, or during a pause.
+- **While a child with a warm supper is in the dark,** they shiver, their door stands open, and "×3"
+  shows at their house and in the list of suppers. That shows while the clock is stopped too, so
+  that you can plan by it.
+- **Night falls ten seconds after the score is settled,** if anyone is still out.
+- **Every supper can be had warm.** The lamplighter plays each town at under two taps a second, and
+  blows no fuse. Each supper has at least eight seconds, and a fifth of its time, left when he
+  brings its child in. None starts under twenty seconds.
+- **One lamp at a time** wins the week's Monday. From Thursday on, it loses a supper in the week's
+  town, and in at least nine of ten new towns.
+- **No taps are pointed out,** even on Monday.
 
 ## What's proved
 
