@@ -1,5 +1,6 @@
 // What a child sees, and where that makes them walk.
 import ./power { Lamp }
+import ./seasons { Season }
 import ./streets { Spot, Street, are_in_sight, is_mid_road, step_keeps_to_middle }
 import ./ticks { ticks_per_second }
 
@@ -22,6 +23,13 @@ pub spec fn outshines_all(streets: [Street], lamps: [Lamp], index: Int, spot: Sp
     }
 }
 
+// Whether a lamp that shares a street with this spot has been alight for half a second.
+pub spec fn sees_glowing_lamp(streets: [Street], lamps: [Lamp], spot: Spot) -> Bool {
+  any lamp in lamps {
+    lamp.is_lit and 2 * lamp.warmth >= ticks_per_second and are_in_sight(streets, spot, lamp.spot)
+  }
+}
+
 pub fn look(streets: [Street], lamps: [Lamp], spot: Spot) -> Sight {
   claim match result {
     :brightest(index) => outshines_all(streets, lamps, index, spot)
@@ -29,6 +37,7 @@ pub fn look(streets: [Street], lamps: [Lamp], spot: Spot) -> Sight {
   }
 
   claim (result == :darkness) == every lamp in lamps { glow(streets, lamp, spot) == 0 }
+  claim (result == :darkness) == not sees_glowing_lamp(streets, lamps, spot)
 
   // `leader` is the first lamp to glow at the best level so far, and `rival` is the last.
   var best = 0, leader: Size = 0, rival: Size = 0
@@ -61,7 +70,8 @@ pub table Gait | ticks_per_pace: Int {
   scooting     | 1
 }
 
-// `supper_ticks` is how much longer supper stays warm. It stops counting once the child is in.
+// `supper_ticks` is how much longer supper stays warm in the light. It stops counting once the
+// child is in.
 pub data Child { spot: Spot, door: Spot, gait: Gait = :walking, supper_ticks: Size }
 
 pub fn Child.is_home(self) -> Bool {
@@ -77,7 +87,7 @@ pub fn Child.is_running_late(self) -> Bool {
 }
 
 // The child as they are one tick later.
-pub fn Child.after_tick(self, streets: [Street], lamps: [Lamp], clock: Size) -> Child {
+pub fn Child.after_tick(self, streets: [Street], lamps: [Lamp], clock: Size, season: Season) -> Child {
   spec can_step = not @is_home() and clock % @gait.ticks_per_pace == 0
   claim result.door == @door and result.gait == @gait
 
@@ -95,7 +105,13 @@ pub fn Child.after_tick(self, streets: [Street], lamps: [Lamp], clock: Size) -> 
   claim if @is_home() { result == self }
   claim @spot.distance_to(result.spot) <= 1
   claim result.spot == @spot or are_in_sight(streets, @spot, result.spot)
-  claim @is_home() or result.supper_ticks == max(@supper_ticks - 1, 0)
+
+  // A supper cools three times as fast just when it's winter and its child is out in the dark.
+  spec is_chilled = season == :winter and not sees_glowing_lamp(streets, lamps, @spot)
+  claim @is_home() or result.supper_ticks == max(@supper_ticks - (if is_chilled { 3 } else { 1 }), 0)
+
+  // So the cold never costs anything extra to a child who's on their way.
+  claim if result.spot != @spot { result.supper_ticks >= @supper_ticks - 1 }
 
   // In a town that's laid out on the grid, a child keeps to the middle of the road.
   spec is_on_grid = (every street in streets { street.runs_between_corners() })
@@ -103,11 +119,13 @@ pub fn Child.after_tick(self, streets: [Street], lamps: [Lamp], clock: Size) -> 
   claim if is_on_grid and is_mid_road(streets, @spot) { is_mid_road(streets, result.spot) }
 
   if @is_home() { return self }
+  sight = look(streets, lamps, @spot)
   var spot = @spot
-  if clock % @gait.ticks_per_pace == 0 and look(streets, lamps, spot) is :brightest(index) {
+  if clock % @gait.ticks_per_pace == 0 and sight is :brightest(index) {
     proof step_keeps_to_middle(streets, spot, lamps[index].spot)
     spot = spot.step_toward(lamps[index].spot)
   }
 
-  Child { ..self, spot, supper_ticks: max(@supper_ticks - 1, 0) }
+  cooling = if sight == :darkness { season.cooling_in_the_dark } else { 1 }
+  Child { ..self, spot, supper_ticks: max(@supper_ticks - cooling, 0) }
 }

@@ -1,14 +1,17 @@
 // One evening's play, from the first tap until everyone is in or night has fallen.
-import ./children { Child, look, outshines_all }
+import ./children { Child, look, outshines_all, sees_glowing_lamp }
 import ./power { Grid, Outcome, is_one_tick_later }
+import ./seasons { Season }
 import ./streets { Street, are_abreast, are_in_sight, is_mid_road, paces_per_block }
 import ./ticks { ticks_per_second }
 
 // After the last supper has gone cold, there's this long to bring in the stragglers.
 const twilight_ticks = 10 * ticks_per_second
 
-// Only a tap or a tick can change an evening. `clock` and `nightfall` are in ticks.
+// Only a tap or a tick can change an evening. `clock` and `nightfall` are in ticks. In winter,
+// night is brought forward when the score is settled.
 pub type Evening {
+  pub readonly season: Season,
   pub readonly streets: List<Street>,
   pub readonly grid: Grid,
   pub readonly children: List<Child>,
@@ -26,7 +29,12 @@ pub type Evening {
     child.is_home() or child.supper_ticks == 0 or @clock + child.supper_ticks < @nightfall
   }
 
-pub fn Evening.new(streets: [Street], take grid: Grid, children: [Child]) -> Evening {
+pub fn Evening.new(
+  streets: [Street],
+  take grid: Grid,
+  children: [Child],
+  season: Season = :autumn,
+) -> Evening {
   proved require every street in streets { street.runs_between_corners() }
   proved require every lamp in grid.lamps { lamp.spot.is_corner() }
   proved require every child in children {
@@ -34,15 +42,15 @@ pub fn Evening.new(streets: [Street], take grid: Grid, children: [Child]) -> Eve
   }
 
   claim result.streets == streets and result.grid == grid and result.children == children
-  claim result.clock == 0
+  claim result.clock == 0 and result.season == season
 
-  // Night falls ten seconds after the longest supper's time is up.
+  // Night falls ten seconds after the longest supper's time is up, if not before.
   spec longest_supper = result.nightfall - 10 * ticks_per_second
   claim every child in children { child.supper_ticks <= longest_supper }
   claim children.is_empty() or any child in children { child.supper_ticks == longest_supper }
 
   last_supper = children.map(child => child.supper_ticks).max() else 0
-  Evening { streets, grid, children, nightfall: last_supper + twilight_ticks }
+  Evening { season, streets, grid, children, nightfall: last_supper + twilight_ticks }
 }
 
 pub fn Evening.score(self) -> Size {
@@ -100,6 +108,15 @@ pub fn Evening.activity_of(self, child: Child) -> Activity {
   }
 }
 
+// Whether this child's supper is losing three seconds each second.
+pub fn Evening.is_cooling_fast(self, child: Child) -> Bool {
+  spec is_in_the_dark =
+    not child.is_home() and not sees_glowing_lamp(@streets, @grid.lamps, child.spot)
+  claim result == (@season == :winter and child.supper_ticks > 0 and is_in_the_dark)
+
+  @season == :winter and child.supper_ticks > 0 and @activity_of(child) == :in_the_dark
+}
+
 // Whether a child has stopped so near their door that they may look as if they're there.
 pub fn Evening.is_nearly_home(self, child: Child) -> Bool {
   spec has_lamp_to_walk_to = any index, lamp in @grid.lamps {
@@ -124,13 +141,13 @@ pub fn Evening.tap(edit self, lamp: Size) -> Outcome {
   require lamp < @grid.lamps.size and @grid.lamps[lamp].circuit < @grid.fuses.size
   claim (@grid, result) == toggled(old @grid, lamp)
   claim @streets == old @streets and @children == old @children
-  claim @clock == old @clock and @nightfall == old @nightfall
+  claim @clock == old @clock and @nightfall == old @nightfall and @season == old @season
 
   @grid.toggle(lamp)
 }
 
 pub fn Evening.tick(edit self) {
-  claim @streets == old @streets and @nightfall == old @nightfall
+  claim @streets == old @streets and @season == old @season
   claim old @is_over() or (@clock == old @clock + 1 and is_one_tick_later(old @grid, @grid))
 
   // Time alone never blows a fuse, switches a lamp or dims one.
@@ -147,7 +164,8 @@ pub fn Evening.tick(edit self) {
   claim if old @is_over() {
     identical(self, old self)
   } else {
-    @children == (old @children).map(child => child.after_tick(@streets, @grid.lamps, @clock))
+    @children
+      == (old @children).map(child => child.after_tick(@streets, @grid.lamps, @clock, @season))
   }
 
   // A warm supper is never taken back.
@@ -156,10 +174,21 @@ pub fn Evening.tick(edit self) {
   // A settled score is final.
   claim if old @is_settled() { @is_settled() and @score() == old @score() }
 
+  // In winter, night falls ten seconds after the score is settled. Nothing else moves it.
+  claim if @season == :winter and @is_settled() and not old @is_settled() {
+    @nightfall == @clock + 10 * ticks_per_second
+  } else {
+    @nightfall == old @nightfall
+  }
+
   if @is_over() { return }
+  was_settled = @is_settled()
   @clock += 1
   @grid.tick()
-  @children = @children.map(child => child.after_tick(@streets, @grid.lamps, @clock))
+  @children = @children.map(child => child.after_tick(@streets, @grid.lamps, @clock, @season))
+  if @season == :winter and @is_settled() and not was_settled {
+    @nightfall = @clock + twilight_ticks
+  }
 }
 
 // In any evening at all, nobody can walk past their door to one side of it.

@@ -10,7 +10,7 @@ const south = 3
 fn at(x: Int, y: Int) -> Spot { Spot { x, y } }
 
 // Two streets in the shape of a T, with a grand lamp at its foot.
-fn junction(children: [Child]) -> Evening {
+fn junction(children: [Child], season: Season = :autumn) -> Evening {
   streets = [Street.between(at(0, 0), at(80, 0)), Street.between(at(40, 0), at(40, 40))]
   lamps = [
     Lamp { spot: at(0, 0), circuit: 0 },
@@ -19,7 +19,7 @@ fn junction(children: [Child]) -> Evening {
     Lamp { spot: at(40, 40), circuit: 0, kind: :grand },
   ]
 
-  Evening(streets, Grid(lamps, [2]), children)
+  Evening(streets, Grid(lamps, [2]), children, season: season)
 }
 
 fn child_at(spot: Spot, gait: Gait = :walking, supper_ticks: Size = 5000) -> Child {
@@ -116,4 +116,63 @@ test "a child who has reached the lamp is told apart from one who can't see it" 
   evening.play([east], 30)
   activities = evening.children.map(child => evening.activity_of(child))
   expect activities == [:walking, :under_a_lamp, :in_the_dark, :home]
+}
+
+fn Evening.losses(self) -> List<Int> { @children.map(child => 5000 - child.supper_ticks) }
+
+test "in winter alone, the dark costs three ticks for one, until a lamp has begun to glow" {
+  (season, at_first, later) = each((Season.winter, 72, [82, 82, 102]), (:autumn, 24, [34, 34, 34]))
+  children = [at(0, 0), at(80, 0), at(40, 40)].map(spot => child_at(spot))
+  var evening = junction(children, season: season)
+  evening.play([east], 24)
+  expect evening.losses() == [at_first, at_first, at_first]
+  evening.play([], 10)
+  expect evening.losses() == later
+  expect evening.children.map(child => evening.is_cooling_fast(child))
+    == [false, false, season == :winter]
+}
+
+test "a child in a tie is in the light, until the fuse blows" {
+  var evening = junction([child_at(at(10, 0))], season: :winter)
+  evening.play([west, east], 124)
+  expect evening.losses() == [172]
+  evening.play([middle], 100)
+  expect evening.losses() == [472]
+}
+
+test "a supper that's cold, or whose child is in, isn't cooling fast" {
+  children = [child_at(at(0, 0), supper_ticks: 4), child_at(at(40, 20)), child_at(at(0, 0))]
+  var evening = junction(children, season: :winter)
+  evening.play([], 2)
+  expect evening.children.map(child => child.supper_ticks) == [0, 5000, 4994]
+  expect evening.children.map(child => evening.is_cooling_fast(child)) == [false, false, true]
+}
+
+test "a winter night falls ten seconds after the score is settled, by a cold supper or a warm one" {
+  // The child at the crossing comes in at tick 64, and the other never sees the lamp.
+  (other_supper, settled_at) = each((10, 64), (300, 100), (301, 101), (6000, 2000))
+  children = [child_at(at(40, 0)), child_at(at(0, 0), supper_ticks: other_supper)]
+  var evening = junction(children, season: :winter)
+  evening.play([south], 9000)
+  expect evening.is_over() and evening.clock == settled_at + 500 and evening.score() == 1
+}
+
+test "a straggler who comes in doesn't put off a winter night" {
+  children = [at(40, 0), at(0, 0)].map(spot => child_at(spot, supper_ticks: 30))
+  var evening = junction(children, season: :winter)
+  evening.play([], 200)
+  evening.play([south], 1000)
+  expect evening.children[0].is_home() and evening.clock == 510
+}
+
+test "the same taps light the same lamps and walk the same paces in both seasons" (
+  taps: List<(u8, u8)>,
+) {
+  children = Gait.all.map(gait => child_at(at(0, 0), gait: gait, supper_ticks: 1_000_000))
+  var autumn = junction(children), winter = junction(children, season: :winter)
+  for (lamp, ticks) in taps {
+    autumn.play([lamp % 4], ticks)
+    winter.play([lamp % 4], ticks)
+    expect winter.spots() == autumn.spots() and winter.grid == autumn.grid
+  }
 }
