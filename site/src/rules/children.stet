@@ -87,7 +87,13 @@ pub fn Child.is_running_late(self) -> Bool {
 }
 
 // The child as they are one tick later.
-pub fn Child.after_tick(self, streets: [Street], lamps: [Lamp], clock: Size, season: Season) -> Child {
+pub fn Child.after_tick(
+  self,
+  streets: [Street],
+  lamps: [Lamp],
+  clock: Size,
+  season: Season,
+) -> Child {
   spec can_step = not @is_home() and clock % @gait.ticks_per_pace == 0
   claim result.door == @door and result.gait == @gait
 
@@ -108,7 +114,8 @@ pub fn Child.after_tick(self, streets: [Street], lamps: [Lamp], clock: Size, sea
 
   // A supper cools three times as fast just when it's winter and its child is out in the dark.
   spec is_chilled = season == :winter and not sees_glowing_lamp(streets, lamps, @spot)
-  claim @is_home() or result.supper_ticks == max(@supper_ticks - (if is_chilled { 3 } else { 1 }), 0)
+  claim @is_home()
+    or result.supper_ticks == max(@supper_ticks - (if is_chilled { 3 } else { 1 }), 0)
 
   // So the cold never costs anything extra to a child who's on their way.
   claim if result.spot != @spot { result.supper_ticks >= @supper_ticks - 1 }

@@ -1,6 +1,7 @@
-test "the solution has every supper warm, and blows no fuse" (day: Day, number: Int) {
-  set_time_limit(120s)
-  puzzle = Puzzle(day, number)
+import ../rules/children { Child }
+
+// How the evening ends if his taps are made again, with the suppers as they've been timed.
+fn replay(puzzle: Puzzle) -> Evening {
   var evening = puzzle.town.dusk(), last_tap = -100
   for tap in puzzle.solution {
     // He makes fewer than two taps a second, which a person can match.
@@ -11,6 +12,13 @@ test "the solution has every supper warm, and blows no fuse" (day: Day, number: 
   }
 
   while not evening.is_over() { evening.tick() }
+  evening
+}
+
+test "the solution has every supper warm, and blows no fuse" (day: Day, number: Int) {
+  set_time_limit(120s)
+  puzzle = Puzzle(day, number)
+  evening = replay(puzzle)
   expect evening.score() == day.children
 
   // A supper lasts for the day's share of his time and eight seconds more, in whole seconds.
@@ -19,6 +27,30 @@ test "the solution has every supper warm, and blows no fuse" (day: Day, number: 
     spare_ticks = child.supper_ticks - ticks_taken * day.patience / 100
     expect 400 <= spare_ticks < 450 and child.supper_ticks % 50 == 0
   }
+}
+
+test "in winter he has eight seconds and a fifth of each supper left, and blows no fuse" (
+  day: Day,
+  number: Int,
+) {
+  set_time_limit(120s)
+  puzzle = Puzzle(day, number, season: :winter)
+  evening = replay(puzzle)
+  expect evening.season == :winter and evening.score() == day.children
+  for index, child in puzzle.town.children {
+    left = evening.children[index].supper_ticks
+    expect left >= 400 and 5 * left >= child.supper_ticks and child.supper_ticks >= 1000
+  }
+}
+
+test "a winter town is the autumn town, but for its suppers" {
+  set_time_limit(120s)
+  (day, number) = (Day.all[each(0..7)], each(1, 48_213))
+  (autumn, winter) = (Puzzle(day, number).town, Puzzle(day, number, season: :winter).town)
+  expect winter.streets == autumn.streets and winter.lamps == autumn.lamps
+  expect winter.circuits == autumn.circuits
+  expect winter.children.map(child => Child { ..child, supper_ticks: 0 })
+    == autumn.children.map(child => Child { ..child, supper_ticks: 0 })
 }
 
 test "no supper is warm if no lamp is lit" {
@@ -44,4 +76,18 @@ test supper_seconds {
   0               => [78, 139, 159, 224, 278, 411, 519]
   -7              => [69, 127, 197, 245, 299, 476, 439]
   Int.max_value() => [74, 153, 172, 248, 365, 344, 526]
+}
+
+fn winter_supper_seconds(number: Int) -> List<Int> {
+  towns = Day.all.map(day => Puzzle(day, number, season: :winter).town)
+  towns.map(town => town.children.sum(child => seconds_in(child.supper_ticks)))
+}
+
+// These were recorded when winter was added, and are promised in the same way.
+test winter_supper_seconds {
+  1               => [55, 85, 153, 194, 280, 577, 413]
+  48_213          => [51, 100, 131, 222, 280, 274, 779]
+  70_001          => [76, 103, 149, 190, 283, 382, 488]
+  -7              => [51, 112, 166, 182, 261, 595, 617]
+  Int.max_value() => [57, 123, 178, 224, 277, 433, 625]
 }

@@ -72,16 +72,17 @@ fn lead_in_order(town: Town, ways: [WayHome], order: [Int]) -> List<Move> {
   moves
 }
 
-// The best of a few orders is a good plan, but one that a thoughtful player can match or beat.
-pub fn plan(town: Town) -> List<Move> {
+// The different plans that a few orders give, from the quickest to the slowest. The first is a good
+// one, but a thoughtful player can match or beat it.
+pub fn plans(town: Town) -> List<List<Move>> {
   ways = town.children.map(child => WayHome(town, child.door))
-  var rng = random.new(town.number), plans = List<List<Move>>()
+  var rng = random.new(town.number), found = List<List<Move>>()
   var order: List<Int> = List.filled_by(ways.size, index => index)
   for _ in 0..orders_to_try {
     rng.shuffle(edit order)
-    plans.push(lead_in_order(town, ways, order))
+    plan = lead_in_order(town, ways, order)
+    if not found.has(plan) { found.push(plan) }
   }
 
-  plans.min_by(moves => moves.sum(move => move.ticks + 2 * paces_per_change))
-    else panic("no order was tried")
+  found.sorted_by(moves => moves.sum(move => move.ticks + 2 * paces_per_change))
 }

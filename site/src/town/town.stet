@@ -3,6 +3,7 @@ import random { Rng }
 import ../rules/children { Child, Gait }
 import ../rules/evening { Evening }
 import ../rules/power { Grid, Lamp, is_same_lamp }
+import ../rules/seasons { Season }
 import ../rules/streets { Spot, Street, are_in_sight, paces_per_block }
 import ./layout
 import ./week { Day }
@@ -16,6 +17,7 @@ fn Circuit.reaches(self, corner: Spot) -> Bool {
 
 // There's a lamp at every corner. `number` is the seed that it all came from.
 pub type Town {
+  pub readonly season: Season,
   pub readonly day: Day,
   pub readonly number: Int,
   pub readonly streets: List<Street>,
@@ -43,9 +45,17 @@ pub fn Town.time_supper(edit self, child: Size, ticks: Size) {
   @children[child].supper_ticks = ticks
 }
 
+// The season changes nothing else about a town.
+pub fn Town.in_season(self, season: Season) -> Town {
+  claim result.season == season and identical(Town { ..result, season: @season }, self)
+
+  Town { ..self, season }
+}
+
 pub fn Town.dusk(self) -> Evening {
   // The evening that's played is in the town that's drawn.
   claim result.streets == @streets and result.children == @children and result.clock == 0
+  claim result.season == @season
   claim result.grid.lamps.size == @lamps.size and result.grid.fuses.size == @circuits.size
   claim every index, lamp in result.grid.lamps {
     is_same_lamp(lamp, @lamps[index]) and not lamp.is_lit
@@ -55,12 +65,17 @@ pub fn Town.dusk(self) -> Evening {
     fuse.limit == @circuits[index].limit and not fuse.is_blown()
   }
 
-  Evening(@streets, Grid(@lamps, @circuits.map(circuit => circuit.limit)), @children)
+  Evening(
+    @streets,
+    Grid(@lamps, @circuits.map(circuit => circuit.limit)),
+    @children,
+    season: @season,
+  )
 }
 
 // The suppers aren't timed yet, since that takes a walk round the town.
 pub fn generate(day: Day, number: Int) -> Town {
-  claim result.day == day and result.number == number
+  claim result.day == day and result.number == number and result.season == :autumn
 
   var rng = random.stream(number, Int(day))
   corners = layout.grid_corners(day.columns, day.rows)
@@ -76,7 +91,7 @@ pub fn generate(day: Day, number: Int) -> Town {
     children.push(Child { spot, door, gait, supper_ticks: 0 })
   }
 
-  Town { day, number, streets, circuits, lamps, children }
+  Town { season: :autumn, day, number, streets, circuits, lamps, children }
 }
 
 const mixed_gaits: List<Gait> = [:walking, :scooting, :walking, :toddling, :walking]

@@ -18,6 +18,15 @@ pub table Day | columns: Size | rows: Size | children: Size | grand_lamps: Size 
 // No day allows less than the whole of the lamplighter's time.
 claim every day: Day { day.patience >= 100 }
 
+// How long a winter supper stays warm, as a percentage of what it loses in the lamplighter's round.
+// From Thursday on it's the least that's fair, which leaves him a fifth.
+pub table winter_patience(day: Day) -> Size {
+  :monday    => 350
+  :tuesday   => 240
+  :wednesday => 170
+  else       => 125
+}
+
 // The number that's printed on each circuit's fuse.
 pub fn Day.fuse_limits(self) -> List<Size> {
   match self {
@@ -40,6 +49,7 @@ pub fn Day.next(self) -> Day? {
 
   // Each evening is harder than the last.
   claim if result is some(day) { day.children > @children and day.patience < @patience }
+  claim if result is some(day) { winter_patience(day) <= winter_patience(self) }
 
   Day.all.get(Int(self) + 1)
 }
