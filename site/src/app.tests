@@ -106,9 +106,15 @@ test "the lamplighter has every supper warm despite stray taps, and it isn't the
   expect tab.texts(css(".day small"))[Int(day)] == "{day.children} children"
 }
 
-test "Sunday, and any town outside the week, leads on to a new town that's just as hard" {
+test "Winter Sunday, and any town outside the weeks, leads on to a new town that's just as hard" {
   set_time_limit(120s)
-  (address, day) = each(("/?day=sunday", "Sunday"), ("/?day=monday&town=2", "Monday"))
+  (address, day) = each(
+    ("/?day=sunday&season=winter", "Winter Sunday"),
+    ("/?day=sunday&town=2", "Sunday"),
+    ("/?day=monday&town=2", "Monday"),
+    ("/?day=monday&town=2&season=winter", "Winter Monday"),
+  )
+
   tab = open_game(address)
   tab.set_frame_rate(4)
   tab.click("Watch the lamplighter")
@@ -122,7 +128,19 @@ test "Sunday, and any town outside the week, leads on to a new town that's just 
   expect count_lit_lamps(tab) == 1
 }
 
+test "the autumn week's Sunday leads on to winter" {
+  set_time_limit(120s)
+  tab = open_game("/?day=sunday")
+  tab.set_frame_rate(4)
+  tab.click("Watch the lamplighter")
+  wait(70s)
+  expect tab.texts(css(".result button")) == ["Your turn", "On to winter"]
+  tab.click("On to winter")
+  expect tab.texts(css(".today")) == ["Winter Monday"]
+  expect tab.address() == "/?day=monday&town=1&season=winter"
+}
+
 test "clicking about at random breaks nothing" {
   set_time_limit(120s)
-  open_game(each("/", "/?day=friday")).run_random_steps(60)
+  open_game(each("/", "/?day=friday", "/?day=friday&season=winter")).run_random_steps(60)
 }

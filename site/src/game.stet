@@ -1,6 +1,7 @@
 // The evening that's being played, and the clock that drives it.
 import router
 import ./progress
+import ./rules/seasons { Season }
 import ./rules/ticks { ticks_per_second }
 import ./sound
 import ./town/lamplighter { Puzzle }
@@ -16,23 +17,31 @@ pub var phase = Phase.planning
 // While this is true, the lamplighter works the lamps and the player can only watch.
 pub var is_watching = false
 
-// A link can name a town, as in "?day=friday&town=42". It has to open the same one for everybody,
-// so the player's progress counts only if there's neither a day nor a number.
+// A link can name a town, as in "?day=friday&town=42&season=winter". It has to open the same one for
+// everybody, so the player's progress counts only if there's no day, number or season.
 fn first_puzzle() -> Puzzle {
   day = Day.from_name(router.query("day") else "")
   number = (router.query("town") else "").to_int()
-  if day is none and number is none { return Puzzle(progress.day_to_play(), home_town) }
-  Puzzle(day else :monday, number else home_town)
+  season_name = router.query("season") else ""
+  if day is none and number is none and season_name.is_empty() {
+    (season, unfinished) = progress.evening_to_play()
+    return Puzzle(unfinished, home_town, season: season)
+  }
+
+  Puzzle(day else :monday, number else home_town, season: Season.from_name(season_name) else :autumn)
 }
 
-pub fn visit(day: Day, number: Int) {
-  @puzzle = Puzzle(day, number)
+pub fn visit(season: Season, day: Day, number: Int) {
+  @puzzle = Puzzle(day, number, season: season)
   restart()
-  router.replace("?day={day.name}&town={number}")
+  match season {
+    :autumn => router.replace("?day={day.name}&town={number}")
+    :winter => router.replace("?day={day.name}&town={number}&season=winter")
+  }
 }
 
 // Its number has five digits.
-pub fn visit_new_town() { visit(@puzzle.town.day, 10_000 + Random.below(90_000)) }
+pub fn visit_new_town(season: Season) { visit(season, @puzzle.town.day, 10_000 + Random.below(90_000)) }
 
 pub fn restart() {
   @evening = @puzzle.town.dusk()
@@ -102,6 +111,6 @@ fn tick() {
 
 fn record_score() {
   if @puzzle.town.number == home_town and not @is_watching {
-    progress.record(@puzzle.town.day, @evening.score())
+    progress.record(@puzzle.town.season, @puzzle.town.day, @evening.score())
   }
 }

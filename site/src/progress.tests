@@ -172,14 +172,20 @@ test "two tabs whose scores are settled at the same moment both keep them" {
   expect read_week(tuesday, ".day small")[..2] == ["Best: 0 of 2", "Best: 0 of 3"]
 }
 
-test "a visit opens on the first day that isn't perfect, or on Sunday if they all are" {
+const perfect_autumn =
+  `"monday":2,"tuesday":3,"wednesday":4,"thursday":5,"friday":6,"saturday":7,"sunday":8`
+
+const perfect_winter = Day.all.map(day => "\"winter-{day.name}\":{day.children}").join(",")
+
+test "a visit opens on the first of the fourteen evenings that isn't perfect, or else the last" {
   (scores, day) = each(
     (`{"monday":2,"tuesday":2,"wednesday":4}`, "Tuesday"),
     (`{"sunday":8}`, "Monday"),
-    (
-      `{"monday":2,"tuesday":3,"wednesday":4,"thursday":5,"friday":6,"saturday":7,"sunday":8}`,
-      "Sunday",
-    ),
+    (`{"monday":2,"tuesday":3}`, "Wednesday"),
+    ("\{{perfect_winter}}", "Monday"),
+    ("\{{perfect_autumn}}", "Winter Monday"),
+    ("\{{perfect_autumn},\"winter-monday\":2,\"winter-tuesday\":2}", "Winter Tuesday"),
+    ("\{{perfect_autumn},{perfect_winter}}", "Winter Sunday"),
   )
 
   tab = come_back_with(scores)
@@ -194,9 +200,17 @@ test "a link with a town but no day opens the same town after Monday is won" {
   expect tab.texts(css(".today")) == ["Monday no. 42"]
 }
 
-test "any link that names a day or a town opens it whatever has been won" {
+test "any link that names a day, a town or a season opens it whatever has been won" {
   set_time_limit(120s)
-  query = each("town=1", "day=&town=-7", "day=Friday&town=70001", "day=friday", "day=monday&town=x")
+  query = each(
+    "town=1",
+    "day=&town=-7",
+    "day=Friday&town=70001",
+    "day=friday",
+    "day=monday&town=x",
+    "season=winter",
+    "season=spring",
+  )
   newcomer = open_game("/?{query}")
   first_seen = newcomer.screen()
 
@@ -204,6 +218,20 @@ test "any link that names a day or a town opens it whatever has been won" {
   tab = come_back_with("\{{days_won.map(day => "\"{day.name}\":{day.children}").join(",")}}")
   tab.visit("/?{query}")
   expect tab.screen() == first_seen
+}
+
+test "a Monday in each season, settled at the same moment in two tabs, keeps its own score" {
+  set_time_limit(120s)
+  (autumn, winter) = (open_game("/?day=monday"), open_game("/?season=winter"))
+  bring_ben_in(autumn)
+  wait(6300ms)
+
+  // Ada's autumn supper has 11.7 seconds left, which is as long as Ben's lasts in winter's dark.
+  tap_lamps(winter, "A1 A1")
+  wait(13s)
+  for tab in [autumn, winter] { tab.reload() }
+  expect read_week(autumn, ".day small")[..2] == ["Best: 1 of 2", "3 children"]
+  expect read_week(winter, ".day small")[..2] == ["Best: 0 of 2", "3 children"]
 }
 
 test "the game can be won when its saved scores can't be read, and it then saves new ones" {

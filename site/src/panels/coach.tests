@@ -154,3 +154,11 @@ test "doing what Monday's hints say wins the evening, and Tuesday has none" {
   tab.click("On to Tuesday")
   expect tab.count(css(".hint")) == 0
 }
+
+test "winter points out no taps, even on Monday" {
+  tab = open_game("/?season=winter")
+  expect tab.count(css(".hint")) == 0
+  tap_lamps(tab, "B1")
+  wait(3s)
+  expect tab.count(css(".hint")) == 0
+}

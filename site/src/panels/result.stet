@@ -8,14 +8,18 @@ pub view Result() {
   live score = game.evening.score()
   live total = game.evening.children.size
   live has_won = @score == @total and not game.is_watching
-  live next_day = if game.puzzle.town.number == home_town {
-    game.puzzle.town.day.next()
-  } else {
-    none
-  }
+  live town = game.puzzle.town
+  live next_day = if @town.number == home_town { @town.day.next() } else { none }
+  live ends_autumn = @town.number == home_town and @town.day == :sunday and @town.season == :autumn
 
   fn go_on() {
-    if @next_day is some(day) { game.visit(day, home_town) } else { game.visit_new_town() }
+    if @next_day is some(day) {
+      game.visit(@town.season, day, home_town)
+    } else if @ends_autumn {
+      game.visit(:winter, :monday, home_town)
+    } else {
+      game.visit_new_town(@town.season)
+    }
   }
 
   // No button takes the focus, or a late Space that was meant for a lamp would press it.
@@ -36,7 +40,7 @@ pub view Result() {
         if game.is_watching { "Your turn" } else { "Try again" }
       </button>
       <button class.primary={@has_won} on.click={go_on()}>
-        if @next_day is some(day) { "On to {day.title()}" } else { "Another town" }
+        if @next_day is some(day) { "On to {day.title()}" } else if @ends_autumn { "On to winter" } else { "Another town" }
       </button>
     </div>
   </section>

@@ -53,6 +53,9 @@ button:hover:enabled { background: #2f2f62 }
   .score { grid-area: score; height: 30px; padding: 0 12px }
   .today { grid-area: today; justify-self: start }
   .tools { grid-area: tools; gap: 3px }
+
+  /* The tools and the margins take 218 pixels, and a winter day's name wraps to fit the rest. */
+  .today { max-width: calc(100vw - 218px); padding-block: 0; line-height: 1; white-space: normal }
 }
 
 @media (max-width: 760px) {

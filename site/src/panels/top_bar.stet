@@ -17,7 +17,7 @@ pub view TopBar() {
       aria-haspopup="dialog"
       on.click={commands.run(:choose_day)}
     >
-      {@town.day.title()}
+      {@town.day.title_in(@town.season)}
       if @town.number != home_town { <small>" no. {@town.number}"</small> }
       <Icon name={icons.chevron_down}/>
     </button>

@@ -15,7 +15,7 @@ test "the score and every button are whole and on the screen, at any width from 
   set_time_limit(120s)
 
   // This is the longest that a town's name can be.
-  tab = open_game("/?day=wednesday&town={Int.min_value()}")
+  tab = open_game("/?day=wednesday&town={Int.min_value()}&season={each("autumn", "winter")}")
   height = each(300, 1100)
   for width in 320..=1080 by 20 {
     tab.resize(width, height)

@@ -6,20 +6,23 @@ import widgets/toasts
 import ../game
 import ../picture/frame { Frame }
 import ../progress
+import ../rules/seasons { Season }
 import ../town/town { generate }
 import ../town/week { Day, home_town }
 
 pub view WeekPicker(on.close) {
   live today = game.puzzle.town.day
+  live season = game.puzzle.town.season
 
   <dialog.Dialog class="wide-dialog" aria-label="The week" on.close={on.close()}>
     <h2>"A week of evenings"</h2>
     <div class="days">
       for day in Day.all {
         <DayCard
+          season={@season}
           day={day}
           on.choose={
-            game.visit(day, home_town)
+            game.visit(@season, day, home_town)
             on.close()
           }
         />
@@ -28,13 +31,13 @@ pub view WeekPicker(on.close) {
         class="day plain"
         aria-label="Somewhere new"
         on.click={
-          game.visit_new_town()
+          game.visit_new_town(@season)
           on.close()
         }
       >
         <span class="dice"><Icon name={icons.dices}/></span>
         <b>"Somewhere new"</b>
-        <small>"As hard as {@today.title()}"</small>
+        <small>"As hard as {@today.title_in(@season)}"</small>
       </button>
     </div>
     <div class="row">
@@ -47,9 +50,9 @@ pub view WeekPicker(on.close) {
   </dialog.Dialog>
 }
 
-view DayCard(day: Day, on.choose) {
+view DayCard(season: Season, day: Day, on.choose) {
   live frame = Frame { day }
-  live best = progress.best_score(day)
+  live best = progress.best_score(season, day)
   live is_current = game.puzzle.town.day == day and game.puzzle.town.number == home_town
 
   <button
@@ -79,7 +82,8 @@ action copy_link() {
   skip if running
 
   town = game.puzzle.town
-  link = "{window.origin}{window.location.pathname}?day={town.day.name}&town={town.number}"
+  var link = "{window.origin}{window.location.pathname}?day={town.day.name}&town={town.number}"
+  if town.season == :winter { link.add("&season=winter") }
   if await Clipboard.write(link) {
     toasts.show("Link copied.", kind: :success)
   } else {

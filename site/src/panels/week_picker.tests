@@ -87,6 +87,38 @@ test "choosing a day from another town goes back to the week's own" {
   expect tab.texts(css(".today")) == ["Tuesday"] and tab.address() == "/?day=tuesday&town=1"
 }
 
+test "a winter link opens the autumn town of that day and number, and is copied with its season" {
+  set_time_limit(120s)
+  autumn = open_game("/?day=sunday&town=48213")
+  winter = open_game("/?day=sunday&town=48213&season=winter")
+  expect winter.texts(css(".today")) == ["Winter Sunday no. 48213"]
+  expect roads(winter) == roads(autumn)
+    and winter.texts(css(".limit")) == autumn.texts(css(".limit"))
+  expect winter.texts(css(".sign")) != autumn.texts(css(".sign"))
+
+  // A screen's first line is its address.
+  spring = open_game("/?day=sunday&town=48213&season=spring")
+  expect spring.screen().lines()[1..] == autumn.screen().lines()[1..]
+
+  first_seen = winter.screen()
+  winter.click(css(".today"))
+  winter.click("Copy a link to this town")
+  link = winter.copied() else panic("nothing was copied")
+  expect link.ends_with("/?day=sunday&town=48213&season=winter")
+  expect open_game("/?{link.cut('?').1 else ""}").screen() == first_seen
+}
+
+test "a link with a season but no day opens its Monday" {
+  (query, title) = each(
+    ("season=winter", "Winter Monday"),
+    ("season=winter&town=42", "Winter Monday no. 42"),
+    ("season=autumn", "Monday"),
+    ("season=Winter", "Monday"),
+  )
+
+  expect open_game("/?{query}").texts(css(".today")) == [title]
+}
+
 test "a broken link opens Monday" {
   tab = open_game(each("/?day=someday&town=x", "/?town=99999999999999999999999", "/?day=&town="))
   expect tab.texts(css(".today")) == ["Monday"]

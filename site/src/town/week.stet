@@ -1,6 +1,7 @@
 // The seven evenings of the week, each harder than the last.
+import ../rules/seasons { Season }
 
-// The week is played in the towns that have this number, and only they have best scores.
+// Each season's week is played in the towns that have this number, and only they have best scores.
 pub const home_town = 1
 
 // `columns` and `rows` count street corners. `patience` is how long a supper stays warm, as a
@@ -43,6 +44,10 @@ pub fn Day.fuse_limits(self) -> List<Size> {
 pub fn Day.has_mixed_gaits(self) -> Bool { Int(self) >= Int(Day.thursday) }
 
 pub fn Day.title(self) -> Text { @name[..1].upper_ascii() + @name[1..] }
+
+pub fn Day.title_in(self, season: Season) -> Text {
+  if season == :winter { "Winter {@title()}" } else { @title() }
+}
 
 pub fn Day.next(self) -> Day? {
   claim if result is some(day) { Int(day) == Int(self) + 1 } else { self == :sunday }
