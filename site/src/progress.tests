@@ -1,5 +1,5 @@
 import random
-import test_tabs { BrowserTab, becomes_true, css, wait }
+import test_tabs { BrowserTab, becomes_true, css, role, wait }
 import ./playing { bring_ben_in, lead_ada_home, open_game, tap_lamps, win_monday }
 
 with test_tabs
@@ -192,6 +192,15 @@ test "a visit opens on the first of the fourteen evenings that isn't perfect, or
   expect tab.texts(css(".today")) == [day]
   tab.visit("/?day=wednesday")
   expect tab.texts(css(".today")) == ["Wednesday"]
+}
+
+test "the scores that were saved before there was a winter are autumn's alone" {
+  tab = come_back_with("\{{perfect_autumn}}")
+  tab.click(css(".today"))
+  expect tab.texts(css(".day small"))[..7] == Day.all.map(day => "{day.children} children")
+  expect tab.count(css(".day.perfect")) == 0
+  tab.click(role(:tab, "Autumn"))
+  expect tab.texts(css(".day small"))[..7] == Day.all.map(day => "Best: {day.children} of {day.children}")
 }
 
 test "a link with a town but no day opens the same town after Monday is won" {

@@ -1,7 +1,8 @@
-// Chooses an evening of the week, or a neighborhood that nobody has seen before.
+// Chooses an evening of either week, or a neighborhood that nobody has seen before.
 import browser
 import icons { Icon }
 import widgets/dialog
+import widgets/tabs
 import widgets/toasts
 import ../game
 import ../picture/frame { Frame }
@@ -12,34 +13,47 @@ import ../town/week { Day, home_town }
 
 pub view WeekPicker(on.close) {
   live today = game.puzzle.town.day
-  live season = game.puzzle.town.season
+
+  // This is the season that's being looked at, which needn't be the one that's being played.
+  var season = game.puzzle.town.season
 
   <dialog.Dialog class="wide-dialog" aria-label="The week" on.close={on.close()}>
     <h2>"A week of evenings"</h2>
-    <div class="days">
-      for day in Day.all {
-        <DayCard
-          season={@season}
-          day={day}
-          on.choose={
-            game.visit(@season, day, home_town)
+    <tabs.Tabs
+      id="seasons"
+      aria-label="Seasons"
+      items={Season.all}
+      selected={@season}
+      on.select={@season = value}
+    >
+      view label(choice) { {choice.title} }
+    </tabs.Tabs>
+    <tabs.Panel id="seasons">
+      <div class="days">
+        for day in Day.all {
+          <DayCard
+            season={@season}
+            day={day}
+            on.choose={
+              game.visit(@season, day, home_town)
+              on.close()
+            }
+          />
+        }
+        <button
+          class="day plain"
+          aria-label="Somewhere new"
+          on.click={
+            game.visit_new_town(@season)
             on.close()
           }
-        />
-      }
-      <button
-        class="day plain"
-        aria-label="Somewhere new"
-        on.click={
-          game.visit_new_town(@season)
-          on.close()
-        }
-      >
-        <span class="dice"><Icon name={icons.dices}/></span>
-        <b>"Somewhere new"</b>
-        <small>"As hard as {@today.title_in(@season)}"</small>
-      </button>
-    </div>
+        >
+          <span class="dice"><Icon name={icons.dices}/></span>
+          <b>"Somewhere new"</b>
+          <small>"As hard as {@today.title_in(@season)}"</small>
+        </button>
+      </div>
+    </tabs.Panel>
     <div class="row">
       <button class="ghost" on.click={copy_link()}>
         <Icon name={icons.link}/>
@@ -53,7 +67,8 @@ pub view WeekPicker(on.close) {
 view DayCard(season: Season, day: Day, on.choose) {
   live frame = Frame { day }
   live best = progress.best_score(season, day)
-  live is_current = game.puzzle.town.day == day and game.puzzle.town.number == home_town
+  live town = game.puzzle.town
+  live is_current = @town.season == season and @town.day == day and @town.number == home_town
 
   <button
     class="day plain"
