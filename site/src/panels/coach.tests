@@ -1,6 +1,7 @@
 import test_tabs { BrowserTab, css, wait }
 import ../playing { bring_ben_in, lead_ada_home, open_game, tap_lamps }
 import ../rules/children { Child }
+import ../rules/seasons { Season }
 import ../rules/streets { Spot }
 import ../town/town { generate }
 
@@ -79,7 +80,7 @@ type Stops = List<(Paces, Supper)> where 1 <= it.size <= 8
 type Taps = List<u8> where it.size <= 4
 
 // Every lamp that's lit has had time to warm up.
-fn sunday_with(number: Int, stops: Stops, taps: Taps) -> Evening {
+fn sunday_with(number: Int, stops: Stops, taps: Taps, season: Season) -> Evening {
   town = generate(:sunday, number)
   var grid = town.dusk().grid, children = List<Child>()
   for lamp in taps { _ = grid.toggle(lamp % town.lamps.size) }
@@ -91,23 +92,26 @@ fn sunday_with(number: Int, stops: Stops, taps: Taps) -> Evening {
     children.push(Child { ..town.children[index], spot, supper_ticks: [2000, 100, 0][Int(supper)] })
   }
 
-  Evening(town.streets, grid, children)
+  Evening(town.streets, grid, children, season: season)
 }
 
 test "wherever children stop, the coach makes the most pressing remark that's true" (
   number: u16,
   stops: Stops,
   taps: Taps,
+  season: Season,
 ) {
-  evening = sunday_with(number, stops, taps)
+  evening = sunday_with(number, stops, taps, season)
 
   // Even a toddler takes a pace in three ticks, if there's a lamp to walk to.
-  var later = copy evening, near = List<Text>(), warm = List<Supper>()
+  var later = copy evening, near = List<Text>(), warm = List<Supper>(), chilled = List<Text>()
   for _ in 0..3 { later.tick() }
   for index, (paces, supper) in stops {
     is_still = later.children[index].spot == evening.children[index].spot
     if is_still and 1 <= paces.abs() <= 12 { near.push(Family.all[index].child) }
     if paces != 0 and supper != :cold { warm.push(supper) }
+    ticks_lost = evening.children[index].supper_ticks - later.children[index].supper_ticks
+    if ticks_lost == 9 { chilled.push(Family.all[index].child) }
   }
 
   remark = commentary(evening)
@@ -119,6 +123,8 @@ test "wherever children stop, the coach makes the most pressing remark that's tr
     expect remark == "{name} is nearly home. Light a lamp beyond the door."
   } else if warm.has(:nearly_cold) {
     expect remark.ends_with("supper is nearly cold!")
+  } else if chilled.min() is some(name) {
+    expect remark == "{name} is in the dark, and supper is cooling fast."
   } else if warm.is_empty() {
     expect remark.starts_with("No suppers are left to save.")
   } else {
@@ -153,6 +159,28 @@ test "doing what Monday's hints say wins the evening, and Tuesday has none" {
   expect tab.is_visible("2 of 2 suppers were still warm.")
   tab.click("On to Tuesday")
   expect tab.count(css(".hint")) == 0
+}
+
+test "each of the fourteen evenings has its own opening remark" {
+  remarks = Season.all.flat_map(season => Day.all.map(day => Text(briefing(season, day))))
+  expect Set.of(remarks).size == 14
+}
+
+test "Winter Monday's opening remark explains the dark, and so do the rules" {
+  rule = "no glowing lamp, their parent holds the door open, and supper cools three times as fast."
+  tab = open_game("/?season=winter")
+  expect coach_says(tab).ends_with(rule)
+  tab.click("How to play")
+  expect tab.has_text(css(".rules"), rule)
+}
+
+test "a supper that's nearly cold comes before one that's cooling fast" {
+  tab = open_game("/?season=winter")
+  tap_lamps(tab, "A1")
+  wait(8s)
+  expect coach_says(tab) == "Ben is in the dark, and supper is cooling fast."
+  wait(1500ms)
+  expect coach_says(tab) == "Ada's supper is nearly cold!"
 }
 
 test "winter points out no taps, even on Monday" {

@@ -36,6 +36,13 @@ pub view Help(on.close) {
           "A child goes in on reaching their own garden path. Beat the seconds on their house to score. There's always a way to save every one."
         </p>
       </li>
+      <li>
+        <Icon name={icons.snowflake}/>
+        <p>
+          <b>"In winter, the dark costs supper. "</b>
+          "While a child can see no glowing lamp, their parent holds the door open, and supper cools three times as fast. A lamp doesn't glow for its first half second. A child in a tie is in the light."
+        </p>
+      </li>
     </ul>
     <details>
       <summary>"Keys"</summary>
