@@ -11,6 +11,7 @@
   --haze: #bcbce0;
   --ink: #171733;
   --panel: #1b1c3f;
+  --frost: #c9f1ff;
   --alarm: #ff7a70;
 }
 

@@ -18,6 +18,14 @@ pub fn tap_lamps(tab: BrowserTab, names: Str) {
 
 pub fn count_lit_lamps(tab: BrowserTab) -> Int { tab.count(css(".lamp[aria-pressed=true]")) }
 
+// This opens the week's picker, and closes it again.
+pub fn read_week(tab: BrowserTab, selector: Literal) -> List<Text> {
+  tab.click(css(".today"))
+  found = tab.texts(css(selector))
+  tab.click("Close")
+  found
+}
+
 // On Monday, this takes five seconds and leaves every lamp out.
 pub fn lead_ada_home(tab: BrowserTab) {
   tap_lamps(tab, "B1")

@@ -1,16 +1,8 @@
 import random
 import test_tabs { BrowserTab, becomes_true, css, role, wait }
-import ./playing { bring_ben_in, lead_ada_home, open_game, tap_lamps, win_monday }
+import ./playing { bring_ben_in, lead_ada_home, open_game, read_week, tap_lamps, win_monday }
 
 with test_tabs
-
-// This opens the week's picker, and closes it again.
-fn read_week(tab: BrowserTab, selector: Literal) -> List<Text> {
-  tab.click(css(".today"))
-  found = tab.texts(css(selector))
-  tab.click("Close")
-  found
-}
 
 fn come_back_with(scores: Str) -> BrowserTab {
   tab = open_game()

@@ -24,8 +24,18 @@ span { margin-left: auto; font-variant-numeric: tabular-nums }
 .warm :global(svg) { color: inherit }
 .warm .heat { display: none }
 
+/* "×3" takes the place of the bowl, so that nothing moves as it comes and goes. */
+.cooling-fast { box-shadow: inset 0 0 0 1.5px var(--frost) }
+.cooling-fast :global(svg) { display: none }
+strong { order: -1; margin-inline: -3px -1px; color: var(--frost) }
+
 @media (max-width: 1170px) {
   .suppers { gap: 4px }
   li { gap: 3px; width: 82px; padding: 3px 6px 6px; font-size: 0.8rem }
   li :global(svg) { display: none }
+
+  /* With no bowl to replace, it needs room at the end. Four still fit across most phones. */
+  .winter { margin-inline: -10px }
+  .winter li { gap: 2px; width: 87px; padding-inline: 5px; font-size: 0.75rem }
+  strong { order: 0; margin: 0 }
 }

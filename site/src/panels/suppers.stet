@@ -1,4 +1,4 @@
-// Every family's supper, in the order in which they go cold.
+// Every family's supper, from the one that starts with the least time to the one with the most.
 import icons { Icon }
 import ../game
 import ../rules/children { Child }
@@ -10,29 +10,36 @@ pub view Suppers() {
   live families =
     Family.all[..@at_dusk.size].sorted_by(family => @at_dusk[Int(family)].supper_ticks)
 
-  <ol class="suppers" aria-label="Suppers">
+  <ol class="suppers {game.evening.season.name}" aria-label="Suppers">
     for family in @families {
       index = Int(family)
+      child = game.evening.children[index]
       <Supper
         family={family}
-        child={game.evening.children[index]}
+        child={child}
+        is_cooling_fast={game.evening.is_cooling_fast(child)}
         full_ticks={@at_dusk[index].supper_ticks}
       />
     }
   </ol>
 }
 
-view Supper(family: Family, child: Child, full_ticks: Size) {
+view Supper(family: Family, child: Child, is_cooling_fast: Bool, full_ticks: Size) {
   <li
     class={family.name}
     class.warm={child.had_warm_supper()}
     class.cold={child.supper_ticks == 0}
+    class.cooling-fast={is_cooling_fast}
     class.urgent={child.is_running_late()}
   >
     <Icon name={if child.supper_ticks == 0 { icons.snowflake } else { icons.soup }}/>
     <b>{family.child}</b>
     " "
     <span>{describe(child)}</span>
+    if is_cooling_fast {
+      " "
+      <strong>"×3"</strong>
+    }
     <div class="heat" style.width="{100 * child.supper_ticks / full_ticks}%"></div>
   </li>
 }

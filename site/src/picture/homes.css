@@ -25,6 +25,14 @@
 .sign.urgent rect { fill: #8c2537; animation: throb 0.5s infinite alternate }
 .cold .sign { opacity: 0.65 }
 
+/* In winter a door is shut, except while its child is in the dark. */
+.winter .door { transition: none }
+.winter:not(.cooling-fast) .door { fill: var(--family) }
+.open-door { fill: var(--family); stroke: var(--ink); stroke-width: 1.5; stroke-linejoin: round }
+.hall-light { fill: #ffdf9e; opacity: 0.8 }
+.chill rect { fill: var(--frost); stroke: var(--ink); stroke-width: 2 }
+.chill text { fill: var(--ink); font-size: 23px }
+
 .seated .door { fill: var(--family) }
 .seated .garden-path { opacity: 0.12 }
 .seated .window { fill: #a9c3e8 }

@@ -1,17 +1,20 @@
 // The children's houses, each with a parent on the doorstep until the family sits down.
 import ../rules/children { Child }
+import ../rules/seasons { Season }
 import ../rules/ticks { seconds_in }
 import ../town/families { Family }
 import ./frame { Frame, block }
 
 // A house's front door is at its origin. It stands north of its street, or else west of it. Its
 // garden path has to cross the road at the very spot where the child goes in.
-pub view Home(child: Child, family: Family, frame: Frame) {
+pub view Home(child: Child, family: Family, season: Season, is_cooling_fast: Bool, frame: Frame) {
   live gate = frame.point(child.door)
   live is_north = @gate.y % block == 0
+  live shift = if @is_north { 0 } else { -28 }
 
   <g
-    class="house {family.name}"
+    class="house {family.name} {season.name}"
+    class.cooling-fast={is_cooling_fast}
     class.warm={child.had_warm_supper()}
     class.cold={child.supper_ticks == 0}
     class.seated={child.is_home()}
@@ -22,13 +25,15 @@ pub view Home(child: Child, family: Family, frame: Frame) {
     <path class="garden-path" d={if @is_north { "M0 -30V20" } else { "M-31 0H23" }}/>
     <g transform={if @is_north { "translate(4 -31)" } else { "translate(-48 9)" }}>
       <Building/>
+      if is_cooling_fast { <OpenDoor/> }
       if child.is_home() { <Table is_warm={child.had_warm_supper()}/> } else { <Parent/> }
       <g transform="translate({if @is_north { "-2 -89" } else { "-30 29" }})">
         <Sign child={child} family={family}/>
       </g>
       if not child.is_home() {
-        <Call family={family} shift={if @is_north { 0 } else { -28 }}/>
+        <Call family={family} shift={@shift}/>
       }
+      if is_cooling_fast { <Chill shift={@shift}/> }
     </g>
   </g>
 }
@@ -41,6 +46,20 @@ view Building() {
   <rect class="window" x="-51" y="-34" width="36" height="25" rx="3"/>
   <path class="door" d="M-9 0v-25a9 9 0 0 1 18 0v25z"/>
   <path class="doorstep" d="M-13 0h26v3h-26z"/>
+}
+
+// The door is swung out, and the hall's light spills on the snow.
+view OpenDoor() {
+  <path class="hall-light" d="M-9 0h18l9 13h-36z"/>
+  <path class="open-door" d="M9 0v-27l15 -6v40z"/>
+}
+
+// This stands on the roof beside the parent's bubble, and `shift` moves it in the same way.
+view Chill(shift: Int) {
+  <g class="chill" transform="translate({shift - 31} -56)">
+    <rect x="-20" y="-14" width="40" height="28" rx="10"/>
+    <text y="8">"×3"</text>
+  </g>
 }
 
 view Parent() {

@@ -60,7 +60,7 @@ pub view Scene() {
       }
       <Circuits/>
       for index, child in game.evening.children key index {
-        <Home child={child} family={Family.all[index]} frame={@frame}/>
+        <Home child={child} family={Family.all[index]} season={@town.season} is_cooling_fast={game.evening.is_cooling_fast(child)} frame={@frame}/>
       }
       <Lamps/>
       <Walkers/>
@@ -109,6 +109,7 @@ view Walkers() {
       child={child}
       family={Family.all[index]}
       activity={game.evening.activity_of(child)}
+      is_shivering={game.evening.is_cooling_fast(child)}
       place={@places[index]}
       frame={@frame}
     />

@@ -11,6 +11,7 @@
 .string { fill: none; stroke: #d9d5ee }
 .scooter { fill: none; stroke: var(--cream); stroke-width: 2.5; stroke-linejoin: round }
 .wheels { stroke: var(--family); stroke-width: 7; stroke-linecap: round }
+.shivers { fill: none; stroke: var(--frost); stroke-width: 2.5; stroke-linecap: round; stroke-linejoin: round }
 .thought { fill: var(--cream) }
 text { fill: var(--ink); font-size: 14px }
 .initial { font-size: 20px }
@@ -19,6 +20,12 @@ text { fill: var(--ink); font-size: 14px }
 .walking .on-foot .leg { animation: step 0.22s infinite alternate }
 .walking .on-foot .leg.other { animation-direction: alternate-reverse }
 .torn .figure { animation: waddle 0.9s infinite alternate ease-in-out }
+.shivering .figure { animation: shiver 0.07s infinite alternate linear }
+
+@keyframes shiver {
+  from { translate: -1.2px 0 }
+  to { translate: 1.2px 0 }
+}
 
 @keyframes waddle {
   from { rotate: -5deg }

@@ -5,11 +5,12 @@ import ../town/families { Family }
 import ./frame { Frame, Point }
 
 // `place` is the child's place in their group.
-pub view Walker(child: Child, family: Family, activity: Activity, place: Point, frame: Frame) {
+pub view Walker(child: Child, family: Family, activity: Activity, is_shivering: Bool, place: Point, frame: Frame) {
   live at = frame.point(child.spot)
 
   <g
     class="child {family.name} {activity.name}"
+    class.shivering={is_shivering}
     style.transform="translate({@at.x}px, {@at.y}px)"
     role="img"
     aria-label={family.child}
@@ -22,6 +23,10 @@ pub view Walker(child: Child, family: Family, activity: Activity, place: Point, 
     >
       <ellipse class="shadow" rx="11" ry="3.5"/>
       <Figure initial={family.child[..1]} gait={child.gait}/>
+      // These marks show the shivering even when nothing moves.
+      if is_shivering {
+        <path class="shivers" d="M-12 -42l-4 4l4 4l-4 4l4 4M12 -42l4 4l-4 4l4 4l-4 4"/>
+      }
       if activity == :torn {
         <circle class="thought" cx="9" cy="-49" r="9"/>
         <text x="9" y="-44">"?"</text>
