@@ -23,7 +23,8 @@ pub fn keep_best(edit scores: Map<Text, Int>, season: Season, day: Day, score: S
   claim every other_season: Season {
     every other_day: Day {
       (other_season == season and other_day == day)
-        or scores.get(key_of(other_season, other_day)) == (old scores).get(key_of(other_season, other_day))
+        or scores.get(key_of(other_season, other_day))
+          == (old scores).get(key_of(other_season, other_day))
     }
   }
 

@@ -17,8 +17,8 @@ pub var phase = Phase.planning
 // While this is true, the lamplighter works the lamps and the player can only watch.
 pub var is_watching = false
 
-// A link can name a town, as in "?day=friday&town=42&season=winter". It has to open the same one for
-// everybody, so the player's progress counts only if there's no day, number or season.
+// A link can name a town, as in "?day=friday&town=42&season=winter". It has to open the same one
+// for everybody, so the player's progress counts only if there's no day, number or season.
 fn first_puzzle() -> Puzzle {
   day = Day.from_name(router.query("day") else "")
   number = (router.query("town") else "").to_int()
@@ -28,7 +28,11 @@ fn first_puzzle() -> Puzzle {
     return Puzzle(unfinished, home_town, season: season)
   }
 
-  Puzzle(day else :monday, number else home_town, season: Season.from_name(season_name) else :autumn)
+  Puzzle(
+    day else :monday,
+    number else home_town,
+    season: Season.from_name(season_name) else :autumn,
+  )
 }
 
 pub fn visit(season: Season, day: Day, number: Int) {
@@ -41,7 +45,9 @@ pub fn visit(season: Season, day: Day, number: Int) {
 }
 
 // Its number has five digits.
-pub fn visit_new_town(season: Season) { visit(season, @puzzle.town.day, 10_000 + Random.below(90_000)) }
+pub fn visit_new_town(season: Season) {
+  visit(season, @puzzle.town.day, 10_000 + Random.below(90_000))
+}
 
 pub fn restart() {
   @evening = @puzzle.town.dusk()

@@ -192,7 +192,8 @@ test "the scores that were saved before there was a winter are autumn's alone" {
   expect tab.texts(css(".day small"))[..7] == Day.all.map(day => "{day.children} children")
   expect tab.count(css(".day.perfect")) == 0
   tab.click(role(:tab, "Autumn"))
-  expect tab.texts(css(".day small"))[..7] == Day.all.map(day => "Best: {day.children} of {day.children}")
+  expect tab.texts(css(".day small"))[..7]
+    == Day.all.map(day => "Best: {day.children} of {day.children}")
 }
 
 test "a link with a town but no day opens the same town after Monday is won" {

@@ -40,7 +40,13 @@ pub view Result() {
         if game.is_watching { "Your turn" } else { "Try again" }
       </button>
       <button class.primary={@has_won} on.click={go_on()}>
-        if @next_day is some(day) { "On to {day.title()}" } else if @ends_autumn { "On to winter" } else { "Another town" }
+        if @next_day is some(day) {
+          "On to {day.title()}"
+        } else if @ends_autumn {
+          "On to winter"
+        } else {
+          "Another town"
+        }
       </button>
     </div>
   </section>

@@ -5,7 +5,14 @@ import ../town/families { Family }
 import ./frame { Frame, Point }
 
 // `place` is the child's place in their group.
-pub view Walker(child: Child, family: Family, activity: Activity, is_shivering: Bool, place: Point, frame: Frame) {
+pub view Walker(
+  child: Child,
+  family: Family,
+  activity: Activity,
+  is_shivering: Bool,
+  place: Point,
+  frame: Frame,
+) {
   live at = frame.point(child.spot)
 
   <g
