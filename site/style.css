@@ -62,6 +62,9 @@ dialog.wide-dialog { width: 680px; max-width: calc(100vw - 24px) }
 
 .scene text { font-weight: 700; text-anchor: middle; font-variant-numeric: tabular-nums }
 
+/* A pale shape needs a dark rim to stand out from the snow. */
+.scene.winter { --rim: var(--ink) }
+
 .scene.still .child * { animation-play-state: paused }
 
 /* Each family's colors. */

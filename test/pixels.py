@@ -1,12 +1,14 @@
 #!/usr/bin/env -S python3 -B
 """What the player sees on the screen. Monday's town is mapped in site/src/picture/scene.tests."""
 import itertools
+import statistics
 import unittest
 
-from support.tab import Tab, difference
+from support.tab import Box, Tab, difference
 
 LAMPLIGHT = (255, 212, 121)
 DIAMOND = (124, 196, 230)
+HALL_LIGHT = (255, 223, 158)
 
 
 def setUpModule():
@@ -30,6 +32,10 @@ def calls_seen():
     """The words that stand out plainly, in dark letters on a bright bubble."""
     letters = tab.shares_seen(".call text", contrast=150)
     return [words for words, seen in zip(tab.texts(".call text"), letters) if seen > 0.05]
+
+
+def lightness(pixels):
+    return statistics.median(sum(color) / 3 for color in pixels)
 
 
 class Looks(unittest.TestCase):
@@ -69,8 +75,9 @@ class Looks(unittest.TestCase):
         self.assertEqual(calls_seen(), ["Ada!"])
 
     def test_with_reduced_motion_every_word_in_the_town_can_be_seen(self):
-        for day, size in itertools.product(["monday", "sunday"], [(1280, 800), (390, 844)]):
-            tab.visit(f"/?day={day}", size, is_motion_reduced=True)
+        evenings = ["day=monday", "day=sunday", "season=winter", "day=sunday&season=winter"]
+        for day, size in itertools.product(evenings, [(1280, 800), (390, 844)]):
+            tab.visit(f"/?{day}", size, is_motion_reduced=True)
 
             # On Monday this shows dusk, then a child in a tie, and then a blown fuse.
             for lamps in ["", "A1 C1", "A2 A3"]:
@@ -116,6 +123,61 @@ class Looks(unittest.TestCase):
                     for line in lines:
                         margins = (line.left - card.left, card.right - line.right)
                         self.assertAlmostEqual(*margins, delta=2)
+
+
+class Winter(unittest.TestCase):
+    def test_snow_lies_on_the_roofs_and_the_ground(self):
+        for season, is_snowy in [("autumn", False), ("winter", True)]:
+            tab.visit(f"/?season={season}")
+            tab.tap_lamps("B1 C2")
+            tab.wait(4)  # By now no bubble is over a roof.
+            ground, *roofs = tab.pixels([Box(0, 300, 150, 450), *tab.boxes(".roof")])
+            self.assertEqual(lightness(ground) > 120, is_snowy)
+            for roof in roofs:
+                self.assertEqual(share(roof, lambda color: min(color) > 235) > 0.25, is_snowy)
+
+    def test_roads_lamplight_and_fuses_stand_out_as_much_as_in_autumn(self):
+        # Each is the share of its box that differs plainly from what's behind it.
+        parts = {".road": 20, ".beam": 60, ".ray": 80, ".cap": 80, ".base": 40, ".cabinet": 60}
+        seen = {}
+        for season in ["autumn", "winter"]:
+            tab.visit(f"/?season={season}", is_motion_reduced=True)
+            tab.tap_lamps("B1 A2")
+            tab.wait(2)
+            seen[season] = {
+                part: statistics.mean(tab.shares_seen(part, contrast))
+                for part, contrast in parts.items()
+            }
+        for part in parts:
+            self.assertGreater(seen["autumn"][part], 0.05, part)
+            self.assertGreaterEqual(seen["winter"][part], 0.95 * seen["autumn"][part], part)
+
+    def test_a_child_in_the_dark_shivers_and_their_door_is_open_even_with_reduced_motion(self):
+        for is_motion_reduced in [False, True]:
+            tab.visit("/?season=winter", (390, 844), is_motion_reduced)
+            tab.tap_lamps("B1")
+            tab.wait(3)
+            adas, bens = (
+                share(door, lambda color: difference(color, HALL_LIGHT) < 20)
+                for door in tab.pixels(tab.boxes(".door"))
+            )
+            self.assertTrue(adas < 0.02 and bens > 0.2, (adas, bens))
+            [marks] = tab.shares_seen(".shivers", contrast=60)
+            self.assertGreater(marks, 0.1)
+
+            children = tab.boxes(".figure")
+            at_first = tab.pixels(children)
+            tab.wait(0.1)
+            has_moved = [now != then for now, then in zip(tab.pixels(children), at_first)]
+            self.assertEqual(has_moved, [False, not is_motion_reduced])
+
+    def test_on_a_phone_every_times_three_is_whole_and_plain(self):
+        tab.visit("/?day=sunday&season=winter", (390, 844), is_motion_reduced=True)
+        self.assertEqual(tab.texts(".chill text, .suppers strong"), ["×3"] * 16)
+        self.assertGreater(min(tab.shares_seen(".chill text, .suppers strong", 100)), 0.1)
+        self.assertGreaterEqual(min(tab.type_sizes(".chill text, .sign text")), 11)
+        for supper, mark in zip(tab.boxes(".suppers li"), tab.boxes(".suppers strong")):
+            self.assertTrue(0 <= supper.left < mark.left and mark.right < supper.right <= 390)
 
 
 unittest.main()

@@ -39,3 +39,8 @@ strong { order: -1; margin-inline: -3px -1px; color: var(--frost) }
   .winter li { gap: 2px; width: 87px; padding-inline: 5px; font-size: 0.75rem }
   strong { order: 0; margin: 0 }
 }
+
+/* Beside the town, the footer has less padding to give up. */
+@media (max-height: 500px) and (orientation: landscape) {
+  .winter { margin-inline: -5px }
+}

@@ -9,3 +9,10 @@
 .sidewalk { stroke: #5a5e8e; stroke-width: 50 }
 .road { stroke: #3a3e6a; stroke-width: 42 }
 .cobbles { stroke: url(#cobbles); stroke-width: 42 }
+
+/* Snow is blue at dusk. The roads are swept, and stay dark for the lamplight to show on. */
+.winter :is(.near-hills, .ground) { fill: #7686b6 }
+.winter .far-hills { fill: #8a76ab }
+.winter .sidewalk { stroke: #b4c2e8 }
+.winter .props { opacity: 0.5 }
+.snow { fill: #eef3ff }

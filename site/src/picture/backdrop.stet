@@ -3,7 +3,7 @@
 import random
 import ../town/town { Town }
 import ./frame { Frame, block }
-import ./scenery
+import ./scenery { Shape }
 
 const horizon = -140
 
@@ -12,16 +12,24 @@ pub view Backdrop(town: Town, frame: Frame, darkness: Int) {
   live props = scenery.arrange(town, frame)
   live roads = frame.path(town.streets)
 
-  <svg class="backdrop" viewBox={frame.view_box()} aria-hidden="true">
+  <svg class="backdrop {town.season.name}" viewBox={frame.view_box()} aria-hidden="true">
     <Shapes/>
     <Sky sun_x={(frame.columns() - 1) * block * 2 / 3} darkness={darkness}/>
     <rect class="ground" x="-3000" y={horizon} width="7000" height="3000"/>
+    if town.season == :winter {
+      <rect fill="url(#flakes)" x="-3000" y={horizon} width="7000" height="3000"/>
+    }
     <path class="sidewalk" d={@roads}/>
     <path class="road" d={@roads}/>
     <path class="cobbles" d={@roads}/>
-    for index, prop in @props key index {
-      <use href="#prop-{prop.shape.name}" x={prop.at.x} y={prop.at.y}/>
-    }
+    <g class="props">
+      for index, prop in @props key index {
+        <use href="#prop-{prop.shape.name}" x={prop.at.x} y={prop.at.y}/>
+        if town.season == :winter {
+          <path class="snow" d={snow_on(prop.shape)} transform={prop.at.transform()}/>
+        }
+      }
+    </g>
     <rect class="night" x="-3000" y="-1500" width="7000" height="4500" opacity="{darkness / 3}%"/>
   </svg>
 }
@@ -53,6 +61,14 @@ fn scatter_stars() -> Text {
   path
 }
 
+table snow_on(shape: Shape) -> Str {
+  :oak     => "M-25 -28a13 13 0 0 1 9 -10a16 16 0 0 1 32 0a13 13 0 0 1 9 10q-7 3 -12 -3q-6 5 -13 -1q-7 6 -13 1q-5 6 -12 3z"
+  :fir     => "M0 -57l10 17q-5 2 -10 -2q-5 4 -10 2zM-7 -35h14l7 10q-7 2 -14 -3q-7 5 -14 3zM-12 -20h24l5 8q-8 2 -17 -3q-9 5 -17 3z"
+  :cottage => "M-28 -34l10 -20h36l10 20q-7 4 -14 0q-7 4 -14 0q-7 4 -14 0q-7 4 -14 0z"
+  :terrace => "M-48 -48l27 -27l27 27l-5 3l-22 -20l-22 20zM-4 -40l25 -25l27 27l-5 3l-22 -20l-20 18z"
+  :pond    => "M-44 0a44 22 0 0 1 88 0q-10 -15 -44 -15t-44 15z"
+}
+
 // Each shape stands on the origin.
 view Shapes() {
   <defs>
@@ -68,6 +84,15 @@ view Shapes() {
         stroke="#fff"
         stroke-opacity="0.045"
         stroke-width="5"
+        stroke-linecap="round"
+      />
+    </pattern>
+    <pattern id="flakes" width="190" height="130" patternUnits="userSpaceOnUse">
+      <path
+        d="M12 30h0M58 8h0M83 52h0M131 21h0M170 63h0M36 84h0M112 99h0M66 121h0M158 117h0"
+        stroke="#eef3ff"
+        stroke-opacity="0.6"
+        stroke-width="3.5"
         stroke-linecap="round"
       />
     </pattern>

@@ -8,8 +8,9 @@
 }
 
 .cable.blown { stroke: var(--alarm); opacity: 0.25 }
+.trench { stroke: var(--rim, none); stroke-width: 7 }
 
-.legs { stroke: #5b5f8c; stroke-width: 5 }
+.legs { stroke: var(--rim, #5b5f8c); stroke-width: 5 }
 .cabinet { fill: #14152f; stroke: var(--circuit); stroke-width: 2.5; transition: fill 0.2s }
 .mark { fill: var(--circuit) }
 .bolt { fill: #14152f }

@@ -15,6 +15,7 @@ pub table Badge | outline: Str {
 pub view Cables(circuit: Circuit, badge: Badge, is_blown: Bool, frame: Frame) {
   live box = frame.point(circuit.box)
 
+  <path class="trench" d="M{@box.x - 14} {@box.y - 14}l-30 -30"/>
   <path
     class="cable {badge.name}"
     class.blown={is_blown}

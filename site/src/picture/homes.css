@@ -1,9 +1,11 @@
 .garden-path { stroke: var(--family); stroke-width: 11; stroke-dasharray: 5 4; opacity: 0.75 }
 .wall { fill: #7c739c; transition: fill 1s }
 .roof { fill: var(--family) }
+.wall, .roof { stroke: var(--rim, none); stroke-width: 1.5; stroke-linejoin: round }
 .tiles { stroke: var(--ink); opacity: 0.2; stroke-width: 1.5 }
 .window { fill: #262a50; stroke: #cfc6e2; stroke-width: 1.5; transition: fill 1s }
 .door { fill: #ffdf9e; transition: fill 0.5s }
+.snow { fill: #f4f8ff }
 .doorstep { fill: #b7aecf }
 .spill { opacity: 0; transition: opacity 1.2s }
 

@@ -25,6 +25,7 @@ pub view Home(child: Child, family: Family, season: Season, is_cooling_fast: Boo
     <path class="garden-path" d={if @is_north { "M0 -30V20" } else { "M-31 0H23" }}/>
     <g transform={if @is_north { "translate(4 -31)" } else { "translate(-48 9)" }}>
       <Building/>
+      if season == :winter { <Snow/> }
       if is_cooling_fast { <OpenDoor/> }
       if child.is_home() { <Table is_warm={child.had_warm_supper()}/> } else { <Parent/> }
       <g transform="translate({if @is_north { "-2 -89" } else { "-30 29" }})">
@@ -46,6 +47,14 @@ view Building() {
   <rect class="window" x="-51" y="-34" width="36" height="25" rx="3"/>
   <path class="door" d="M-9 0v-25a9 9 0 0 1 18 0v25z"/>
   <path class="doorstep" d="M-13 0h26v3h-26z"/>
+}
+
+// This leaves the eaves bare, since they have the family's color.
+view Snow() {
+  <path
+    class="snow"
+    d="M-56 -53l6 -14q1 -3 5 -3h50q4 0 5 3l6 14q-6 5 -12 0q-6 5 -12 0q-6 5 -12 0q-6 5 -12 0q-6 5 -12 0q-6 5 -12 0zM-46 -73q7 -7 13 0z"
+  />
 }
 
 // The door is swung out, and the hall's light spills on the snow.

@@ -67,7 +67,8 @@ test "no parent's bubble lies over a sign, or over a child who's walking down an
   set_time_limit(120s)
   (width, height, is_upright) = each((1280, 800, false), (390, 844, true))
   number = each(home_town, 42)
-  tab = open_game("/?day=sunday&town={number}")
+  (season, bubble_count) = each(("autumn", 8), ("winter", 16))
+  tab = open_game("/?day=sunday&town={number}&season={season}")
   tab.set_reduced_motion(true)
   tab.resize(width, height)
   (frame, scale) = (Frame { day: :sunday, is_upright }, scale_of(tab))
@@ -80,8 +81,9 @@ test "no parent's bubble lies over a sign, or over a child who's walking down an
     keep_clear.push(BoundingBox { x, y, width: right - x, height: bottom - y })
   }
 
-  bubbles = tab.bounding_boxes(css(".call"))
-  expect bubbles.size == 8
+  // In winter, each house has "×3" beside its bubble, which has to keep clear too.
+  bubbles = tab.bounding_boxes(css(".call, .chill"))
+  expect bubbles.size == bubble_count
   for bubble in bubbles { expect not keep_clear.any(box => box.overlaps(bubble)) }
 }
 

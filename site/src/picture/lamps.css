@@ -8,13 +8,14 @@
 .halo, .reach, .raised-badge { pointer-events: none }
 .base { fill: var(--circuit); opacity: 0.75 }
 .iron { fill: #12132b; stroke: #8f93c0; stroke-width: 1 }
-.arms { fill: none; stroke: #8f93c0; stroke-width: 2.5 }
+.arms { fill: none; stroke: var(--rim, #8f93c0); stroke-width: 2.5 }
 .cap { fill: var(--circuit) }
 .glass { fill: #252a52; stroke: #a5a9d4; stroke-width: 1.5; stroke-linejoin: round; transition: fill 0.2s }
 .halo { transition: r 0.25s }
-.ray { stroke: #ffe9ad; stroke-width: 3; stroke-linecap: round }
+.ray { fill: #ffe9ad }
+.cap, .ray { stroke: var(--rim, none); stroke-width: 3.5; stroke-linejoin: round; paint-order: stroke }
 
-.lamp[aria-pressed="true"] .glass { fill: #fff6cf; stroke: var(--lamplight) }
+.lamp[aria-pressed="true"] .glass { fill: #fff6cf; stroke: var(--rim, var(--lamplight)) }
 .lamp.warming[aria-pressed] .glass { fill: #ffa945; animation: flicker 0.5s }
 .lamp.dead { opacity: 0.4; cursor: not-allowed }
 

@@ -66,7 +66,7 @@ pub view Streetlamp(
     for ray in 0..@level {
       <path
         class="ray"
-        d="M0 -24v-8"
+        d="M-1.5 -24a1.5 1.5 0 0 0 3 0v-8a1.5 1.5 0 0 0 -3 0z"
         transform="translate(0 -54) rotate({(2 * ray + 1 - @level) * 15})"
       />
     }

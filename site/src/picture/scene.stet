@@ -1,5 +1,6 @@
 // The whole picture, from back to front.
 import ../game
+import ../rules/evening { twilight_ticks }
 import ../rules/power { count_lit }
 import ../town/families { Family }
 import ../town/hints
@@ -29,7 +30,14 @@ task follow_window {
 live town = game.puzzle.town
 live grid = game.evening.grid
 live frame = Frame { day: @town.day, is_upright: @is_upright }
-live darkness = 100 * game.evening.clock / game.evening.nightfall
+live latest_nightfall = @town.dusk().nightfall
+live ticks_to_night = game.evening.nightfall - game.evening.clock
+
+// If night is brought forward, the sky catches up in the twilight, without a jump.
+live darkness = max(
+  100 * game.evening.clock / @latest_nightfall,
+  100 * (twilight_ticks - @ticks_to_night) / twilight_ticks,
+)
 
 // The lamps are one stop for the Tab key, which comes back to the one that last had the focus.
 var last_focused: Size = 0
@@ -43,7 +51,7 @@ pub fn follow_arrow(event: KeyEvent) {
 }
 
 pub view Scene() {
-  <div class="scene" class.still={game.phase != :playing}>
+  <div class="scene {@town.season.name}" class.still={game.phase != :playing}>
     <Backdrop town={@town} frame={@frame} darkness={@darkness}/>
     <svg viewBox={@frame.view_box()} role="group" aria-label="The neighborhood">
       <defs>
@@ -60,7 +68,13 @@ pub view Scene() {
       }
       <Circuits/>
       for index, child in game.evening.children key index {
-        <Home child={child} family={Family.all[index]} season={@town.season} is_cooling_fast={game.evening.is_cooling_fast(child)} frame={@frame}/>
+        <Home
+          child={child}
+          family={Family.all[index]}
+          season={@town.season}
+          is_cooling_fast={game.evening.is_cooling_fast(child)}
+          frame={@frame}
+        />
       }
       <Lamps/>
       <Walkers/>
@@ -83,7 +97,10 @@ view Circuits() {
 }
 
 view Lamps() {
-  live shows_hints = @town.season == :autumn and @town.day == :monday and game.phase != :over and not game.is_watching
+  live shows_hints = @town.season == :autumn
+    and @town.day == :monday
+    and game.phase != :over
+    and not game.is_watching
   live hinted = if @shows_hints { hints.lamp_to_tap(@town, game.evening) } else { none }
 
   for index, lamp in @grid.lamps key index {

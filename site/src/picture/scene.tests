@@ -169,10 +169,21 @@ test "the sky darkens as the evening goes on" {
   expect tab.attribute(css(".night"), "opacity") == "8%"
 }
 
+test "when a winter night is brought forward, the sky has no jump, and is dark in time" {
+  tab = open_game("/?season=winter")
+  tap_lamps(tab, "A1 A1")
+
+  // The score is settled after 11.7 seconds, about a quarter of the way to the latest nightfall.
+  for (time, shade) in [(11_500ms, "8%"), (500ms, "8%"), (5s, "17%"), (5s, "33%")] {
+    wait(time)
+    expect tab.attribute(css(".night"), "opacity") == shade
+  }
+}
+
 test "the largest town fits the screen, and holds still when play begins" {
   set_time_limit(120s)
   (width, height) = each((360, 680), (390, 844), (667, 375), (820, 1180), (1280, 800))
-  tab = open_game("/?day=sunday")
+  tab = open_game(each("/?day=sunday", "/?day=sunday&season=winter"))
   tab.resize(width, height)
   expect not tab.overflows_horizontally(css("html, header, footer"))
   room = tab.bounding_box(css(".scene"))

@@ -6,7 +6,7 @@ import ./streets { Street, are_abreast, are_in_sight, is_mid_road, paces_per_blo
 import ./ticks { ticks_per_second }
 
 // After the last supper has gone cold, there's this long to bring in the stragglers.
-const twilight_ticks = 10 * ticks_per_second
+pub const twilight_ticks = 10 * ticks_per_second
 
 // Only a tap or a tick can change an evening. `clock` and `nightfall` are in ticks. In winter,
 // night is brought forward when the score is settled.
