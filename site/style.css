@@ -65,7 +65,7 @@ dialog.wide-dialog { width: 680px; max-width: calc(100vw - 24px) }
 /* A pale shape needs a dark rim to stand out from the snow. */
 .scene.winter { --rim: var(--ink) }
 
-.scene.still .child * { animation-play-state: paused }
+.scene.still :is(.child, .tag) * { animation-play-state: paused }
 
 /* Each family's colors. */
 .coral { --family: #ff7d6e; --skin: #f3c9a5 }

@@ -89,14 +89,28 @@ class Looks(unittest.TestCase):
     def test_sundays_signs_and_initials_can_be_read_on_a_phone(self):
         tab.visit("/?day=sunday", (390, 844))
         self.assertGreaterEqual(min(tab.type_sizes(".sign text")), 11)
-        self.assertGreaterEqual(min(tab.type_sizes(".place:not(.toddler) text")), 11)
-        self.assertGreaterEqual(min(tab.type_sizes(".toddler text")), 9)
+        self.assertGreaterEqual(min(tab.type_sizes(".place:not(.small) .initial")), 11)
+        self.assertGreaterEqual(min(tab.type_sizes(".small .initial")), 9)
 
         # The result takes the place of the suppers, and mustn't shrink the town too far.
         tab.tap_lamps("A1 A1")
         tab.wait(84)
         self.assertEqual(tab.texts(".result h2"), ["Night fell before everyone was in"])
         self.assertGreaterEqual(min(tab.type_sizes(".sign text")), 11)
+
+    def test_every_initial_in_a_crowd_can_be_read_in_both_seasons(self):
+        for season in ["autumn", "winter"]:
+            tab.visit(f"/?day=sunday&season={season}", (390, 844), is_motion_reduced=True)
+
+            # Five gather at D2, and then all eight at C2, where they're torn and then in the dark.
+            steps = [("D2", 5), ("D2 F3", 3.5), ("F3 E3", 3.5), ("E3 E2", 3.5), ("E2 C3", 3)]
+            for lamps, seconds in steps + [("C3 C2", 6), ("E2", 2), ("C2 E2", 1)]:
+                tab.tap_lamps(lamps)
+                tab.wait(seconds)
+                shares = tab.shares_uncovered(".initial", covers=".child, .raised-badge")
+                self.assertEqual(shares, [1] * 8, (season, lamps))
+            initials = tab.boxes(".initial")
+            self.assertLess(max(it.right for it in initials) - min(it.left for it in initials), 60)
 
     def test_a_fuses_shape_stays_in_view_over_a_crowd_and_lets_a_tap_through(self):
         tab.visit("/?day=sunday", (390, 844))
@@ -168,7 +182,10 @@ class Winter(unittest.TestCase):
             children = tab.boxes(".figure")
             at_first = tab.pixels(children)
             tab.wait(0.1)
-            has_moved = [now != then for now, then in zip(tab.pixels(children), at_first)]
+
+            # Painting the same shape again can change a pixel by one level.
+            pairs = zip(tab.pixels(children), at_first)
+            has_moved = [max(map(difference, now, then)) > 1 for now, then in pairs]
             self.assertEqual(has_moved, [False, not is_motion_reduced])
 
     def test_on_a_phone_every_times_three_is_whole_and_plain(self):

@@ -10,6 +10,7 @@ import http.server
 import json
 import os
 import shutil
+import statistics
 import subprocess
 import tempfile
 import threading
@@ -72,12 +73,13 @@ async function pixels(png, boxes) {
   })
 }
 
-function setHidden(selector, isHidden) {
-  for (const element of document.querySelectorAll(selector)) {
-    element.style.visibility = isHidden ? "hidden" : ""
-  }
+function setStyle(selector, name, value) {
+  for (const element of document.querySelectorAll(selector)) element.style[name] = value
 }
 """
+
+# Nothing in the game has this color.
+MARKER = (0, 255, 0)
 
 Box = collections.namedtuple("Box", "left top right bottom")
 
@@ -206,12 +208,33 @@ class Tab:
         """For each match, the share of its box that would be another color if it weren't there."""
         boxes = self.boxes(selector)
         shown = self.pixels(boxes)
-        self.call("setHidden", selector, True)
+        self.call("setStyle", selector, "visibility", "hidden")
         hidden = self.pixels(boxes)
-        self.call("setHidden", selector, False)
+        self.call("setStyle", selector, "visibility", "")
         return [
             sum(difference(*pair) >= contrast for pair in zip(one, other)) / len(one)
             for one, other in zip(shown, hidden)
+        ]
+
+    def shares_uncovered(self, selector, covers):
+        """For each text that matches, the share of its ink that none of `covers` is drawn over."""
+        boxes = self.boxes(selector)
+        self.call("setStyle", selector, "fill", f"rgb{MARKER}")
+        shown = self.pixels(boxes)
+        self.call("setStyle", covers, "visibility", "hidden")
+        self.call("setStyle", selector, "visibility", "visible")
+        alone = self.pixels(boxes)
+        self.call("setStyle", f"{covers}, {selector}", "visibility", "")
+        self.call("setStyle", selector, "fill", "")
+
+        # A pixel at a letter's edge takes a little of its color from what's behind.
+        return [
+            statistics.mean(
+                difference(seen, ink) < 40
+                for seen, ink in zip(one, other)
+                if difference(ink, MARKER) < 60
+            )
+            for one, other in zip(shown, alone)
         ]
 
 

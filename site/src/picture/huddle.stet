@@ -36,23 +36,72 @@ pub fn is_ground_covered(point: Point, children: [Child], places: [Point], frame
   false
 }
 
-fn is_free(place: Point, taken: [Point]) -> Bool {
-  taken.all(other => (other.x - place.x).abs() >= 16 or (other.y - place.y).abs() >= 20)
+// The middle of the initial of each child who's out.
+fn initials_of(children: [Child], places: [Point], frame: Frame) -> List<Point> {
+  var initials = List<Point>()
+  for index, child in children {
+    at = frame.point(child.spot).moved(places[index].x, places[index].y - 11)
+    if not child.is_home() { initials.push(at) }
+  }
+
+  initials
 }
 
-// Eight of these places are so far apart that nobody can stand in the way of two. A town has at
-// most eight children, so there's always one left.
-fn nearest_free(wanted: Point, taken: [Point]) -> Point {
-  if is_free(wanted, taken) { return wanted }
-  var free = List<Point>()
-  for y in -20..=20 by 4 {
-    for x in -48..=48 by 4 {
-      if is_free(Point { x, y }, taken) { free.push(Point { x, y }) }
+// Whether a question mark over this child would be clear of the initials of those behind them.
+pub fn has_headroom(index: Size, children: [Child], places: [Point], frame: Frame) -> Bool {
+  mark = frame.point(children[index].spot).moved(places[index].x + 10, places[index].y - 49)
+  is_free(mark, initials_of(children, places, frame), Room { across: 18, down: 18 })
+}
+
+// Where to raise the fuse's shape of the lamp that stands at `base`. That's on its lantern, or else
+// as far to one side as it takes to clear the initials of children who are up the street.
+pub fn place_badge(base: Point, children: [Child], places: [Point], frame: Frame) -> Point {
+  initials = initials_of(children, places, frame)
+
+  // Nobody is drawn more than 48 from the middle of their street, so the last of these is clear.
+  for shift in 0..=76 by 4 {
+    for place in [base.moved(shift, -66), base.moved(-shift, -66)] {
+      if is_free(place, initials, Room { across: 25, down: 25 }) { return place }
     }
   }
 
-  free.min_by(place => (place.x - wanted.x).abs() + (place.y - wanted.y).abs())
-    else panic("there are too many children to draw")
+  panic("there's no room for a fuse's shape")
+}
+
+// How far apart two things have to be, in one direction or the other.
+data Room { across: Int, down: Int }
+
+// With the first of these, nobody's hat reaches another's initial. With the last, the initials
+// themselves are still apart, and they're drawn in front.
+const rooms = [
+  Room { across: 22, down: 40 },
+  Room { across: 22, down: 20 },
+  Room { across: 16, down: 20 },
+]
+
+fn is_free(place: Point, taken: [Point], room: Room) -> Bool {
+  taken.all(
+    other => (other.x - place.x).abs() >= room.across or (other.y - place.y).abs() >= room.down
+  )
+}
+
+// With the least room, eight of these places are so far apart that nobody can stand in the way of
+// two. A town has at most eight children, so there's always one left.
+fn nearest_free(wanted: Point, taken: [Point]) -> Point {
+  for room in rooms {
+    if is_free(wanted, taken, room) { return wanted }
+    var free = List<Point>()
+    for y in -20..=20 by 4 {
+      for x in -48..=48 by 4 {
+        if is_free(Point { x, y }, taken, room) { free.push(Point { x, y }) }
+      }
+    }
+
+    nearest = free.min_by(place => (place.x - wanted.x).abs() + (place.y - wanted.y).abs())
+    if nearest is some(place) { return place }
+  }
+
+  panic("there are too many children to draw")
 }
 
 // A child who's alone stands right on their spot.
@@ -64,5 +113,5 @@ fn place_in_huddle(children: [Child], index: Size) -> Point {
 
   rows = size.ceil_div(most_abreast)
   abreast = size.ceil_div(rows)
-  Point { x: (2 * (rank % abreast) + 1 - abreast) * 11, y: (2 * (rank / abreast) + 1 - rows) * 14 }
+  Point { x: (2 * (rank % abreast) + 1 - abreast) * 11, y: (2 * (rank / abreast) + 1 - rows) * 20 }
 }

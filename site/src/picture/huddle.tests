@@ -18,6 +18,15 @@ test "no two of a crowd are drawn in the same place" {
   expect Set.of(places(List.filled(size, 40))).size == size
 }
 
+test "in a crowd of any size, nobody's hat or coat reaches another's initial" {
+  crowd = places(List.filled(each(1..=8), 40))
+  for index, place in crowd {
+    expect crowd[..index].all(
+      other => (other.x - place.x).abs() >= 22 or (other.y - place.y).abs() >= 40
+    )
+  }
+}
+
 // A coat is 22 units wide, and a head 15 high. So this means that half of one child is covered.
 fn is_anyone_hidden(children: [Child], frame: Frame) -> Bool {
   var drawn = List<Point>()
@@ -64,6 +73,26 @@ test "however children stop around a crossing, each can be seen, near where they
   frame = Frame { day: :sunday, is_upright }
   expect not is_anyone_hidden(children, frame)
   for place in spread_out(children, frame) { expect place.x.abs() <= 48 and place.y.abs() <= 20 }
+
+  // An initial is 16 units square, and 11 above a child's spot. A fuse's shape is 29 across.
+  places = spread_out(children, frame)
+  badge = place_badge(Point { x: 160, y: 160 }, children, places, frame)
+  var initials = List<Point>()
+  for index, child in children {
+    at = frame.point(child.spot).moved(places[index].x, places[index].y - 11)
+    expect initials.all(other => max((other.x - at.x).abs(), (other.y - at.y).abs()) >= 16)
+    expect max((badge.x - at.x).abs(), (badge.y - at.y).abs()) >= 23
+    initials.push(at)
+  }
+}
+
+test "a fuse's shape moves off the lantern only for the initial of a child who's up the street" {
+  (paces_north, x) = each((-6, 160), (0, 160), (14, 188), (22, 160))
+  spots = [Spot { x: 40, y: 40 }, Spot { x: 40, y: 40 - paces_north }]
+  children = spots.map(spot => Child { spot, door: Spot { x: 20, y: 0 }, supper_ticks: 1 })
+  frame = Frame { day: :sunday }
+  expect place_badge(Point { x: 160, y: 160 }, children, spread_out(children, frame), frame)
+    == Point { x, y: 94 }
 }
 
 test "a crowd of any size covers the ground where it stands, and nowhere a block away" {

@@ -2,7 +2,7 @@
 import ../rules/power { Lamp }
 import ../rules/streets { Street, paces_per_block }
 import ./circuits { Badge }
-import ./frame { Frame }
+import ./frame { Frame, Point }
 
 // Lamps are named like the squares of a map, from A1 in the north-west.
 pub fn name_of(lamp: Lamp) -> Text {
@@ -78,14 +78,10 @@ pub view Streetlamp(
 }
 
 // The fuse's shape again, up on the lantern, for a lamp whose base is hidden by children.
-pub view RaisedBadge(lamp: Lamp, frame: Frame) {
+pub view RaisedBadge(lamp: Lamp, at: Point) {
   live badge = Badge.all[lamp.circuit]
 
-  <path
-    class="raised-badge {@badge.name}"
-    d={@badge.outline}
-    transform={frame.point(lamp.spot).moved(0, -66).transform()}
-  />
+  <path class="raised-badge {@badge.name}" d={@badge.outline} transform={at.transform()}/>
 }
 
 view Lantern() {

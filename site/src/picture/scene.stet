@@ -9,9 +9,9 @@ import ./backdrop { Backdrop }
 import ./circuits { Badge, Cables, FuseBox }
 import ./frame { Frame }
 import ./homes { Home }
-import ./huddle { is_ground_covered, spread_out }
+import ./huddle { has_headroom, is_ground_covered, place_badge, spread_out }
 import ./lamps { Lamplight, RaisedBadge, Streetlamp }
-import ./walkers { Walker }
+import ./walkers { Initial, Walker }
 
 var is_upright = is_window_upright()
 
@@ -128,14 +128,27 @@ view Walkers() {
       activity={game.evening.activity_of(child)}
       is_shivering={game.evening.is_cooling_fast(child)}
       place={@places[index]}
+      has_headroom={has_headroom(index, game.evening.children, @places, @frame)}
       frame={@frame}
     />
   }
 
-  // These come last, so that no child can hide one.
+  // These come after the children, so that no child can hide one.
   for index, lamp in @town.lamps key index {
-    if is_ground_covered(@frame.point(lamp.spot), game.evening.children, @places, @frame) {
-      <RaisedBadge lamp={lamp} frame={@frame}/>
+    base = @frame.point(lamp.spot)
+    if is_ground_covered(base, game.evening.children, @places, @frame) {
+      <RaisedBadge lamp={lamp} at={place_badge(base, game.evening.children, @places, @frame)}/>
     }
+  }
+
+  for index, child in game.evening.children key index {
+    <Initial
+      child={child}
+      family={Family.all[index]}
+      activity={game.evening.activity_of(child)}
+      is_shivering={game.evening.is_cooling_fast(child)}
+      place={@places[index]}
+      frame={@frame}
+    />
   }
 }

@@ -144,6 +144,15 @@ test "a child in a tie shows a question mark until it's broken" {
   expect tab.count(css(".thought")) == 0 and tab.count(css(".child.coral.walking")) == 1
 }
 
+test "in a crowd that's torn, only the back row shows question marks, so none is over an initial" {
+  tab = open_game("/?day=sunday")
+  tap_lamps(tab, "C2")
+  wait(8s)
+  tap_lamps(tab, "E2")
+  wait(2s)
+  expect tab.count(css(".child.torn")) == 6 and tab.count(css(".thought")) == 3
+}
+
 test "a parent waits under a countdown, and then the family sits down in a glowing window" {
   tab = open_game()
   wait(5s)
