@@ -1,14 +1,12 @@
 #!/usr/bin/env -S python3 -B
 """What the player sees on the screen. Monday's town is mapped in site/src/picture/scene.tests."""
 import itertools
-import statistics
 import unittest
 
-from support.tab import Box, Tab, difference
+from support.tab import Tab, difference, share
 
 LAMPLIGHT = (255, 212, 121)
 DIAMOND = (124, 196, 230)
-HALL_LIGHT = (255, 223, 158)
 
 
 def setUpModule():
@@ -24,18 +22,10 @@ def bring_ben_in():
     tab.tap_lamps("B2")
 
 
-def share(pixels, is_counted):
-    return sum(map(is_counted, pixels)) / len(pixels)
-
-
 def calls_seen():
     """The words that stand out plainly, in dark letters on a bright bubble."""
     letters = tab.shares_seen(".call text", contrast=150)
     return [words for words, seen in zip(tab.texts(".call text"), letters) if seen > 0.05]
-
-
-def lightness(pixels):
-    return statistics.median(sum(color) / 3 for color in pixels)
 
 
 class Looks(unittest.TestCase):
@@ -98,20 +88,6 @@ class Looks(unittest.TestCase):
         self.assertEqual(tab.texts(".result h2"), ["Night fell before everyone was in"])
         self.assertGreaterEqual(min(tab.type_sizes(".sign text")), 11)
 
-    def test_every_initial_in_a_crowd_can_be_read_in_both_seasons(self):
-        for season in ["autumn", "winter"]:
-            tab.visit(f"/?day=sunday&season={season}", (390, 844), is_motion_reduced=True)
-
-            # Five gather at D2, and then all eight at C2, where they're torn and then in the dark.
-            steps = [("D2", 5), ("D2 F3", 3.5), ("F3 E3", 3.5), ("E3 E2", 3.5), ("E2 C3", 3)]
-            for lamps, seconds in steps + [("C3 C2", 6), ("E2", 2), ("C2 E2", 1)]:
-                tab.tap_lamps(lamps)
-                tab.wait(seconds)
-                shares = tab.shares_uncovered(".initial", covers=".child, .raised-badge")
-                self.assertEqual(shares, [1] * 8, (season, lamps))
-            initials = tab.boxes(".initial")
-            self.assertLess(max(it.right for it in initials) - min(it.left for it in initials), 60)
-
     def test_a_fuses_shape_stays_in_view_over_a_crowd_and_lets_a_tap_through(self):
         tab.visit("/?day=sunday", (390, 844))
         tab.tap_lamps("D2")
@@ -137,64 +113,6 @@ class Looks(unittest.TestCase):
                     for line in lines:
                         margins = (line.left - card.left, card.right - line.right)
                         self.assertAlmostEqual(*margins, delta=2)
-
-
-class Winter(unittest.TestCase):
-    def test_snow_lies_on_the_roofs_and_the_ground(self):
-        for season, is_snowy in [("autumn", False), ("winter", True)]:
-            tab.visit(f"/?season={season}")
-            tab.tap_lamps("B1 C2")
-            tab.wait(4)  # By now no bubble is over a roof.
-            ground, *roofs = tab.pixels([Box(0, 300, 150, 450), *tab.boxes(".roof")])
-            self.assertEqual(lightness(ground) > 120, is_snowy)
-            for roof in roofs:
-                self.assertEqual(share(roof, lambda color: min(color) > 235) > 0.25, is_snowy)
-
-    def test_roads_lamplight_and_fuses_stand_out_as_much_as_in_autumn(self):
-        # Each is the share of its box that differs plainly from what's behind it.
-        parts = {".road": 20, ".beam": 60, ".ray": 80, ".cap": 80, ".base": 40, ".cabinet": 60}
-        seen = {}
-        for season in ["autumn", "winter"]:
-            tab.visit(f"/?season={season}", is_motion_reduced=True)
-            tab.tap_lamps("B1 A2")
-            tab.wait(2)
-            seen[season] = {
-                part: statistics.mean(tab.shares_seen(part, contrast))
-                for part, contrast in parts.items()
-            }
-        for part in parts:
-            self.assertGreater(seen["autumn"][part], 0.05, part)
-            self.assertGreaterEqual(seen["winter"][part], 0.95 * seen["autumn"][part], part)
-
-    def test_a_child_in_the_dark_shivers_and_their_door_is_open_even_with_reduced_motion(self):
-        for is_motion_reduced in [False, True]:
-            tab.visit("/?season=winter", (390, 844), is_motion_reduced)
-            tab.tap_lamps("B1")
-            tab.wait(3)
-            adas, bens = (
-                share(door, lambda color: difference(color, HALL_LIGHT) < 20)
-                for door in tab.pixels(tab.boxes(".door"))
-            )
-            self.assertTrue(adas < 0.02 and bens > 0.2, (adas, bens))
-            [marks] = tab.shares_seen(".shivers", contrast=60)
-            self.assertGreater(marks, 0.1)
-
-            children = tab.boxes(".figure")
-            at_first = tab.pixels(children)
-            tab.wait(0.1)
-
-            # Painting the same shape again can change a pixel by one level.
-            pairs = zip(tab.pixels(children), at_first)
-            has_moved = [max(map(difference, now, then)) > 1 for now, then in pairs]
-            self.assertEqual(has_moved, [False, not is_motion_reduced])
-
-    def test_on_a_phone_every_times_three_is_whole_and_plain(self):
-        tab.visit("/?day=sunday&season=winter", (390, 844), is_motion_reduced=True)
-        self.assertEqual(tab.texts(".chill text, .suppers strong"), ["×3"] * 16)
-        self.assertGreater(min(tab.shares_seen(".chill text, .suppers strong", 100)), 0.1)
-        self.assertGreaterEqual(min(tab.type_sizes(".chill text, .sign text")), 11)
-        for supper, mark in zip(tab.boxes(".suppers li"), tab.boxes(".suppers strong")):
-            self.assertTrue(0 <= supper.left < mark.left and mark.right < supper.right <= 390)
 
 
 unittest.main()

@@ -240,3 +240,7 @@ class Tab:
 
 def difference(color, other):
     return max(abs(a - b) for a, b in zip(color, other))
+
+
+def share(pixels, is_counted):
+    return sum(map(is_counted, pixels)) / len(pixels)

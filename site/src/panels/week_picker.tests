@@ -82,7 +82,7 @@ test "a card opens a town in the season that's being looked at" {
   expect tab.texts(css(".today")) == chosen
 }
 
-test "the arrow keys go from season to season, and the day that's being played doesn't take the focus" {
+test "the arrow keys go from season to season, and today's card doesn't take the focus" {
   set_time_limit(120s)
   tab = open_game()
   tab.click(css(".today"))
