@@ -45,7 +45,8 @@ It's written in Stet, whose pages are experimental. It has been tried only in Ch
   out is nearly home within twelve paces of their door, if they have no glowing lamp to walk to,
   whether their supper is warm or cold. Of several children, it names the first in alphabetical
   order.
-- **Every child's initial can be read,** even in a crowd.
+- **Every child's initial can be read,** even in a crowd. A child in a tie shows a question mark,
+  unless it would lie over the initial of someone behind them.
 - **Parents call** in turn until their child is in. With reduced motion, all their bubbles show at
   once and hold still.
 - **Muting** stops any new sound, but a chime that has begun may ring out.
@@ -75,6 +76,32 @@ A winter town is the autumn town of that day and number, under snow and with its
   town, and in at least nine of ten new towns.
 - **No taps are pointed out,** even on Monday.
 
+### How hard winter is
+
+The lamplighter leaves lamps burning over children who have to wait, and lights their next lamp
+before he puts out the last. He tries up to six plans, and keeps the one that loses least heat. From
+Thursday on, each supper has the fewest whole seconds that the rules above allow. Monday, Tuesday
+and Wednesday allow at least 3.5, 2.4 and 1.7 times what it lost in his round.
+
+A plain player burns one lamp at a time, leaves half a second between lamps, and always leads the
+child whose supper is nearest to cold by the shortest way. They may choose that child afresh at each
+lamp, or see each one home first. Both were played in all 90,000 new towns of each day, and a town
+counts as lost only if both lose a supper.
+
+| Winter    | The week's town | New towns lost |
+|-----------|-----------------|----------------|
+| Monday    | all saved       | 0.3%           |
+| Tuesday   | lost            | 26.4%          |
+| Wednesday | lost            | 65.7%          |
+| Thursday  | lost            | 97.7%          |
+| Friday    | lost            | 99.5%          |
+| Saturday  | lost            | 99.6%          |
+| Sunday    | lost            | 98.7%          |
+
+In Chromium, on a development build, a new Winter Sunday opened in 0.23 seconds, and in 0.31 at
+worst, over 100 towns. Loading the whole page from a link took 0.46, and 0.67 at worst, over 63.
+That was measured by hand, and not on a phone.
+
 ## What's proved
 
 These hold in any town, whatever is tapped, since only a tap or a tick can change an evening. The
@@ -99,15 +126,23 @@ claims are in site/src, in rules/, town/ and best_scores.stet. A second here is 
 - Until the evening ends, each tick moves the clock on by one. A lamp starts cold, and gains a level
   each half second, to 3 or 5. A fuse is mended in five seconds, however many others are blown.
   Time alone never blows a fuse, switches a lamp or dims one.
-- The evening ends just when everyone is in, or ten seconds after the longest supper's time is up.
+- While its child is out, a supper loses three ticks each tick if it's winter and they can see no
+  lamp that has been lit for half a second. Otherwise it loses one, until it's cold. It counts as
+  cooling fast just when it's still warm and its child is out in winter's dark.
+- The evening ends just when everyone is in, or night falls. That's ten seconds after the longest
+  supper's time is up, until a winter score is settled. It's then ten seconds from that tick.
 - The score is the number of children who are home with warmth left in their supper, and it never
   falls. It's settled just when every child is in or has a cold supper. It then never changes, and
   no evening ends without being settled.
-- Recording a score keeps the better of it and that day's best, and changes no other day's. The day
-  to open on is the first that isn't perfect, or else Sunday.
-- Each day has more children than the last, and allows a smaller share of the lamplighter's time.
-  The time worked out for a supper is that share and eight seconds more, rounded up, which is always
-  longer than he took. That each child is given the right one is only tested.
+- Recording a score keeps the better of it and that evening's best, and changes no other evening's,
+  in either season. Autumn's are kept under the names that they always had. The evening to open on
+  is the first of the fourteen that isn't perfect, or else Winter Sunday.
+- Each day has more children than the last. In autumn it allows a smaller share of the lamplighter's
+  time, and the time worked out for a supper is that share and eight seconds more, rounded up, which
+  is always longer than he took.
+- The time worked out for a winter supper is at least twenty seconds, and leaves eight seconds and a
+  fifth of itself over what it lost in his round. From Thursday on, no fewer whole seconds would do.
+  In both seasons, that each child is given the right time is only tested.
 
 The proofs stop at the page. They don't say that it taps the lamp you pressed, ticks on time, draws
 what's there or records the right score. Nor do they say that a call ends, or doesn't panic.
@@ -118,19 +153,25 @@ what's there or records the right score. Nor do they say that a call ends, or do
 - That a generated town is connected and properly wired, and that every supper in it can be had
   warm. The lamplighter plays each town by the real rules, at under two taps a second, and the
   suppers are timed from his round. The tests replay his taps in generated towns. That was also done
-  once, by hand, for all 630,000 towns that "Somewhere new" can choose.
+  once, by hand, for all 630,000 towns that "Somewhere new" can choose in each season.
+- That a winter town is its autumn town, and that the lamplighter has his eight seconds and his
+  fifth to spare there. That a plain player wins Winter Monday and loses from Thursday on, in the
+  week's towns and in fifty new ones for each day.
 - That a link opens the town that it always did, whatever the player has won. The tests have
-  fingerprints and total supper times for 63 towns, and open a five-digit one on the page.
+  fingerprints and total supper times for 63 towns, and open a five-digit one on the page. They have
+  the total supper times of 35 winter towns too.
 - That Monday's hints get everyone home from any muddle, if there's time before nightfall, and that
   where one lamp would bring a child in, the hinted one does.
 - That children in a crowd don't hide each other. To that end they're drawn up to twelve paces from
-  where they stand. Nor do they hide which fuse a lamp is on.
+  where they stand. Nor do they hide each other's initials, or which fuse a lamp is on.
 - All of the page: what it draws, its controls, its clock, pausing, links and screens from 320
   pixels wide, which remark the coach makes, which evenings count toward a best score, and that a
   score is saved once it's settled and loaded again.
 - That a window glows for a warm supper, a child who's in has left the street, and parents call,
   with reduced motion too. test/pixels.py reads these from the screen, since a page test can't see
   color or opacity.
+- That there's snow, that roads, lamplight and fuses stand out from it, and that a shiver, an open
+  door and "×3" show, on a phone and with reduced motion. test/winter_pixels.py reads these.
 - That a parent's bubble is clear of the signs, and of a child who's walking alone. A crowd can
   reach it, and is drawn in front.
 - That on a 390 by 844 screen, Sunday's signs are in type of 11 pixels or more and don't overlap.
@@ -142,8 +183,9 @@ what's there or records the right score. Nor do they say that a call ends, or do
 
 Each town is checked as it's made, and the game panics if a corner has no wire, a child has nowhere
 to start, there are fewer houses than the day has children, or the lamplighter can't bring everyone
-home. A tap has to name a real lamp, and a child in a crowd has to have a place to be drawn. Any
-index or sum that isn't proved safe is checked too. No test has set one of these off.
+home. A tap has to name a real lamp, and a child in a crowd has to have a place to be drawn, as does
+the fuse's shape above them. Any index or sum that isn't proved safe is checked too. No test has set
+one of these off.
 
 ## The code
 
@@ -151,6 +193,6 @@ In site/src, rules/ has the rules and town/ generates and solves neighborhoods. 
 views, and nor does best_scores.stet, whose scores progress.stet saves. game.stet holds the state
 and the clock, picture/ draws the SVG, and panels/ has the rest.
 
-The page uses Stet's look, icons, dialog, toasts, tooltips and shortcuts. It leaves out
+The page uses Stet's look, icons, dialog, tabs, toasts, tooltips and shortcuts. It leaves out
 extra/zoomable, since the player has to see the whole town at once, and two quick taps on a lamp
 mustn't zoom. On a tall screen the town is turned upright instead.
