@@ -78,10 +78,11 @@ A winter town is the autumn town of that day and number, under snow and with its
 
 ### How hard winter is
 
-The lamplighter leaves lamps burning over children who have to wait, and lights their next lamp
-before he puts out the last. He tries up to six plans, and keeps the one that loses least heat. From
-Thursday on, each supper has the fewest whole seconds that the rules above allow. Monday, Tuesday
-and Wednesday allow at least 3.5, 2.4 and 1.7 times what it lost in his round.
+Where the fuses allow, the lamplighter leaves lamps burning over children who have to wait, and
+lights their next lamp before he puts out the last. He tries up to six plans, and keeps the one that
+loses least heat. From Thursday on, each supper has the fewest whole seconds that the rules above
+allow. Monday, Tuesday and Wednesday allow at least 3.5, 2.4 and 1.7 times what it lost in his
+round.
 
 A plain player burns one lamp at a time, leaves half a second between lamps, and always leads the
 child whose supper is nearest to cold by the shortest way. They may choose that child afresh at each
