@@ -6,9 +6,10 @@ past their own door before supper goes cold, without blowing a fuse.
 
 There are two weeks of seven evenings, each harder than the last. Autumn's Monday points out every
 tap, and in winter the dark costs supper. Press the day's name to choose another evening or season,
-to generate a new town, or to copy a link to this one. The clock waits for your first tap. If you're
-stuck, the eye button shows how the old lamplighter does it. Best scores for both weeks are kept in
-your browser. The arrow keys and Space work too, and `?` lists the other keys.
+to generate a new town, or to copy a link to this one. The clock waits for your first tap, and you
+can pause to mark lamps, which all switch when you resume. If you're stuck, the eye button shows how
+the old lamplighter does it. Best scores for both weeks are kept in your browser. The arrow keys and
+Space work too, and `?` lists the other keys.
 
 It's written in Stet, whose pages are experimental. It has been tried only in Chromium.
 
@@ -57,6 +58,23 @@ It's written in Stet, whose pages are experimental. It has been tried only in Ch
   until you choose a card, and "Somewhere new" is in the season that you're looking at. Start over,
   the lamplighter, the next day and "Another town" keep to the season, but the autumn week's Sunday
   leads on to winter.
+
+### Marking lamps in a pause
+
+- **Nothing moves, warms, cools or switches during a pause,** in either season.
+- **A tap in a pause marks a lamp** to be switched: on if it's out, and off if it's lit. So do Space
+  and Enter, and a second tap removes the mark. The lamp shows "On" or "Off", clear of the children,
+  and a screen reader says so after its name. Marking makes no sound.
+- **Resume, or P, switches all the marked lamps at the same instant,** and clears the marks. A lamp
+  that comes on warms up from cold. Each kind of sound is heard once, however many lamps make it.
+- **A fuse goes by what's lit once they've all switched,** whatever order they were marked in. So
+  swapping one lamp for another never blows it, but marking too many does, with no warning. A lamp
+  whose fuse is blown can be marked, but stays out, as it would if it were tapped.
+- **The coach** counts the marks, or says how to make one. Monday points out no taps in a pause.
+- **Marks last** through a look at the week picker or How to play. Starting over, watching the
+  lamplighter or opening a town clears them. An evening with marks counts toward the best score.
+- **Nothing can be marked** before the first tap, which starts the clock, or in the lamplighter's
+  round, where a tap ends a pause.
 
 ### Winter
 
