@@ -8,7 +8,7 @@ import ./ticks { ticks_per_second }
 // After the last supper has gone cold, there's this long to bring in the stragglers.
 pub const twilight_ticks = 10 * ticks_per_second
 
-// Only a tap or a tick can change an evening. `clock` and `nightfall` are in ticks. In winter,
+// Only taps and ticks can change an evening. `clock` and `nightfall` are in ticks. In winter,
 // night is brought forward when the score is settled.
 pub type Evening {
   pub readonly season: Season,
@@ -144,6 +144,24 @@ pub fn Evening.tap(edit self, lamp: Size) -> Outcome {
   claim @clock == old @clock and @nightfall == old @nightfall and @season == old @season
 
   @grid.toggle(lamp)
+}
+
+spec fn toggled_together(grid: Grid, marks: Set<Size>) -> Grid {
+  require grid.lamps.all(lamp => lamp.circuit < grid.fuses.size)
+
+  var after = grid
+  after.toggle_together(marks)
+  after
+}
+
+// The taps that were saved up in a pause all land at once. They take no time, and move nobody.
+pub fn Evening.tap_together(edit self, marks: Set<Size>) {
+  require @grid.lamps.all(lamp => lamp.circuit < @grid.fuses.size)
+  claim @grid == toggled_together(old @grid, marks)
+  claim @streets == old @streets and @children == old @children
+  claim @clock == old @clock and @nightfall == old @nightfall and @season == old @season
+
+  @grid.toggle_together(marks)
 }
 
 pub fn Evening.tick(edit self) {

@@ -145,6 +145,61 @@ pub fn Grid.toggle(edit self, index: Size) -> Outcome {
   :lit
 }
 
+// The lamp as it would be with its switch flipped, if it had all the power that it needs.
+fn Lamp.flipped(self) -> Lamp { Lamp { ..self, is_lit: not @is_lit, warmth: 0 } }
+
+// How many of a circuit's lamps are lit and not marked, or marked and not lit.
+spec fn count_wanted(lamps: [Lamp], marks: Set<Size>, circuit: Int) -> Int {
+  range_list(0, lamps.size)
+    .count(index => lamps[index].circuit == circuit and lamps[index].is_lit != marks.has(index))
+}
+
+// Flips the switches of all the marked lamps at the same instant, so none comes before another.
+pub fn Grid.toggle_together(edit self, marks: Set<Size>) {
+  require @lamps.all(lamp => lamp.circuit < @fuses.size)
+  claim @lamps.size == old @lamps.size and @fuses.size == old @fuses.size
+  claim every index, lamp in old @lamps { is_same_lamp(@lamps[index], lamp) }
+
+  // A fuse blows exactly when it has power, and more lamps are wanted than its number allows.
+  claim every circuit, fuse in old @fuses {
+    if not fuse.is_blown() and count_wanted(old @lamps, marks, circuit) > fuse.limit {
+      @fuses[circuit].ticks_to_repair == 5 * ticks_per_second
+        and @fuses[circuit].limit == fuse.limit
+    } else {
+      @fuses[circuit] == fuse
+    }
+  }
+
+  // Where there's power, each marked lamp switches and is cold, and no other is touched.
+  claim every index, lamp in old @lamps {
+    if @fuses[lamp.circuit].is_blown() {
+      not @lamps[index].is_lit
+    } else if marks.has(index) {
+      @lamps[index].is_lit != lamp.is_lit and @lamps[index].warmth == 0
+    } else {
+      @lamps[index] == lamp
+    }
+  }
+
+  // A pause with nothing marked costs nothing.
+  claim if marks.is_empty() { self == old self }
+
+  wanted = List.filled_by(@lamps.size, index => if marks.has(index) {
+    @lamps[index].flipped()
+  } else {
+    @lamps[index]
+  })
+
+  fuses = List.filled_by(@fuses.size, circuit => {
+    fuse = @fuses[circuit]
+    blows = not fuse.is_blown() and count_lit(wanted, circuit) > fuse.limit
+    if blows { Fuse { ..fuse, ticks_to_repair: repair_ticks } } else { fuse }
+  })
+
+  @lamps = wanted.map(lamp => if fuses[lamp.circuit].is_blown() { lamp.put_out() } else { lamp })
+  @fuses = fuses
+}
+
 // All that one tick does: each lit lamp gets warmer until it's at its peak, and each blown fuse
 // gets nearer to being mended, whatever the others are doing.
 pub spec fn is_one_tick_later(before: Grid, after: Grid) -> Bool {

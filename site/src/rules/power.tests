@@ -73,3 +73,53 @@ test "a grand lamp is as bright as ever once its fuse is mended" {
   grid.run(125)
   expect grid.lamps[4].brightness() == 5
 }
+
+fn Grid.lit(self) -> List<Bool> { @lamps.map(lamp => lamp.is_lit) }
+
+test "swapping one lamp for another on a full circuit blows nothing, whichever is marked first" {
+  (from, to) = each((3, 4), (4, 3))
+  var grid = two_circuits()
+  expect grid.toggle(from) == :lit
+  grid.run(100)
+  grid.toggle_together(Set.of(each([from, to], [to, from])))
+  expect grid.lamps[to].is_lit and grid.lamps[to].warmth == 0 and not grid.lamps[from].is_lit
+  expect not grid.fuses[1].is_blown()
+}
+
+test "too many marks darken their own circuit, while the other's lamps switch or stay warm" {
+  var grid = two_circuits()
+  for index in [0, 1] { expect grid.toggle(index) == :lit }
+  grid.run(100)
+  grid.toggle_together(Set.of([2, 3, 4, 1]))
+  expect grid.lit() == [true, false, true, false, false]
+  expect grid.lamps.map(lamp => lamp.brightness()) == [3, 0, 0, 0, 0]
+  expect grid.fuses.map(fuse => fuse.ticks_to_repair) == [0, 250]
+}
+
+test "marks on a blown circuit light nothing, and don't put off its mending" {
+  var grid = two_circuits()
+  for index in [3, 4] { _ = grid.toggle(index) }
+  grid.run(100)
+  grid.toggle_together(Set.of([0, 3, 4]))
+  expect grid.lit() == [true, false, false, false, false] and grid.fuses[1].ticks_to_repair == 150
+}
+
+test "marks do just what quick hands could, by putting lamps out before lighting any" (
+  pauses: List<(List<u8>, u8)>,
+) {
+  var grid = two_circuits(), by_hand = two_circuits()
+  for (taps, ticks) in pauses {
+    marks: Set<Size> = Set.of(taps.map(tap => Int(tap % 5)))
+    lit_before = by_hand.lit()
+    grid.toggle_together(marks)
+    for was_lit in [true, false] {
+      for index in marks {
+        if lit_before[index] == was_lit { _ = by_hand.toggle(index) }
+      }
+    }
+
+    expect grid == by_hand
+    grid.run(ticks)
+    by_hand.run(ticks)
+  }
+}
