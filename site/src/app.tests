@@ -65,7 +65,7 @@ test "the clock keeps time on a screen whose frames don't line up with its ticks
   expect tab.texts(css(".suppers li")) == ["Ada 18s", "Ben 37s"]
 }
 
-test "suppers keep during a pause, and tapping a lamp ends it" {
+test "suppers keep during a pause, even if a lamp is tapped, and cool again after it" {
   tab = open_game()
   tap_lamps(tab, "A1")
   wait(1500ms)
@@ -73,6 +73,9 @@ test "suppers keep during a pause, and tapping a lamp ends it" {
   wait(60s)
   expect tab.texts(css(".suppers li")) == ["Ada 22s", "Ben 41s"]
   tap_lamps(tab, "A1")
+  wait(2s)
+  expect tab.texts(css(".suppers li")) == ["Ada 22s", "Ben 41s"]
+  tab.click("Resume")
   wait(2s)
   expect tab.texts(css(".suppers li")) == ["Ada 20s", "Ben 39s"]
 }

@@ -17,6 +17,11 @@ pub var phase = Phase.planning
 // While this is true, the lamplighter works the lamps and the player can only watch.
 pub var is_watching = false
 
+// The lamps that will switch when the pause ends.
+pub var marks = Set<Size>()
+
+tested claim @marks.is_empty() or (@phase == :paused and not @is_watching)
+
 // A link can name a town, as in "?day=friday&town=42&season=winter". It has to open the same one
 // for everybody, so the player's progress counts only if there's no day, number or season.
 fn first_puzzle() -> Puzzle {
@@ -53,6 +58,7 @@ pub fn restart() {
   @evening = @puzzle.town.dusk()
   @phase = :planning
   @is_watching = false
+  @marks.clear()
 }
 
 pub fn watch_lamplighter() {
@@ -61,9 +67,14 @@ pub fn watch_lamplighter() {
   @phase = :playing
 }
 
-// A tap also ends a pause, so nobody can work the lamps while time stands still.
+// In the player's own pause, a tap only marks a lamp. In the lamplighter's, it ends the pause.
 pub fn tap(lamp: Size) {
   if @phase == :over { return }
+  if @phase == :paused and not @is_watching {
+    if @marks.has(lamp) { @marks.swap_remove(lamp) } else { @marks.add(lamp) }
+    return
+  }
+
   @phase = :playing
   if not @is_watching { flip_switch(lamp) }
 }
@@ -75,7 +86,15 @@ pub fn pause() {
 }
 
 pub fn toggle_pause() {
-  if @phase == :paused { @phase = :playing } else { pause() }
+  if @phase == :paused { resume() } else { pause() }
+}
+
+fn resume() {
+  @phase = :playing
+  before = @evening.grid
+  @evening.tap_together(@marks)
+  sound.play_switches(@marks, before, @evening.grid)
+  @marks.clear()
 }
 
 const ms_per_tick = 1000.0 / F64(ticks_per_second)

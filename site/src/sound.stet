@@ -1,7 +1,7 @@
 // The game's few sounds, which are all plucked notes.
 import browser
 import storage
-import ./rules/power { Outcome }
+import ./rules/power { Grid, Outcome }
 
 live muted = storage.slot("muted", false)
 pub live is_muted = @muted.value
@@ -22,6 +22,24 @@ pub fn play_switch(lamp: Size, outcome: Outcome) {
     :blew_fuse => play([1400.0, 147.0, 104.0, 73.0], 0.25, gap: 0.04)
     :no_power => play([92.0], 0.1)
   }
+}
+
+// Each kind of sound is played once, since many copies at the same instant would be harsh.
+pub fn play_switches(lamps: Set<Size>, before: Grid, after: Grid) {
+  var heard = Set<Outcome>()
+  for index in lamps {
+    lamp = before.lamps[index]
+    had_power = not before.fuses[lamp.circuit].is_blown()
+    outcome = outcome_of(had_power, lamp.is_lit, after.lamps[index].is_lit)
+    if heard.add(outcome) { play_switch(index, outcome) }
+  }
+}
+
+table outcome_of(had_power: Bool, was_lit: Bool, is_lit: Bool) -> Outcome {
+  false | _     | _     => :no_power
+  true  | true  | _     => :put_out
+  true  | false | true  => :lit
+  true  | false | false => :blew_fuse
 }
 
 pub fn play_homecoming(is_warm: Bool) {

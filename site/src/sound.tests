@@ -35,3 +35,15 @@ test "muting midway silences the lamplighter too, until it's undone" {
   tap_lamps(tab, "A1")
   expect Speaker.pluck.calls.size == 2
 }
+
+test "marking is silent, and Resume makes each kind of sound just once" {
+  // A lamp that's lit or put out is one note, and a fuse that blows is four.
+  (marked, notes) = each(("A1 B1 C1 A2", [1, 1]), ("A1 C1 A2 A3", [1, 4]))
+  tab = open_tab("/")
+  tap_lamps(tab, "A1 B1")
+  tab.click("Pause")
+  tap_lamps(tab, marked)
+  expect Speaker.pluck.calls.size == 2
+  tab.click("Resume")
+  expect Speaker.pluck.calls[2..].map(call => call.args.pitches.size) == notes
+}

@@ -99,7 +99,7 @@ view Circuits() {
 view Lamps() {
   live shows_hints = @town.season == :autumn
     and @town.day == :monday
-    and game.phase != :over
+    and game.phase is :planning | :playing
     and not game.is_watching
   live hinted = if @shows_hints { hints.lamp_to_tap(@town, game.evening) } else { none }
 

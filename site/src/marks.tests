@@ -1,0 +1,146 @@
+// Marking lamps in a pause, on the page. Monday's town is mapped in picture/scene.tests.
+import test_tabs { BrowserTab, css, wait }
+import ./playing { count_lit_lamps, open_game, read_week, tap_lamps }
+
+with test_tabs
+
+const nothing_marked = "Paused. Tap lamps to mark them, then Resume."
+
+// Lights these lamps, and pauses after three seconds. There's a frame for each tick.
+fn pause_after_lighting(lamps: Str, address: Str = "/") -> BrowserTab {
+  tab = open_game(address)
+  tab.set_frame_rate(50)
+  tap_lamps(tab, lamps)
+  wait(3020ms)
+  tab.click("Pause")
+  tab
+}
+
+fn coach_says(tab: BrowserTab) -> Text { tab.texts(css(".coach"))[0] }
+
+fn suppers(tab: BrowserTab) -> List<Text> { tab.texts(css(".suppers li")) }
+
+fn only_lit_lamp(tab: BrowserTab) -> Text { tab.name_of(css(".lamp[aria-pressed=true]")) }
+
+test "marked lamps stay as they were until Resume, and then switch together" {
+  tab = pause_after_lighting("B1")
+  tap_lamps(tab, "B1 B2")
+  wait(5s)
+  expect tab.is_visible("Resume") and suppers(tab) == ["Ada 20s", "Ben 39s"]
+  expect only_lit_lamp(tab) == "Lamp B1" and tab.count(css(".ray")) == 3
+  expect coach_says(tab) == "2 lamps will switch when you resume." and tab.count(css(".hint")) == 0
+  tab.click("Resume")
+  expect only_lit_lamp(tab) == "Lamp B2" and tab.count(css(".ray")) == 0
+  wait(1200ms)
+  expect tab.texts(css(".score")) == ["0 of 2 warm"]
+  wait(200ms)
+  expect tab.texts(css(".score")) == ["1 of 2 warm"]
+}
+
+test "a second tap removes a mark, and the lamp keeps its warmth" {
+  tab = pause_after_lighting("B1")
+  expect coach_says(tab) == nothing_marked
+  tap_lamps(tab, "B1")
+  expect coach_says(tab) == "1 lamp will switch when you resume."
+  tap_lamps(tab, "B1")
+  expect coach_says(tab) == nothing_marked
+  tab.click("Resume")
+  expect only_lit_lamp(tab) == "Lamp B1" and tab.count(css(".ray")) == 3
+}
+
+test "marks cost no supper in winter, and the evening counts toward the best score" {
+  tab = pause_after_lighting("B1 C2", address: "/?season=winter")
+  tap_lamps(tab, "B2 B1 C2")
+  wait(10s)
+  expect suppers(tab) == ["Ada 17s", "Ben 32s"] and tab.count(css(".chill")) == 0
+  tab.click("Resume")
+  expect tab.count(css(".chill")) == 2
+  wait(1200ms)
+  expect tab.texts(css(".score")) == ["0 of 2 warm"] and suppers(tab) == ["Ada 14s", "Ben 29s"]
+  wait(200ms)
+  expect tab.is_visible("2 of 2 suppers were still warm.")
+  expect read_week(tab, ".day small")[0] == "Best: 2 of 2"
+}
+
+test "lamps that are marked by Space and Enter, seconds apart, come on in a tie at P" {
+  tab = open_game()
+  tap_lamps(tab, "B2 B2")
+  tab.click("Pause")
+  tab.press_in("Lamp A1", "space")
+  wait(2s)
+  tab.press_in("Lamp C1", "enter")
+  expect count_lit_lamps(tab) == 0
+  tab.press("p")
+  wait(3s)
+  expect tab.attribute(css(".child.coral"), "style") == "transform: translate(0px, 0px);"
+  expect coach_says(tab) == "Ada can't choose between equally bright lamps. Put one out."
+}
+
+test "marks last through the picker and the rules, but not through starting over" {
+  tab = pause_after_lighting("B1")
+  tap_lamps(tab, "B2")
+  for button in [css(".today"), css("[aria-label='How to play']")] {
+    tab.click(button)
+    tab.press("p")
+    tab.press("escape")
+    expect tab.count(css("dialog")) == 0 and only_lit_lamp(tab) == "Lamp B1"
+    expect tab.is_visible("Resume") and coach_says(tab) == "1 lamp will switch when you resume."
+  }
+
+  tab.click("Start over")
+  tap_lamps(tab, "C2")
+  tab.click("Pause")
+  tab.click("Resume")
+  expect only_lit_lamp(tab) == "Lamp C2"
+}
+
+test "watching the lamplighter, or opening a town, clears the marks" {
+  tab = pause_after_lighting("A1", address: "/?day=sunday")
+  tap_lamps(tab, "B1 G4")
+  choice = each("Watch the lamplighter", "Monday", "Sunday", "Somewhere new")
+  if choice != "Watch the lamplighter" { tab.click(css(".today")) }
+  tab.click(choice)
+  tap_lamps(tab, "A1 A1")
+  tab.click("Pause")
+  tab.click("Resume")
+  expect count_lit_lamps(tab) == 0 and tab.count(css(".fuse.blown")) == 0
+}
+
+test "in the lamplighter's round a tap marks nothing, and ends the pause" {
+  tab = open_game()
+  tab.click("Watch the lamplighter")
+  wait(1s)
+  tab.click("Pause")
+  expect coach_says(tab) == "Paused, and the suppers will keep. Tap a lamp or Resume to carry on."
+  tap_lamps(tab, "A3")
+  expect tab.is_enabled("Pause") and tab.attribute("Lamp A3", "aria-pressed") == "false"
+  wait(20s)
+  expect tab.is_visible("That's the lamplighter's way")
+  expect tab.texts(css(".score")) == ["2 of 2 warm"]
+}
+
+test "Monday points out no taps during a pause, and does again after it" {
+  tab = pause_after_lighting("B1")
+  expect tab.count(css(".hint")) == 0
+  tab.click("Resume")
+  expect tab.texts(css(".hint")) == ["Put me out"]
+}
+
+test "a fuse goes by what's lit after Resume, and not by the order of the marks" {
+  (marked, fuse) = each(("A2 A1", "3 of 3 lit"), ("A1 A2", "3 of 3 lit"), ("A2 A3 A1", "blown"))
+  tab = pause_after_lighting("A1 B1 C1")
+  tap_lamps(tab, marked)
+  expect tab.name_of(css(".fuse")) == "The round fuse: 3 of 3 lit"
+  tab.click("Resume")
+  expect tab.name_of(css(".fuse")) == "The round fuse: {fuse}"
+}
+
+test "a blown fuse isn't mended in a pause, and its marked lamp stays out" {
+  tab = pause_after_lighting("A1 B1 C1 A2")
+  tap_lamps(tab, "B2")
+  wait(10s)
+  tab.click("Resume")
+  expect tab.texts(css(".repair")) == ["2s"]
+  wait(3s)
+  expect tab.name_of(css(".fuse")) == "The round fuse: 0 of 3 lit"
+}
