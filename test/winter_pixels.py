@@ -98,5 +98,26 @@ class Winter(unittest.TestCase):
             initials = tab.boxes(".initial")
             self.assertLess(max(it.right for it in initials) - min(it.left for it in initials), 60)
 
+    def test_on_a_phone_marks_are_whole_and_plain_and_hide_no_initial(self):
+        tab.visit("/?day=sunday&season=winter", (390, 844), is_motion_reduced=True)
+        tab.tap_lamps("D2")
+        tab.wait(5)
+        tab.click('[aria-label="Pause"]')
+        tab.tap_lamps("D2 A1")
+        tab.wait(1)
+        words = ".switch-mark text"
+        self.assertEqual(tab.texts(words), ["On", "Off"])
+        self.assertGreaterEqual(min(tab.type_sizes(words)), 11)
+        self.assertGreater(min(tab.shares_seen(words, contrast=100)), 0.1)
+        self.assertEqual(tab.shares_uncovered(words, covers=".child, .tag, .raised-badge"), [1, 1])
+        [scene] = tab.boxes(".scene")
+        for mark in tab.boxes(".switch-mark"):
+            self.assertTrue(scene.left <= mark.left and mark.right <= scene.right, mark)
+            self.assertTrue(scene.top <= mark.top and mark.bottom <= scene.bottom, mark)
+
+        self.assertEqual(len(tab.boxes(".child.under_a_lamp")), 5)
+        shares = tab.shares_uncovered(".initial", covers=".child, .raised-badge, .switch-mark")
+        self.assertEqual(shares, [1] * 8)
+
 
 unittest.main()

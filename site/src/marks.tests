@@ -22,6 +22,22 @@ fn suppers(tab: BrowserTab) -> List<Text> { tab.texts(css(".suppers li")) }
 
 fn only_lit_lamp(tab: BrowserTab) -> Text { tab.name_of(css(".lamp[aria-pressed=true]")) }
 
+// Each mark, as in "B1 Off". What the lamp shows and what a screen reader says have to agree.
+fn marks(tab: BrowserTab) -> List<Text> {
+  var found = List<Text>()
+  for name in "A1 B1 C1 A2 B2 C2 A3 B3 C3".split(' ') {
+    spoken = tab.attribute("Lamp {name}", "aria-description")
+    if tab.texts(css("[aria-label='Lamp {name}'] .switch-mark")).first() is some(word) {
+      expect spoken == "Marked {word}, plain lamp on the round fuse"
+      found.push("{name} {word}")
+    } else {
+      expect spoken == "plain lamp on the round fuse"
+    }
+  }
+
+  found
+}
+
 test "marked lamps stay as they were until Resume, and then switch together" {
   tab = pause_after_lighting("B1")
   tap_lamps(tab, "B1 B2")
@@ -29,8 +45,9 @@ test "marked lamps stay as they were until Resume, and then switch together" {
   expect tab.is_visible("Resume") and suppers(tab) == ["Ada 20s", "Ben 39s"]
   expect only_lit_lamp(tab) == "Lamp B1" and tab.count(css(".ray")) == 3
   expect coach_says(tab) == "2 lamps will switch when you resume." and tab.count(css(".hint")) == 0
+  expect marks(tab) == ["B1 Off", "B2 On"]
   tab.click("Resume")
-  expect only_lit_lamp(tab) == "Lamp B2" and tab.count(css(".ray")) == 0
+  expect only_lit_lamp(tab) == "Lamp B2" and tab.count(css(".ray")) == 0 and marks(tab).is_empty()
   wait(1200ms)
   expect tab.texts(css(".score")) == ["0 of 2 warm"]
   wait(200ms)
@@ -41,9 +58,9 @@ test "a second tap removes a mark, and the lamp keeps its warmth" {
   tab = pause_after_lighting("B1")
   expect coach_says(tab) == nothing_marked
   tap_lamps(tab, "B1")
-  expect coach_says(tab) == "1 lamp will switch when you resume."
+  expect coach_says(tab) == "1 lamp will switch when you resume." and marks(tab) == ["B1 Off"]
   tap_lamps(tab, "B1")
-  expect coach_says(tab) == nothing_marked
+  expect coach_says(tab) == nothing_marked and marks(tab).is_empty()
   tab.click("Resume")
   expect only_lit_lamp(tab) == "Lamp B1" and tab.count(css(".ray")) == 3
 }
@@ -69,7 +86,7 @@ test "lamps that are marked by Space and Enter, seconds apart, come on in a tie 
   tab.press_in("Lamp A1", "space")
   wait(2s)
   tab.press_in("Lamp C1", "enter")
-  expect count_lit_lamps(tab) == 0
+  expect count_lit_lamps(tab) == 0 and marks(tab) == ["A1 On", "C1 On"]
   tab.press("p")
   wait(3s)
   expect tab.attribute(css(".child.coral"), "style") == "transform: translate(0px, 0px);"
@@ -85,9 +102,11 @@ test "marks last through the picker and the rules, but not through starting over
     tab.press("escape")
     expect tab.count(css("dialog")) == 0 and only_lit_lamp(tab) == "Lamp B1"
     expect tab.is_visible("Resume") and coach_says(tab) == "1 lamp will switch when you resume."
+    expect marks(tab) == ["B2 On"]
   }
 
   tab.click("Start over")
+  expect marks(tab).is_empty()
   tap_lamps(tab, "C2")
   tab.click("Pause")
   tab.click("Resume")
@@ -99,7 +118,9 @@ test "watching the lamplighter, or opening a town, clears the marks" {
   tap_lamps(tab, "B1 G4")
   choice = each("Watch the lamplighter", "Monday", "Sunday", "Somewhere new")
   if choice != "Watch the lamplighter" { tab.click(css(".today")) }
+  expect tab.count(css(".switch-mark")) == 2
   tab.click(choice)
+  expect tab.count(css(".switch-mark")) == 0
   tap_lamps(tab, "A1 A1")
   tab.click("Pause")
   tab.click("Resume")
@@ -114,6 +135,7 @@ test "in the lamplighter's round a tap marks nothing, and ends the pause" {
   expect coach_says(tab) == "Paused, and the suppers will keep. Tap a lamp or Resume to carry on."
   tap_lamps(tab, "A3")
   expect tab.is_enabled("Pause") and tab.attribute("Lamp A3", "aria-pressed") == "false"
+  expect marks(tab).is_empty()
   wait(20s)
   expect tab.is_visible("That's the lamplighter's way")
   expect tab.texts(css(".score")) == ["2 of 2 warm"]
@@ -139,8 +161,34 @@ test "a blown fuse isn't mended in a pause, and its marked lamp stays out" {
   tab = pause_after_lighting("A1 B1 C1 A2")
   tap_lamps(tab, "B2")
   wait(10s)
+  expect marks(tab) == ["B2 On"]
   tab.click("Resume")
   expect tab.texts(css(".repair")) == ["2s"]
   wait(3s)
   expect tab.name_of(css(".fuse")) == "The round fuse: 0 of 3 lit"
+}
+
+test "every lamp's mark is on the screen and clear of the signs, and a tap on it removes it" {
+  set_time_limit(120s)
+  (width, height) = each((390, 844), (667, 375), (1280, 800))
+  tab = open_game("/?day=sunday&season=winter")
+  tab.resize(width, height)
+  tap_lamps(tab, "D2 D2")
+  tab.click("Pause")
+  for column in "ABCDEFG".chars {
+    for row in 1..=4 { tap_lamps(tab, "{column}{row}") }
+  }
+
+  (room, boxes) = (tab.bounding_box(css(".scene")), tab.bounding_boxes(css(".switch-mark text")))
+  keep_clear = tab.bounding_boxes(css(".sign, .chill, .cabinet, .raised-badge, .initial"))
+  expect boxes.size == 28 and coach_says(tab) == "28 lamps will switch when you resume."
+  for box in boxes {
+    expect room.x <= box.x and box.x + box.width <= room.x + room.width
+    expect room.y <= box.y and box.y + box.height <= room.y + room.height
+    expect not keep_clear.any(other => other.overlaps(box))
+  }
+
+  // A child stands under this lamp, so its mark is above the lantern.
+  tab.tap(css("[aria-label='Lamp C2'] .switch-mark"))
+  expect tab.count(css(".switch-mark")) == 27
 }

@@ -68,6 +68,21 @@ pub fn place_badge(base: Point, children: [Child], places: [Point], frame: Frame
   panic("there's no room for a fuse's shape")
 }
 
+// A mark goes on its lamp's post, or else above the rays or below the base. Those are all in the
+// street, where there are no signs. Failing that, it goes only as far aside as it has to.
+const mark_places: List<Point> =
+  [(0, -26), (0, -102), (0, 34), (-40, -102), (-60, -102)].map(((x, y)) => Point { x, y })
+
+// Where the mark of the lamp that stands at `base` is clear of the children, measured from there.
+pub fn place_mark(base: Point, children: [Child], places: [Point], frame: Frame) -> Point {
+  // The middle of a child, counting a balloon or a question mark, is 16 above their initial.
+  middles = initials_of(children, places, frame).map(it => it.moved(-base.x, -base.y - 16))
+  free = mark_places.first_where(place => is_free(place, middles, Room { across: 40, down: 41 }))
+
+  // Nobody is drawn more than 48 from the middle of their street, so no coat reaches this far.
+  free else Point { x: -80, y: -102 }
+}
+
 // How far apart two things have to be, in one direction or the other.
 data Room { across: Int, down: Int }
 

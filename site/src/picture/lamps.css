@@ -30,6 +30,11 @@
 /* The dark rim covers the lantern's cap, which would blur the shape. */
 .raised-badge { fill: var(--circuit); stroke: var(--ink); stroke-width: 7; stroke-linejoin: round; paint-order: stroke }
 
+.switch-mark rect { fill: var(--lamplight); stroke: var(--ink); stroke-width: 2 }
+.switch-mark text { fill: var(--ink); font-size: 22px }
+.switch-mark.off rect { fill: var(--ink); stroke: var(--cream) }
+.switch-mark.off text { fill: var(--cream) }
+
 .hint { animation: bob 0.6s infinite alternate ease-in-out }
 .hint path { fill: var(--lamplight) }
 .hint text { fill: var(--ink); font-size: 14px }

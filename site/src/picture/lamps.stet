@@ -24,10 +24,12 @@ pub view Lamplight(lamp: Lamp, streets: [Street], frame: Frame) {
   </g>
 }
 
+// `mark` is where the lamp's mark goes, from its base, if it has one.
 pub view Streetlamp(
   lamp: Lamp,
   has_power: Bool,
   is_hinted: Bool,
+  mark: Point?,
   is_tab_stop: Bool,
   streets: [Street],
   frame: Frame,
@@ -36,6 +38,8 @@ pub view Streetlamp(
 ) {
   live badge = Badge.all[lamp.circuit]
   live level = lamp.brightness()
+  live mark_word = if lamp.is_lit { "Off" } else { "On" }
+  live spoken_mark = if mark is none { "" } else { "Marked {@mark_word}, " }
 
   <g
     class="lamp {@badge.name}"
@@ -45,7 +49,7 @@ pub view Streetlamp(
     role="button"
     tabindex={if is_tab_stop { 0 } else { -1 }}
     aria-label={name_of(lamp)}
-    aria-description="{lamp.kind.name} lamp on the {@badge.name} fuse"
+    aria-description="{@spoken_mark}{lamp.kind.name} lamp on the {@badge.name} fuse"
     aria-pressed={lamp.is_lit}
     on.click={on.tap()}
     on.keydown.enter={if not event.repeat { on.tap() }}
@@ -72,6 +76,12 @@ pub view Streetlamp(
     }
     if is_hinted {
       <Hint words={if lamp.is_lit { "Put me out" } else { "Light me" }}/>
+    }
+    if mark is some(at) {
+      <g class="switch-mark" class.off={lamp.is_lit} transform={at.transform()}>
+        <rect x="-22" y="-12" width="44" height="24" rx="7"/>
+        <text y="8">{@mark_word}</text>
+      </g>
     }
   </g>
   <path class="reach" d={reach(lamp, streets, frame)}/>

@@ -9,7 +9,7 @@ import ./backdrop { Backdrop }
 import ./circuits { Badge, Cables, FuseBox }
 import ./frame { Frame }
 import ./homes { Home }
-import ./huddle { has_headroom, is_ground_covered, place_badge, spread_out }
+import ./huddle { has_headroom, is_ground_covered, place_badge, place_mark, spread_out }
 import ./lamps { Lamplight, RaisedBadge, Streetlamp }
 import ./walkers { Initial, Walker }
 
@@ -30,6 +30,7 @@ task follow_window {
 live town = game.puzzle.town
 live grid = game.evening.grid
 live frame = Frame { day: @town.day, is_upright: @is_upright }
+live places = spread_out(game.evening.children, @frame)
 live latest_nightfall = @town.dusk().nightfall
 live ticks_to_night = game.evening.nightfall - game.evening.clock
 
@@ -104,9 +105,16 @@ view Lamps() {
   live hinted = if @shows_hints { hints.lamp_to_tap(@town, game.evening) } else { none }
 
   for index, lamp in @grid.lamps key index {
+    mark = if game.marks.has(index) {
+      some(place_mark(@frame.point(lamp.spot), game.evening.children, @places, @frame))
+    } else {
+      none
+    }
+
     <Streetlamp
       lamp={lamp}
       is_hinted={@hinted == some(index)}
+      mark={mark}
       has_power={not @grid.fuses[lamp.circuit].is_blown()}
       streets={@town.streets}
       frame={@frame}
@@ -119,8 +127,6 @@ view Lamps() {
 }
 
 view Walkers() {
-  live places = spread_out(game.evening.children, @frame)
-
   for index, child in game.evening.children key index {
     <Walker
       child={child}
