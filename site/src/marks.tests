@@ -168,6 +168,12 @@ test "a blown fuse isn't mended in a pause, and its marked lamp stays out" {
   expect tab.name_of(css(".fuse")) == "The round fuse: 0 of 3 lit"
 }
 
+test "How to play explains marking" {
+  tab = open_game()
+  tab.click("How to play")
+  expect tab.has_text(css(".rules"), "During a pause, tap a lamp to mark it On or Off")
+}
+
 test "every lamp's mark is on the screen and clear of the signs, and a tap on it removes it" {
   set_time_limit(120s)
   (width, height) = each((390, 844), (667, 375), (1280, 800))

@@ -43,10 +43,17 @@ pub view Help(on.close) {
           "While a child can see no glowing lamp, their parent holds the door open, and supper cools three times as fast. A lamp doesn't glow for its first half second. A child in a tie is in the light."
         </p>
       </li>
+      <li>
+        <Icon name={icons.pause}/>
+        <p>
+          <b>"Pause to get lamps ready. "</b>
+          "During a pause, tap a lamp to mark it On or Off, and again to remove the mark. Resume switches all the marked lamps at once, so mind the fuses."
+        </p>
+      </li>
     </ul>
     <details>
       <summary>"Keys"</summary>
-      <p>"The arrow keys move between lamps, and Space or Enter switches one."</p>
+      <p>"The arrow keys move between lamps, and Space or Enter switches one, or marks it during a pause."</p>
       <shortcuts.Sheet commands={commands.all}/>
     </details>
     <div class="row"><button class="primary end" on.click={on.close()}>"Got it"</button></div>
