@@ -69,6 +69,16 @@ pub fn watch_lamplighter() {
 
 // In the player's own pause, a tap only marks a lamp. In the lamplighter's, it ends the pause.
 pub fn tap(lamp: Size) {
+  spec is_marking = old @phase == :paused and not old @is_watching
+
+  // Whatever is marked, the evening stands still.
+  claim if is_marking { @phase == :paused and identical(@evening, old @evening) }
+  claim if is_marking {
+    every other: Size {
+      @marks.has(other) == ((old @marks).has(other) != (other == lamp))
+    }
+  }
+
   if @phase == :over { return }
   if @phase == :paused and not @is_watching {
     if @marks.has(lamp) { @marks.swap_remove(lamp) } else { @marks.add(lamp) }

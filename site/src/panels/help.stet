@@ -53,7 +53,9 @@ pub view Help(on.close) {
     </ul>
     <details>
       <summary>"Keys"</summary>
-      <p>"The arrow keys move between lamps, and Space or Enter switches one, or marks it during a pause."</p>
+      <p>
+        "The arrow keys move between lamps, and Space or Enter switches one, or marks it during a pause."
+      </p>
       <shortcuts.Sheet commands={commands.all}/>
     </details>
     <div class="row"><button class="primary end" on.click={on.close()}>"Got it"</button></div>
