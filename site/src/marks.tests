@@ -168,10 +168,15 @@ test "a blown fuse isn't mended in a pause, and its marked lamp stays out" {
   expect tab.name_of(css(".fuse")) == "The round fuse: 0 of 3 lit"
 }
 
-test "How to play explains marking" {
+test "How to play explains marking, and still has room for its button" {
+  set_time_limit(120s)
+  (width, height) = each((390, 844), (1280, 800))
   tab = open_game()
+  tab.resize(width, height)
   tab.click("How to play")
   expect tab.has_text(css(".rules"), "During a pause, tap a lamp to mark it On or Off")
+  (dialog, button) = (tab.bounding_box(css("dialog")), tab.bounding_box("Got it"))
+  expect button.y + button.height <= dialog.y + dialog.height
 }
 
 test "every lamp's mark is on the screen and clear of the signs, and a tap on it removes it" {

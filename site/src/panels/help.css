@@ -7,3 +7,9 @@ h2 { outline: none }
 b { color: var(--cream) }
 
 .row { margin-top: 14px }
+
+/* This keeps the button in view on a phone, which has no Escape key. */
+@media (max-width: 520px) {
+  .rules { gap: 10px; margin: 14px 0 }
+  .rules p { font-size: 0.85rem }
+}
