@@ -123,8 +123,8 @@ That was measured by hand, and not on a phone.
 
 ## What's proved
 
-These hold in any town, whatever is tapped, since only a tap or a tick can change an evening. The
-claims are in site/src, in rules/, town/ and best_scores.stet. A second here is 50 ticks.
+These hold in any town, whatever is tapped, since only taps and ticks can change an evening. The
+claims are in site/src, in rules/, town/, best_scores.stet and game.stet. A second here is 50 ticks.
 
 - Whenever a child who's out is due a pace, and one shining lamp in sight is brighter than all the
   others, they take one pace nearer to it, unless they're already under it. Otherwise they stay put.
@@ -136,9 +136,15 @@ claims are in site/src, in rules/, town/ and best_scores.stet. A second here is 
   again, and their supper stops cooling.
 - Every generated town has the layout that this needs: straight streets from corner to corner,
   lamps and children at corners, and each door on a street, halfway between two.
-- A tap blows its lamp's fuse if and only if the circuit has power and would go over its number.
-  It changes no other fuse, and no other lamp except those of a circuit that it blows. It moves
-  nobody, and takes no time.
+- A tap in play blows its lamp's fuse if and only if the circuit has power and would go over its
+  number. It changes no other fuse, and no other lamp except those of a circuit that it blows. It
+  moves nobody, and takes no time.
+- A tap in your own pause adds or removes that lamp's mark and no other. It leaves the game paused,
+  and the evening just as it was. That the clock stops, and that Resume switches the marked lamps,
+  is only tested.
+- When marked lamps are switched together, a fuse blows if and only if it has power and its circuit
+  would end up over its number. Where there's still power, each marked lamp switches and is cold,
+  and every other is untouched. It moves nobody, takes no time, and with no marks does nothing.
 - No circuit ever has more lamps lit than its number, and a blown one has none.
 - An evening starts with its town's streets, children, lamps and fuses, with nothing lit or blown.
   The streets, each fuse's number, and each lamp's place, kind and circuit never change.
@@ -163,8 +169,9 @@ claims are in site/src, in rules/, town/ and best_scores.stet. A second here is 
   fifth of itself over what it lost in his round. From Thursday on, no fewer whole seconds would do.
   In both seasons, that each child is given the right time is only tested.
 
-The proofs stop at the page. They don't say that it taps the lamp you pressed, ticks on time, draws
-what's there or records the right score. Nor do they say that a call ends, or doesn't panic.
+Apart from a tap in a pause, the proofs stop at the page. They don't say that it taps the lamp you
+pressed, ticks on time, draws what's there or records the right score. Nor do they say that a call
+ends, or doesn't panic.
 
 ## What's only tested
 
@@ -186,6 +193,10 @@ what's there or records the right score. Nor do they say that a call ends, or do
 - All of the page: what it draws, its controls, its clock, pausing, links and screens from 320
   pixels wide, which remark the coach makes, which evenings count toward a best score, and that a
   score is saved once it's settled and loaded again.
+- That marks exist only in your own pause, last through the dialogs, and do just what putting lamps
+  out and then lighting the others would. That a mark is on the screen, in type of 11 pixels or more
+  on a 390 by 844 one, and that no child hides it. It keeps off the signs too, unless children stand
+  in all three of its places in the street. No real screen reader has been tried.
 - That a window glows for a warm supper, a child who's in has left the street, and parents call,
   with reduced motion too. test/pixels.py reads these from the screen, since a page test can't see
   color or opacity.
@@ -195,16 +206,16 @@ what's there or records the right score. Nor do they say that a call ends, or do
   reach it, and is drawn in front.
 - That on a 390 by 844 screen, Sunday's signs are in type of 11 pixels or more and don't overlap.
   The children's initials are as large, except a toddler's, which is over 9.
-- That taps and homecomings make a sound, and that none starts while the game is muted. Nothing
+- That switches and homecomings make a sound, and that none starts while the game is muted. Nothing
   checks how they sound.
 
 ## What's checked at run time
 
 Each town is checked as it's made, and the game panics if a corner has no wire, a child has nowhere
 to start, there are fewer houses than the day has children, or the lamplighter can't bring everyone
-home. A tap has to name a real lamp, and a child in a crowd has to have a place to be drawn, as does
-the fuse's shape above them. Any index or sum that isn't proved safe is checked too. No test has set
-one of these off.
+home. A tap has to name a real lamp, each lamp has to have a fuse, and a child in a crowd has to
+have a place to be drawn, as does the fuse's shape above them. Any index or sum that isn't proved
+safe is checked too. No test has set one of these off.
 
 ## The code
 

@@ -202,4 +202,6 @@ test "every lamp's mark is on the screen and clear of the signs, and a tap on it
   // A child stands under this lamp, so its mark is above the lantern.
   tab.tap(css("[aria-label='Lamp C2'] .switch-mark"))
   expect tab.count(css(".switch-mark")) == 27
+  tab.click("Resume")
+  expect tab.count(css(".fuse.blown")) == 3 and tab.count(css(".switch-mark")) == 0
 }
