@@ -123,55 +123,69 @@ That was measured by hand, and not on a phone.
 
 ## What's proved
 
-These hold in any town, whatever is tapped, since only taps and ticks can change an evening. The
-claims are in site/src, in rules/, town/, best_scores.stet and game.stet. A second here is 50 ticks.
+These hold in any town, whatever is tapped or marked. The game's time passes in ticks, 50 to the
+second. The claims are in site/src, in rules/, town/, best_scores.stet and game.stet.
 
-- Whenever a child who's out is due a pace, and one shining lamp in sight is brighter than all the
-  others, they take one pace nearer to it, unless they're already under it. Otherwise they stay put.
-  A lamp is in sight if it shares a street with them, which reaches five paces beyond its middle.
-  They count as torn just when they can see lamps shining, and none is the brightest. They count as
-  nearly home just when they're one to twelve paces from their door, with no lamp to walk to.
-- Nobody can walk past their door. A child moves at most one pace at a time and keeps to the middle
-  of the road, so one who draws level with their door in its street is at it. They then never move
-  again, and their supper stops cooling.
-- Every generated town has the layout that this needs: straight streets from corner to corner,
-  lamps and children at corners, and each door on a street, halfway between two.
-- A tap in play blows its lamp's fuse if and only if the circuit has power and would go over its
-  number. It changes no other fuse, and no other lamp except those of a circuit that it blows. It
-  moves nobody, and takes no time.
-- A tap in your own pause adds or removes that lamp's mark and no other. It leaves the game paused,
-  and the evening just as it was. That the clock stops, and that Resume switches the marked lamps,
+**The proofs cover the rules, and not the page.** It's only tested that the page switches or marks
+the lamp you pressed, keeps time, stops the clock in a pause, switches your marks on Resume, draws
+what's there and saves the right score. Nor is it proved that the game never hangs or panics.
+
+### Children
+
+- A child sees just the lamps that share a street with them. A street is ten paces wide.
+- If one glowing lamp in sight is brighter than all the others, each step of a child who's out takes
+  them one pace nearer to it, until they're under it. Otherwise they stay put. How often they step
   is only tested.
-- When marked lamps are switched together, a fuse blows if and only if it has power and its circuit
-  would end up over its number. Where there's still power, each marked lamp switches and is cold,
-  and every other is untouched. It moves nobody, takes no time, and with no marks does nothing.
-- No circuit ever has more lamps lit than its number, and a blown one has none.
+- A child who's out is in a tie just when they can see glowing lamps, and none is the brightest.
+  They're nearly home just when they're one to twelve paces from their door, with no lamp to walk
+  to.
+- Nobody can walk past their door. A child keeps to the middle of the road, a pace at a time, and
+  goes in on drawing level with it. They then never move again, and their supper stops cooling.
+- Every generated town has the layout that this needs: straight streets from corner to corner,
+  lamps and children at corners, and each door on a street, halfway between two corners.
+
+### Lamps and fuses
+
 - An evening starts with its town's streets, children, lamps and fuses, with nothing lit or blown.
   The streets, each fuse's number, and each lamp's place, kind and circuit never change.
-- Until the evening ends, each tick moves the clock on by one. A lamp starts cold, and gains a level
-  each half second, to 3 or 5. A fuse is mended in five seconds, however many others are blown.
-  Time alone never blows a fuse, switches a lamp or dims one.
-- While its child is out, a supper loses three ticks each tick if it's winter and they can see no
-  lamp that has been lit for half a second. Otherwise it loses one, until it's cold. It counts as
-  cooling fast just when it's still warm and its child is out in winter's dark.
-- The evening ends just when everyone is in, or night falls. That's ten seconds after the longest
-  supper's time is up, until a winter score is settled. It's then ten seconds from that tick.
-- The score is the number of children who are home with warmth left in their supper, and it never
-  falls. It's settled just when every child is in or has a cold supper. It then never changes, and
-  no evening ends without being settled.
-- Recording a score keeps the better of it and that evening's best, and changes no other evening's,
-  in either season. Autumn's are kept under the names that they always had. The evening to open on
-  is the first of the fourteen that isn't perfect, or else Winter Sunday.
-- Each day has more children than the last. In autumn it allows a smaller share of the lamplighter's
-  time, and the time worked out for a supper is that share and eight seconds more, rounded up, which
-  is always longer than he took.
-- The time worked out for a winter supper is at least twenty seconds, and leaves eight seconds and a
-  fifth of itself over what it lost in his round. From Thursday on, no fewer whole seconds would do.
-  In both seasons, that each child is given the right time is only tested.
+- No circuit ever has more lamps lit than its number, and a blown one has none.
+- A tap in play blows its lamp's fuse just when the circuit has power and would go over its number.
+  Otherwise it switches that lamp alone, if it has power. No other circuit is touched.
+- A tap in your own pause adds or removes that lamp's mark and no other. The game stays paused, and
+  nothing else in the evening changes.
+- When marked lamps are switched together, a fuse blows just when its circuit has power and would
+  end up over its number. Where there's still power, the marked lamps switch and no others do. With
+  no marks, nothing changes.
+- Switching lamps takes no time, and moves nobody.
+- A lamp comes on cold, and gains a level each half second, to 3, or 5 if it's grand. A fuse is
+  mended in five seconds, however many others are blown. Time alone never blows a fuse, switches a
+  lamp or dims one.
 
-Apart from a tap in a pause, the proofs stop at the page. They don't say that it taps the lamp you
-pressed, ticks on time, draws what's there or records the right score. Nor do they say that a call
-ends, or doesn't panic.
+### Suppers and scores
+
+- While its child is out, a supper loses a second each second, until it's cold. It cools three times
+  as fast just when it's winter and they can see no lamp that has been lit for half a second.
+- The score is the number of children who came in while their supper was warm, and it never falls.
+  It's settled just when every child is in or has a cold supper. It then never changes, and no
+  evening ends before it's settled.
+- The evening ends just when everyone is in, or night falls. In autumn, night falls ten seconds
+  after the longest supper's time is up. In winter, it falls ten seconds after the score is settled.
+- Recording a score keeps the better of it and that evening's best, and changes no other evening's,
+  in either season. Scores from before there was a winter are autumn's.
+- The evening that's chosen for a visit without a link is the first of the fourteen that isn't
+  perfect, or else Winter Sunday.
+
+### How long suppers keep
+
+Only the sums are proved here. It's only tested that the lamplighter's round is measured correctly,
+that each child is given the right time, and so that every supper can be had warm.
+
+- Each day has more children than the last.
+- An autumn supper keeps for a multiple of the time that the lamplighter took, plus eight seconds,
+  rounded up. The multiple is smaller each day, but the supper always outlasts his time.
+- A winter supper keeps for at least twenty seconds. After what it lost in his round, it has at
+  least eight seconds left, or a fifth of its time if that's more. From Thursday on, it has the
+  fewest whole seconds that allow this. Monday to Wednesday's extra time is only tested.
 
 ## What's only tested
 
