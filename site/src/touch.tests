@@ -1,0 +1,79 @@
+// Playing with several fingers on a phone.
+import test_tabs { BrowserTab, css, open_blank_tab, wait }
+import ./playing { count_lit_lamps }
+
+with test_tabs
+
+fn open_phone(address: Str) -> BrowserTab {
+  tab = open_blank_tab()
+  tab.add_touch_screen()
+  tab.resize(390, 844)
+  tab.store(:local, "muted", "true")
+  tab.visit(address)
+  tab.set_frame_rate(10)
+  tab
+}
+
+fn put_finger(tab: BrowserTab, finger: Int, target: Str) {
+  (box, page) = (tab.bounding_box(target), tab.bounding_box(css("main")))
+  (x, y) = (box.x + box.width / 2.0 - page.x, box.y + box.height / 2.0 - page.y)
+  tab.finger_down(css("main"), x, y, finger: finger)
+}
+
+fn lamp(name: Str) -> Text { css("[aria-label='Lamp {name}'] .target") }
+
+const scenery = css(".sun")
+
+fn tap_with_two_thumbs(tab: BrowserTab, first: Str, second: Str) {
+  put_finger(tab, 1, lamp(first))
+  wait(30ms)
+  put_finger(tab, 2, lamp(second))
+  wait(60ms)
+  tab.finger_up(finger: 1)
+  wait(30ms)
+  tab.finger_up(finger: 2)
+}
+
+fn is_lit(tab: BrowserTab, name: Str) -> Bool {
+  tab.attribute("Lamp {name}", "aria-pressed") == "true"
+}
+
+fn marks_on(tab: BrowserTab, name: Str) -> List<Text> {
+  tab.texts(css("[aria-label='Lamp {name}'] .switch-mark"))
+}
+
+test "two thumbs at once light two lamps or mark them, and a resting finger costs no tap" {
+  set_time_limit(120s)
+  tab = open_phone("/?day=monday&season=winter")
+  tap_with_two_thumbs(tab, "B1", "C2")
+  expect is_lit(tab, "B1") and is_lit(tab, "C2") and tab.is_enabled("Pause")
+  wait(3s)
+  tab.tap("Pause")
+  tap_with_two_thumbs(tab, "B1", "C2")
+  expect marks_on(tab, "B1") == ["Off"] and marks_on(tab, "C2") == ["Off"]
+  put_finger(tab, 1, scenery)
+  put_finger(tab, 2, lamp("B2"))
+  tab.finger_up(finger: 2)
+  expect marks_on(tab, "B2") == ["On"]
+
+  // The first finger is still resting.
+  put_finger(tab, 2, "Resume")
+  tab.finger_up(finger: 2)
+  wait(2s)
+  expect tab.is_visible("2 of 2 suppers were still warm.")
+}
+
+test "taps count in the order that the fingers lift" {
+  set_time_limit(120s)
+  tab = open_phone("/?day=sunday&season=winter")
+  for (lifts, is_blown) in [([2, 1], false), ([1, 2], true)] {
+    tab.tap("Start over")
+    tab.tap("Lamp D2")
+    put_finger(tab, 1, lamp("D3"))
+    put_finger(tab, 2, lamp("D2"))
+    for finger in lifts { tab.finger_up(finger: finger) }
+    expect tab.count(css(".fuse.diamond.blown")) == tab.count(css(".fuse.blown"))
+    expect (tab.count(css(".fuse.blown")) == 1) == is_blown
+    expect is_lit(tab, "D3") != is_blown and count_lit_lamps(tab) == (if is_blown { 0 } else { 1 })
+  }
+}
