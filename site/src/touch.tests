@@ -1,6 +1,6 @@
-// Playing with several fingers on a phone.
+// Playing with several fingers on a phone. test/gestures.py has the ones that move.
 import test_tabs { BrowserTab, css, open_blank_tab, wait }
-import ./playing { count_lit_lamps }
+import ./playing { count_lit_lamps, open_game }
 
 with test_tabs
 
@@ -76,4 +76,69 @@ test "taps count in the order that the fingers lift" {
     expect (tab.count(css(".fuse.blown")) == 1) == is_blown
     expect is_lit(tab, "D3") != is_blown and count_lit_lamps(tab) == (if is_blown { 0 } else { 1 })
   }
+}
+
+// There are two lamps on each of two of Winter Sunday's fuses, so the order of taps matters.
+type Place = a1 | b1 | d2 | d3 | pause | scenery
+type Digit = Int where 1 <= it <= 3
+
+// `finger` lands that finger on the place, or lifts it if it's down.
+type Move = finger(Digit, Place) | click(Place) | key(Place)
+type Moves = List<Move> where it.size <= 12
+
+fn Place.target(self) -> Text {
+  match self {
+    :scenery => scenery
+    :pause => css(".tools button:first-child")
+    else => lamp(@name.upper_ascii())
+  }
+}
+
+fn Place.press_key(self, tab: BrowserTab) {
+  match self {
+    :scenery => {}
+    :pause => tab.press("p")
+    else => tab.press_in("Lamp {@name.upper_ascii()}", "enter")
+  }
+}
+
+fn what_was_done(tab: BrowserTab) -> List<Text> {
+  var seen = [tab.name_of(Place.pause.target())] + tab.texts(css(".coach, .repair"))
+  for name in "A1 B1 D2 D3".split(' ') {
+    seen.push("{name} {is_lit(tab, name)} {marks_on(tab, name).join(" ")}")
+  }
+
+  seen
+}
+
+test "however fingers, mouse and keys overlap, each tap counts once, as it ends" (moves: Moves) {
+  set_time_limit(120s)
+  phone = open_phone("/?day=sunday&season=winter")
+  var held = Map<Int, Place>(), taps = List<Place>()
+  for move in moves + [1, 2, 3].map(finger => Move.finger(finger, :scenery)) {
+    match move {
+      :finger(finger, place) => if held.swap_remove(finger) is some(left) {
+        phone.finger_up(finger: finger)
+        taps.push(left)
+      } else {
+        put_finger(phone, finger, place.target())
+        held[finger] = place
+      }
+      :click(:scenery | :pause) => {}
+      :click(place) => {
+        phone.click("Lamp {place.name.upper_ascii()}")
+        taps.push(place)
+      }
+      :key(place) => {
+        place.press_key(phone)
+        taps.push(place)
+      }
+    }
+  }
+
+  // The same taps are made again, one at a time.
+  overlapped = what_was_done(phone)
+  desk = open_game("/?day=sunday&season=winter")
+  for place in taps { place.press_key(desk) }
+  expect overlapped == what_was_done(desk)
 }

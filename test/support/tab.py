@@ -156,10 +156,11 @@ class Tab:
         assert "exceptionDetails" not in reply, reply
         return reply["result"].get("value")
 
-    def visit(self, address="/", size=(1280, 800), is_motion_reduced=False):
+    def visit(self, address="/", size=(1280, 800), is_motion_reduced=False, is_phone=False):
         """Opens the game with nothing saved."""
-        screen = {"width": size[0], "height": size[1], "deviceScaleFactor": 1, "mobile": False}
+        screen = {"width": size[0], "height": size[1], "deviceScaleFactor": 1, "mobile": is_phone}
         self.send("Emulation.setDeviceMetricsOverride", **screen)
+        self.send("Emulation.setTouchEmulationEnabled", enabled=is_phone, maxTouchPoints=5)
         motion = "reduce" if is_motion_reduced else "no-preference"
         features = [{"name": "prefers-reduced-motion", "value": motion}]
         self.send("Emulation.setEmulatedMedia", features=features)
