@@ -59,6 +59,15 @@ It's written in Stet, whose pages are experimental. It has been tried only in Ch
   the lamplighter, the next day and "Another town" keep to the season, but the autumn week's Sunday
   leads on to winter.
 
+### Touch
+
+- **Each finger's tap on a lamp counts once,** whatever the other fingers are doing, in play and in
+  a pause. So does a tap on Pause or Resume. Taps count as the fingers lift, in that order, however
+  long they were down. The other buttons take only a lone finger.
+- **A drag or a pinch switches and marks nothing,** and a pinch zooms. A finger drags once it's over
+  15 pixels from where it landed. One that holds still is pinching if another moves over 30 pixels
+  toward it or away. But a finger that lands beside a drag, and lifts within half a second, taps.
+
 ### Marking lamps in a pause
 
 - **Nothing moves, warms, cools or switches during a pause,** in either season.
@@ -207,6 +216,8 @@ that each child is given the right time, and so that every supper can be had war
 - All of the page: what it draws, its controls, its clock, pausing, links and screens from 320
   pixels wide, which remark the coach makes, which evenings count toward a best score, and that a
   score is saved once it's settled and loaded again.
+- That every tap counts once, by finger, mouse or key, however they overlap. test/gestures.py tries
+  drags and pinches. The touches are Chromium's emulated ones, and no real phone has been tried.
 - That marks exist only in your own pause, last through the dialogs, and do just what putting lamps
   out and then lighting the others would. That a mark is on the screen, in type of 11 pixels or more
   on a 390 by 844 one, and that no child hides it. It keeps off the signs too, unless children stand
@@ -235,8 +246,10 @@ safe is checked too. No test has set one of these off.
 
 In site/src, rules/ has the rules and town/ generates and solves neighborhoods. Neither has vars or
 views, and nor does best_scores.stet, whose scores progress.stet saves. game.stet holds the state
-and the clock, picture/ draws the SVG, and panels/ has the rest.
+and the clock, touch.stet counts the taps that a browser sends no click for, by the rules in
+fingers.stet, picture/ draws the SVG, and panels/ has the rest.
 
 The page uses Stet's look, icons, dialog, tabs, toasts, tooltips and shortcuts. It leaves out
 extra/zoomable, since the player has to see the whole town at once, and two quick taps on a lamp
-mustn't zoom. On a tall screen the town is turned upright instead.
+mustn't zoom. On a tall screen the town is turned upright instead. It leaves out extra/gestures too,
+which hears a tap only from a lone finger, and takes zooming away from the browser.

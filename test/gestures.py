@@ -17,8 +17,9 @@ class Hand:
     """Fingers on a phone that has just opened Monday. Its lamps are 119 pixels apart."""
 
     def __init__(self, season="winter"):
+        tab.start_afresh()
         tab.visit(f"/?day=monday&season={season}", (390, 844), is_phone=True)
-        tab.send("Emulation.resetPageScaleFactor")
+        tab.pixels([])  # A page hears no touch until it has been painted.
         self.points, self.now = {}, tab.call("() => Date.now() / 1000")
 
     def send(self, kind, fingers):
@@ -112,15 +113,17 @@ class Gestures(unittest.TestCase):
             self.assertEqual(lit(), lamps, has_company)
 
     def test_a_tap_counts_beside_a_finger_that_has_slid_or_is_still_sliding(self):
-        for place, way in itertools.product([".sun", ".coach", lamp("A3")], [0, -50j]):
+        # These slide toward B2. Once the page zooms, Chromium's made-up fingers can't hold still.
+        ways = {".sun": 50j, ".coach": -50j, lamp("A3"): -50 + 50j}
+        for place, is_still_sliding in itertools.product(ways, [False, True]):
             hand = Hand()
             hand.land(1, place)
             hand.slide({1: -40})
             hand.land(2, lamp("B2"))
-            if way:
-                hand.slide({1: way})
+            if is_still_sliding:
+                hand.slide({1: ways[place]})
             hand.lift(2, 1)
-            self.assertEqual(lit(), ["B2"], (place, way))
+            self.assertEqual(lit(), ["B2"], (place, is_still_sliding))
 
     def test_a_tap_counts_even_if_the_bubble_under_it_has_gone_by_the_time_it_lifts(self):
         hand = Hand("autumn")

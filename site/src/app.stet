@@ -11,6 +11,7 @@ import ./panels/top_bar { TopBar }
 import ./panels/week_picker { WeekPicker }
 import ./picture/scene { Scene }
 import ./sound { Speaker, WebAudio }
+import ./touch
 
 with Speaker = WebAudio {}
 
@@ -25,6 +26,7 @@ view Page() {
         commands.run(command)
       }
     }
+    on.touchstart={touch.land(event.handle, none)}
   >
     <TopBar/>
     <Scene/>

@@ -1,6 +1,7 @@
 // Playing with several fingers on a phone. test/gestures.py has the ones that move.
+import random
 import test_tabs { BrowserTab, css, open_blank_tab, wait }
-import ./playing { count_lit_lamps, open_game }
+import ./playing { count_lit_lamps }
 
 with test_tabs
 
@@ -21,8 +22,6 @@ fn put_finger(tab: BrowserTab, finger: Int, target: Str) {
 }
 
 fn lamp(name: Str) -> Text { css("[aria-label='Lamp {name}'] .target") }
-
-const scenery = css(".sun")
 
 fn tap_with_two_thumbs(tab: BrowserTab, first: Str, second: Str) {
   put_finger(tab, 1, lamp(first))
@@ -51,7 +50,7 @@ test "two thumbs at once light two lamps or mark them, and a resting finger cost
   tab.tap("Pause")
   tap_with_two_thumbs(tab, "B1", "C2")
   expect marks_on(tab, "B1") == ["Off"] and marks_on(tab, "C2") == ["Off"]
-  put_finger(tab, 1, scenery)
+  put_finger(tab, 1, css(".sun"))
   put_finger(tab, 2, lamp("B2"))
   tab.finger_up(finger: 2)
   expect marks_on(tab, "B2") == ["On"]
@@ -80,15 +79,13 @@ test "taps count in the order that the fingers lift" {
 
 // There are two lamps on each of two of Winter Sunday's fuses, so the order of taps matters.
 type Place = a1 | b1 | d2 | d3 | pause | scenery
-type Digit = Int where 1 <= it <= 3
 
 // `finger` lands that finger on the place, or lifts it if it's down.
-type Move = finger(Digit, Place) | click(Place) | key(Place)
-type Moves = List<Move> where it.size <= 12
+type Move = finger(Int, Place) | click(Place) | key(Place)
 
 fn Place.target(self) -> Text {
   match self {
-    :scenery => scenery
+    :scenery => css(".violet .sign")
     :pause => css(".tools button:first-child")
     else => lamp(@name.upper_ascii())
   }
@@ -111,34 +108,93 @@ fn what_was_done(tab: BrowserTab) -> List<Text> {
   seen
 }
 
-test "however fingers, mouse and keys overlap, each tap counts once, as it ends" (moves: Moves) {
-  set_time_limit(120s)
-  phone = open_phone("/?day=sunday&season=winter")
+// Returns the places that were tapped, in order. Every finger has lifted by the end.
+fn play(tab: BrowserTab, moves: [Move]) -> List<Place> {
   var held = Map<Int, Place>(), taps = List<Place>()
-  for move in moves + [1, 2, 3].map(finger => Move.finger(finger, :scenery)) {
+  for move in moves {
     match move {
       :finger(finger, place) => if held.swap_remove(finger) is some(left) {
-        phone.finger_up(finger: finger)
+        tab.finger_up(finger: finger)
         taps.push(left)
       } else {
-        put_finger(phone, finger, place.target())
+        put_finger(tab, finger, place.target())
         held[finger] = place
       }
       :click(:scenery | :pause) => {}
       :click(place) => {
-        phone.click("Lamp {place.name.upper_ascii()}")
+        tab.click("Lamp {place.name.upper_ascii()}")
         taps.push(place)
       }
       :key(place) => {
-        place.press_key(phone)
+        place.press_key(tab)
         taps.push(place)
       }
     }
   }
 
-  // The same taps are made again, one at a time.
-  overlapped = what_was_done(phone)
-  desk = open_game("/?day=sunday&season=winter")
-  for place in taps { place.press_key(desk) }
-  expect overlapped == what_was_done(desk)
+  for finger, place in held {
+    tab.finger_up(finger: finger)
+    taps.push(place)
+  }
+
+  taps
+}
+
+// The moves come from a few seeds, since each run has to start Chromium.
+test "however fingers, mouse and keys overlap, each tap counts once, as it ends" {
+  set_time_limit(120s)
+  var rng = random.new(each(0..6))
+  tab = open_phone("/?day=sunday&season=winter")
+
+  // The second round begins in a pause.
+  for opening in [List<Move>(), [:key(:d2), :key(:pause)]] {
+    var moves = copy opening
+    for _ in 0..12 {
+      place = Place.all[rng.below(Place.all.size)]
+      moves.push(match rng.below(6) {
+        0 => :click(place)
+        1 => :key(place)
+        else => :finger(1 + rng.below(3), place)
+      })
+    }
+
+    tab.press("r")
+    taps = play(tab, moves)
+    overlapped = what_was_done(tab)
+
+    // The same taps are made again, one at a time.
+    tab.press("r")
+    for place in taps { place.press_key(tab) }
+    expect overlapped == what_was_done(tab)
+  }
+}
+
+test "a touch that's interrupted switches nothing, and nor does one that a dialog has covered" {
+  set_time_limit(120s)
+  tab = open_phone("/?day=sunday")
+  put_finger(tab, 1, lamp("A1"))
+  put_finger(tab, 2, lamp("G4"))
+  tab.cancel_touch()
+  put_finger(tab, 1, lamp("A1"))
+  put_finger(tab, 2, lamp("G4"))
+  tab.press("e")
+  tab.finger_up(finger: 1)
+  expect count_lit_lamps(tab) == 0
+
+  // Monday has no G4.
+  tab.press_in("Monday", "enter")
+  tab.finger_up(finger: 2)
+  expect count_lit_lamps(tab) == 0 and tab.is_disabled("Pause")
+  tap_with_two_thumbs(tab, "B1", "C2")
+  expect count_lit_lamps(tab) == 2
+}
+
+test "a thumb that waits on Pause pauses as it lifts, once the other has started the clock" {
+  set_time_limit(120s)
+  tab = open_phone("/")
+  put_finger(tab, 1, "Pause")
+  put_finger(tab, 2, lamp("B1"))
+  tab.finger_up(finger: 2)
+  tab.finger_up(finger: 1)
+  expect is_lit(tab, "B1") and tab.is_visible("Resume")
 }

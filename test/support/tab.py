@@ -116,12 +116,19 @@ class Tab:
             stdin=subprocess.PIPE,
             stdout=subprocess.PIPE,
         )
-        self.unread, self.last_id, self.session = b"", 0, {}
-        target = self.send("Target.createTarget", url="about:blank")
-        self.session = self.send("Target.attachToTarget", flatten=True, **target)
+        self.unread, self.last_id, self.target = b"", 0, None
+        self.start_afresh()
+        return self
+
+    def start_afresh(self):
+        """Moves to a new tab, since a zoom outlasts a visit."""
+        self.session = {}
+        if self.target:
+            self.send("Target.closeTarget", **self.target)
+        self.target = self.send("Target.createTarget", url="about:blank")
+        self.session = self.send("Target.attachToTarget", flatten=True, **self.target)
         self.send("Page.enable")
         self.send("Page.addScriptToEvaluateOnNewDocument", source=HELPERS)
-        return self
 
     def __exit__(self, *_):
         self.chromium.terminate()

@@ -3,6 +3,7 @@ import icons { Icon }
 import ../commands { Command }
 import ../game
 import ../sound
+import ../touch
 import ../town/week { home_town }
 
 pub view TopBar() {
@@ -26,7 +27,12 @@ pub view TopBar() {
       "{game.evening.score()} of {game.evening.children.size} warm"
     </p>
     <div class="tools">
-      <Tool label={@pause_label} command={:pause} disabled={game.phase is :planning | :over}>
+      <Tool
+        label={@pause_label}
+        command={:pause}
+        disabled={game.phase is :planning | :over}
+        on.touchstart={touch.land(event.handle, some(:pause))}
+      >
         <Icon name={if game.phase == :paused { icons.play } else { icons.pause }}/>
       </Tool>
       <Tool label="Start over" command={:restart}><Icon name={icons.rotate_ccw}/></Tool>

@@ -2,6 +2,7 @@
 import ../game
 import ../rules/evening { twilight_ticks }
 import ../rules/power { count_lit }
+import ../touch
 import ../town/families { Family }
 import ../town/hints
 import ./arrow_keys { lamp_beside }
@@ -122,6 +123,7 @@ view Lamps() {
       is_tab_stop={index == @current_lamp}
       on.focus={@last_focused = index}
       on.tap={game.tap(index)}
+      on.touchstart={touch.land(event.handle, some(:lamp(index)))}
     />
   }
 }
