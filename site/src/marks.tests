@@ -168,6 +168,47 @@ test "a blown fuse isn't mended in a pause, and its marked lamp stays out" {
   expect tab.name_of(css(".fuse")) == "The round fuse: 0 of 3 lit"
 }
 
+fn will_blow(fuse: Str, lamps: Str = "1 lamp") -> Text {
+  "The {fuse} fuse will blow when you resume. It allows only {lamps} at a time."
+}
+
+test "the coach warns of the first fuse that Resume would blow, until the marks fit" {
+  tab = pause_after_lighting("D2", address: "/?day=sunday&season=winter")
+  tap_lamps(tab, "D3")
+  expect coach_says(tab) == will_blow("diamond")
+  tap_lamps(tab, "A1 B1")
+  expect coach_says(tab) == will_blow("round")
+  tap_lamps(tab, "A1 B1 D2")
+  expect coach_says(tab) == "2 lamps will switch when you resume."
+  tab.click("Resume")
+  expect only_lit_lamp(tab) == "Lamp D3" and tab.count(css(".fuse.blown")) == 0
+}
+
+test "the coach's warning gives that fuse's own number" {
+  tab = pause_after_lighting("A2 B2", address: "/?day=thursday")
+  tap_lamps(tab, "C2")
+  expect coach_says(tab) == will_blow("diamond", lamps: "2 lamps")
+}
+
+test "the coach says that marks on a blown fuse will stay out, unless another is about to blow" {
+  being_mended = "The round fuse is being mended, so its lamps will stay out."
+  tab = open_game("/?day=sunday&season=winter")
+  tap_lamps(tab, "A1 B1")
+  wait(1s)
+  tab.click("Pause")
+  expect coach_says(tab) == nothing_marked
+  tap_lamps(tab, "A2 B2")
+  expect coach_says(tab) == being_mended
+  tap_lamps(tab, "D2")
+  expect coach_says(tab) == being_mended
+  tap_lamps(tab, "D3")
+  expect coach_says(tab) == will_blow("diamond")
+  tap_lamps(tab, "D3 A2 B2")
+  expect coach_says(tab) == "1 lamp will switch when you resume."
+  tab.click("Resume")
+  expect only_lit_lamp(tab) == "Lamp D2"
+}
+
 test "How to play explains marking, and still has room for its button" {
   set_time_limit(120s)
   (width, height) = each((390, 844), (1280, 800))
