@@ -13,7 +13,7 @@ pub view Coach() {
       :paused
         if game.is_watching => "Paused, and the suppers will keep. Tap a lamp or Resume to carry on."
       :paused if game.marks.is_empty() => "Paused. Tap lamps to mark them, then Resume."
-      :paused => "{game.marks.size.with_noun("lamp", "lamps")} will switch when you resume."
+      :paused => "{outlook(game.evening, game.marks)}"
       :playing
         if game.is_watching => "This is how the old lamplighter does it. Start over to take your turn."
       else => "{commentary(game.evening)}"
@@ -36,6 +36,18 @@ table briefing(season: Season, day: Day) -> Str {
   :winter | :friday    => "Even a tie is better than the dark. Two equal lamps hold children still, and their doors stay shut."
   :winter | :saturday  => "Seven children, and power for five lamps. Gather them, so that one lamp does for several."
   :winter | :sunday    => "It's the longest night, with three lamps for eight children. Choose who can afford the dark."
+}
+
+fn outlook(evening: Evening, marks: Set<Size>) -> Text {
+  match evening.forecast(marks) {
+    :will_blow(circuit) => {
+      lamps = evening.grid.fuses[circuit].limit.with_noun("lamp", "lamps")
+      "The {Badge.all[circuit].name} fuse will blow when you resume. It allows only {lamps} at a time."
+    }
+    :being_mended(circuit) =>
+      "The {Badge.all[circuit].name} fuse is being mended, so its lamps will stay out."
+    :will_switch(count) => "{count.with_noun("lamp", "lamps")} will switch when you resume."
+  }
 }
 
 fn commentary(evening: Evening) -> Text {

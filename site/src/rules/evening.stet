@@ -164,6 +164,56 @@ pub fn Evening.tap_together(edit self, marks: Set<Size>) {
   @grid.toggle_together(marks)
 }
 
+// What a player should know about their marks before they resume.
+pub type Forecast =
+  | will_blow(circuit: Size)
+  | being_mended(circuit: Size)
+  | will_switch(lamps: Size)
+
+pub fn Evening.forecast(self, marks: Set<Size>) -> Forecast {
+  require @grid.lamps.all(lamp => lamp.circuit < @grid.fuses.size)
+  spec after = toggled_together(@grid, marks)
+
+  // There's a warning exactly when a fuse would blow, and it names the first that would.
+  claim (result is :will_blow(_))
+    == any circuit in 0..@grid.fuses.size { blows_between(@grid, after, circuit) }
+
+  claim if result is :will_blow(named) {
+    blows_between(@grid, after, named)
+      and every circuit in 0..named { not blows_between(@grid, after, circuit) }
+  }
+
+  // Failing that, it names the first blown fuse that has a marked lamp, if there is one.
+  claim if result is :being_mended(named) {
+    @grid.fuses[named].is_blown()
+      and any index, lamp in @grid.lamps { marks.has(index) and lamp.circuit == named }
+  }
+
+  claim every index, lamp in @grid.lamps {
+    if marks.has(index) and @grid.fuses[lamp.circuit].is_blown() {
+      result is :will_blow(_) or (result is :being_mended(named) and named <= lamp.circuit)
+    }
+  }
+
+  // A count is a promise: that many lamps switch, and they're the marked ones.
+  claim if result is :will_switch(count) {
+    count == range_list(0, @grid.lamps.size)
+      .count(index => after.lamps[index].is_lit != @grid.lamps[index].is_lit)
+  }
+
+  claim if result is :will_switch(_) {
+    every index, lamp in @grid.lamps {
+      (after.lamps[index].is_lit != lamp.is_lit) == marks.has(index)
+    }
+  }
+
+  :will_switch(marks.size)
+}
+
+spec fn blows_between(before: Grid, after: Grid, circuit: Size) -> Bool {
+  after.fuses[circuit].is_blown() and not before.fuses[circuit].is_blown()
+}
+
 pub fn Evening.tick(edit self) {
   claim @streets == old @streets and @season == old @season
   claim old @is_over() or (@clock == old @clock + 1 and is_one_tick_later(old @grid, @grid))
