@@ -77,9 +77,12 @@ It's written in Stet, whose pages are experimental. It has been tried only in Ch
 - **Resume, or P, switches all the marked lamps at the same instant,** and clears the marks. A lamp
   that comes on warms up from cold. Each kind of sound is heard once, however many lamps make it.
 - **A fuse goes by what's lit once they've all switched,** whatever order they were marked in. So
-  swapping one lamp for another never blows it, but marking too many does, with no warning. A lamp
-  whose fuse is blown can be marked, but stays out, as it would if it were tapped.
-- **The coach** counts the marks, or says how to make one. Monday points out no taps in a pause.
+  swapping one lamp for another never blows it, but marking too many does. A lamp whose fuse is
+  blown can be marked, but stays out, as it would if it were tapped.
+- **The coach** says how to make a mark, if there are none. Otherwise it says the first of these
+  that's true: Resume would blow a fuse, a marked lamp's fuse is being mended, or how many lamps
+  will switch. Of several fuses, it names the first of round, diamond, square and triangle. Monday
+  points out no taps in a pause.
 - **Marks last** through a look at the week picker or How to play. Starting over, watching the
   lamplighter or opening a town clears them. An evening with marks counts toward the best score.
 - **Nothing can be marked** before the first tap, which starts the clock, or in the lamplighter's
@@ -165,6 +168,10 @@ what's there and saves the right score. Nor is it proved that the game never han
 - When marked lamps are switched together, a fuse blows just when its circuit has power and would
   end up over its number. Where there's still power, the marked lamps switch and no others do. With
   no marks, nothing changes.
+- The coach's forecast warns of a fuse just when switching the marked lamps would blow one, and
+  picks the first that would. Failing that, it picks the first blown fuse that has a marked lamp.
+  Failing that, the marked lamps are just those that would switch, and it gives their number.
+  Putting the forecast into words, with the fuse's name and number, is only tested.
 - Switching lamps takes no time, and moves nobody.
 - A lamp comes on cold, and gains a level each half second, to 3, or 5 if it's grand. A fuse is
   mended in five seconds, however many others are blown. Time alone never blows a fuse, switches a

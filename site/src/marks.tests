@@ -233,7 +233,7 @@ test "every lamp's mark is on the screen and clear of the signs, and a tap on it
 
   (room, boxes) = (tab.bounding_box(css(".scene")), tab.bounding_boxes(css(".switch-mark text")))
   keep_clear = tab.bounding_boxes(css(".sign, .chill, .cabinet, .raised-badge, .initial"))
-  expect boxes.size == 28 and coach_says(tab) == "28 lamps will switch when you resume."
+  expect boxes.size == 28 and coach_says(tab) == will_blow("round")
   for box in boxes {
     expect room.x <= box.x and box.x + box.width <= room.x + room.width
     expect room.y <= box.y and box.y + box.height <= room.y + room.height

@@ -207,7 +207,20 @@ pub fn Evening.forecast(self, marks: Set<Size>) -> Forecast {
     }
   }
 
-  :will_switch(marks.size)
+  var resumed = copy @grid
+  resumed.toggle_together(marks)
+  for circuit, fuse in @grid.fuses {
+    if resumed.fuses[circuit].is_blown() and not fuse.is_blown() { return :will_blow(circuit) }
+  }
+
+  indexes = List.filled_by(@grid.lamps.size, index => index)
+  for circuit, fuse in @grid.fuses {
+    is_marked = indexes.any(index => marks.has(index) and @grid.lamps[index].circuit == circuit)
+    if is_marked and fuse.is_blown() { return :being_mended(circuit) }
+  }
+
+  prove indexes == range_list(0, @grid.lamps.size)
+  :will_switch(indexes.count(index => resumed.lamps[index].is_lit != @grid.lamps[index].is_lit))
 }
 
 spec fn blows_between(before: Grid, after: Grid, circuit: Size) -> Bool {
