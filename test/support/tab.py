@@ -188,6 +188,10 @@ class Tab:
         for kind in ["mousePressed", "mouseReleased"]:
             self.send("Input.dispatchMouseEvent", type=kind, button="left", clickCount=1, **middle)
 
+    def press(self, letter):
+        for kind in ["keyDown", "keyUp"]:
+            self.send("Input.dispatchKeyEvent", type=kind, key=letter, code=f"Key{letter.upper()}")
+
     def tap_lamps(self, names):
         for name in names.split():
             self.click(f'[aria-label="Lamp {name}"] .target')
