@@ -40,5 +40,21 @@ class Pause(unittest.TestCase):
             tab.wait(0.1)
             self.assertNotEqual(tab.call(lift), before)
 
+    def test_no_part_of_any_child_moves_in_a_pause_whatever_they_were_doing(self):
+        everyone, seen = ".child, .child *, .tag, .tag *", set()
+        kinds = [".walking .on-foot", ".walking .scooter", ".walking .toddler"]
+        kinds += [".child.torn", ".child.shivering", ".child.under_a_lamp"]
+        for season in ["autumn", "winter"]:
+            tab.visit(f"/?day=sunday&season={season}")
+            for lamps, seconds in [("C2", 1), ("G4", 1), ("", 4), ("E2", 2)]:
+                tab.tap_lamps(lamps)
+                tab.wait(seconds)
+                tab.press("p")
+                tab.wait(0.5)
+                seen.update(kind for kind in kinds if tab.boxes(kind))
+                self.assertEqual(parts_that_move(everyone, 1), set(), (season, lamps))
+                tab.press("p")
+        self.assertEqual(seen, set(kinds))
+
 
 unittest.main()
