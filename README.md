@@ -70,7 +70,8 @@ It's written in Stet, whose pages are experimental. It has been tried only in Ch
 
 ### Marking lamps in a pause
 
-- **Nothing moves, warms, cools or switches during a pause,** in either season.
+- **Nothing warms, cools or switches during a pause,** in either season, and every part of every
+  child holds still.
 - **A tap in a pause marks a lamp** to be switched: on if it's out, and off if it's lit. So do Space
   and Enter, and a second tap removes the mark. The lamp shows "On" or "Off", clear of the children,
   and a screen reader says so after its name. Marking makes no sound.
@@ -232,6 +233,7 @@ that each child is given the right time, and so that every supper can be had war
 - That a window glows for a warm supper, a child who's in has left the street, and parents call,
   with reduced motion too. test/pixels.py reads these from the screen, since a page test can't see
   color or opacity.
+- That no part of a child moves once a pause is half a second old. test/motion.py watches them.
 - That there's snow, that roads, lamplight and fuses stand out from it, and that a shiver, an open
   door and "×3" show, on a phone and with reduced motion. test/winter_pixels.py reads these.
 - That a parent's bubble is clear of the signs, and of a child who's walking alone. A crowd can

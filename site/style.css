@@ -65,7 +65,8 @@ dialog.wide-dialog { width: 680px; max-width: calc(100vw - 24px) }
 /* A pale shape needs a dark rim to stand out from the snow. */
 .scene.winter { --rim: var(--ink) }
 
-.scene.still :is(.child, .tag) * { animation-play-state: paused }
+/* This has to outrank every `animation`, since each one sets the play state too. */
+.scene.still :is(.child, .tag) * { animation-play-state: paused !important }
 
 /* Each family's colors. */
 .coral { --family: #ff7d6e; --skin: #f3c9a5 }
