@@ -25,6 +25,34 @@ def parts_that_move(selector, seconds):
     return moved
 
 
+def calls_heard(seconds):
+    """Each bubble that appears in that time, as (tenths of a second from now, words)."""
+    showing = """() => [...document.querySelectorAll(".call")]
+      .filter(call => getComputedStyle(call).opacity > 0.5).map(call => call.textContent)"""
+    calls, before = [], []
+    for tenths in range(round(10 * seconds)):
+        now = tab.call(showing)
+        calls += [(tenths, words) for words in now if words not in before]
+        before = now
+        tab.wait(0.1)
+    return calls
+
+
+def bring_ben_in():
+    """This takes five seconds."""
+    tab.tap_lamps("C2")
+    tab.wait(3)
+    tab.tap_lamps("C2 B2")
+    tab.wait(2)
+    assert tab.texts(".call") == ["Ada!"]
+
+
+def choose_day(number):
+    tab.press("e")
+    tab.wait(0.5)
+    tab.click(f".day:nth-child({number})")
+
+
 class Pause(unittest.TestCase):
     def test_a_walking_childs_legs_stop_in_a_pause_and_step_again_after_it(self):
         for season in ["autumn", "winter"]:
@@ -55,6 +83,18 @@ class Pause(unittest.TestCase):
                 self.assertEqual(parts_that_move(everyone, 1), set(), (season, lamps))
                 tab.press("p")
         self.assertEqual(seen, set(kinds))
+
+
+class Calls(unittest.TestCase):
+    def test_ben_is_called_after_ada_whenever_monday_starts_over(self):
+        starts = [lambda: tab.press("r")] * 3 + [lambda: choose_day(1)]
+        for seconds, start in zip([7.7, 6, 10, 7.2], starts):
+            tab.visit("/?day=monday")
+            bring_ben_in()
+            tab.wait(seconds - 5)
+            start()
+            calls = calls_heard(12)
+            self.assertEqual(calls, [(2, "Ada!"), (13, "Ben!"), (90, "Ada!"), (101, "Ben!")])
 
 
 unittest.main()
