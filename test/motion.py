@@ -94,7 +94,34 @@ class Calls(unittest.TestCase):
             tab.wait(seconds - 5)
             start()
             calls = calls_heard(12)
-            self.assertEqual(calls, [(2, "Ada!"), (13, "Ben!"), (90, "Ada!"), (101, "Ben!")])
+            self.assertEqual(calls, [(1, "Ada!"), (12, "Ben!"), (89, "Ada!"), (100, "Ben!")])
+
+    def test_parents_call_as_on_a_fresh_page_however_an_evening_begins(self):
+        def finish_and_press(button):
+            tab.tap_lamps("B2 B1")
+            tab.wait(3)
+            tab.tap_lamps("B1 B2")
+            tab.wait(3)
+            tab.click(f".result button:nth-child({button})")
+
+        starts = {
+            "a fresh page": lambda: tab.visit("/?day=sunday"),
+            "Start over": lambda: tab.click('[aria-label="Start over"]'),
+            "the lamplighter": lambda: tab.press("l"),
+            "a larger town": lambda: choose_day(7),
+            "a new town": lambda: choose_day(8),
+            "Try again": lambda: finish_and_press(1),
+            "On to Tuesday": lambda: finish_and_press(2),
+        }
+        for delay, (name, start) in enumerate(starts.items()):
+            with self.subTest(name):
+                tab.visit("/?day=monday")
+                bring_ben_in()
+                tab.wait(0.7 * delay)
+                start()
+                turns = [(1 + 11 * turn, words) for turn, words in enumerate(tab.texts(".call"))]
+                self.assertGreater(len(turns), 1)
+                self.assertEqual(calls_heard(1.1 * len(turns)), turns)
 
 
 unittest.main()
