@@ -48,8 +48,8 @@ It's written in Stet, whose pages are experimental. It has been tried only in Ch
   order.
 - **Every child's initial can be read,** even in a crowd. A child in a tie shows a question mark,
   unless it would lie over the initial of someone behind them.
-- **Parents call** in turn until their child is in. With reduced motion, all their bubbles show at
-  once and hold still.
+- **Parents call** in turn until their child is in, and the turns start again whenever an evening
+  begins. With reduced motion, all their bubbles show at once and hold still.
 - **Muting** stops any new sound, but a chime that has begun may ring out.
 - **A link always opens the same town,** with the same suppers. A winter link adds
   `&season=winter`, and any other season, or none, is autumn. One that has a town's number or a
@@ -233,7 +233,8 @@ that each child is given the right time, and so that every supper can be had war
 - That a window glows for a warm supper, a child who's in has left the street, and parents call,
   with reduced motion too. test/pixels.py reads these from the screen, since a page test can't see
   color or opacity.
-- That no part of a child moves once a pause is half a second old. test/motion.py watches them.
+- That no part of a child moves once a pause is half a second old, and that parents take turns
+  however an evening begins. test/motion.py watches them.
 - That there's snow, that roads, lamplight and fuses stand out from it, and that a shiver, an open
   door and "×3" show, on a phone and with reduced motion. test/winter_pixels.py reads these.
 - That a parent's bubble is clear of the signs, and of a child who's walking alone. A crowd can

@@ -14,6 +14,9 @@ pub var puzzle = first_puzzle()
 pub var evening = @puzzle.town.dusk()
 pub var phase = Phase.planning
 
+// This changes whenever an evening begins, even if it's the same one again.
+pub var restarts = 0
+
 // While this is true, the lamplighter works the lamps and the player can only watch.
 pub var is_watching = false
 
@@ -56,6 +59,7 @@ pub fn visit_new_town(season: Season) {
 
 pub fn restart() {
   @evening = @puzzle.town.dusk()
+  @restarts += 1
   @phase = :planning
   @is_watching = false
   @marks.clear()

@@ -7,7 +7,14 @@ import ./frame { Frame, block }
 
 // A house's front door is at its origin. It stands north of its street, or else west of it. Its
 // garden path has to cross the road at the very spot where the child goes in.
-pub view Home(child: Child, family: Family, season: Season, is_cooling_fast: Bool, frame: Frame) {
+pub view Home(
+  child: Child,
+  family: Family,
+  season: Season,
+  is_cooling_fast: Bool,
+  restarts: Int,
+  frame: Frame,
+) {
   live gate = frame.point(child.door)
   live is_north = @gate.y % block == 0
   live shift = if @is_north { 0 } else { -28 }
@@ -32,7 +39,8 @@ pub view Home(child: Child, family: Family, season: Season, is_cooling_fast: Boo
         <Sign child={child} family={family}/>
       </g>
       if not child.is_home() {
-        <Call family={family} shift={@shift}/>
+        // A turn is timed from when its bubble is drawn, so each evening draws them all afresh.
+        <Call key={restarts} family={family} shift={@shift}/>
       }
       if is_cooling_fast { <Chill shift={@shift}/> }
     </g>

@@ -75,6 +75,7 @@ pub view Scene() {
           family={Family.all[index]}
           season={@town.season}
           is_cooling_fast={game.evening.is_cooling_fast(child)}
+          restarts={game.restarts}
           frame={@frame}
         />
       }
