@@ -163,10 +163,17 @@ class Tab:
         assert "exceptionDetails" not in reply, reply
         return reply["result"].get("value")
 
-    def visit(self, address="/", size=(1280, 800), is_motion_reduced=False, is_phone=False):
-        """Opens the game with nothing saved."""
+    def resize(self, size, is_phone=False):
         screen = {"width": size[0], "height": size[1], "deviceScaleFactor": 1, "mobile": is_phone}
         self.send("Emulation.setDeviceMetricsOverride", **screen)
+
+    def set_font_size(self, pixels):
+        """This is the size in the browser's own settings, which starts at 16."""
+        self.send("Page.setFontSizes", fontSizes={"standard": pixels})
+
+    def visit(self, address="/", size=(1280, 800), is_motion_reduced=False, is_phone=False):
+        """Opens the game with nothing saved."""
+        self.resize(size, is_phone)
         self.send("Emulation.setTouchEmulationEnabled", enabled=is_phone, maxTouchPoints=5)
         motion = "reduce" if is_motion_reduced else "no-preference"
         features = [{"name": "prefers-reduced-motion", "value": motion}]
