@@ -7,6 +7,21 @@ from support.tab import Tab
 
 WINTER_SUNDAY = "/?day=sunday&season=winter"
 
+# Each screen has the room that Winter Sunday's town gets on it at size 16.
+TOWN_ROOMS = {
+    (320, 568): (320, 316),
+    (360, 680): (360, 428),
+    (390, 844): (390, 623),
+    (600, 960): (600, 753),
+    (820, 1180): (820, 1031),
+    (568, 320): (378, 260),
+    (667, 375): (477, 327),
+    (844, 390): (654, 338),
+    (1024, 768): (1024, 607),
+    (1180, 820): (1180, 660),
+    (1280, 800): (1280, 640),
+}
+
 
 def setUpModule():
     global tab
@@ -30,6 +45,10 @@ def spilled_words(selector):
     })""", selector)
 
 
+def overlap(a, b):
+    return a.left < b.right and b.left < a.right and a.top < b.bottom and b.top < a.bottom
+
+
 class LargeType(unittest.TestCase):
     def test_winter_sundays_suppers_and_name_are_whole(self):
         for font, size in itertools.product([16, 20, 24], [(1024, 768), (390, 844)]):
@@ -42,6 +61,35 @@ class LargeType(unittest.TestCase):
                 self.assertEqual(spilled_words(".suppers li, .today"), [])
                 if font == 16:
                     self.assertGreaterEqual(min(tab.type_sizes(".sign text")), 11)
+
+    def test_every_supper_and_button_is_whole_on_any_screen_at_any_size_from_16_to_24(self):
+        # These have the most suppers and the longest name.
+        longest = f"/?day=wednesday&season=winter&town={-2**63}"
+        addresses = [WINTER_SUNDAY, "/?day=sunday", longest]
+        for address, is_phone in itertools.product(addresses, [False, True]):
+            tab.visit(address, is_motion_reduced=True, is_phone=is_phone)
+            tab.call("setStyle", ".scene > svg", "display", "none")  # It's slow to paint.
+            faults = []
+            for font, size in itertools.product(range(16, 25), TOWN_ROOMS):
+                tab.set_font_size(font)
+                tab.resize(size, is_phone)
+                found = spilled_words(".suppers li, .today, .score")
+                found += [box for box in tab.boxes("header button") if box.right > size[0]]
+                boxes = tab.boxes("header button, .score, .suppers li")
+                found += [pair for pair in itertools.combinations(boxes, 2) if overlap(*pair)]
+                if found:
+                    faults.append((font, size, found))
+            with self.subTest(address=address, is_phone=is_phone):
+                self.assertEqual(faults, [])
+
+    def test_at_size_16_the_town_keeps_its_room(self):
+        tab.set_font_size(16)
+        rooms = {}
+        for size in TOWN_ROOMS:
+            tab.visit(WINTER_SUNDAY, size, is_phone=size[0] < 1000)
+            [scene] = tab.boxes(".scene")
+            rooms[size] = (scene.right - scene.left, scene.bottom - scene.top)
+        self.assertEqual(rooms, TOWN_ROOMS)
 
 
 unittest.main()
