@@ -50,6 +50,9 @@ It's written in Stet, whose pages are experimental. It has been tried only in Ch
   unless it would lie over the initial of someone behind them.
 - **Parents call** in turn until their child is in, and the turns start again whenever an evening
   begins. With reduced motion, all their bubbles show at once and hold still.
+- **Each supper's name, seconds and "×3", and the day's name, are whole** and inside their boxes at
+  the browser's font sizes from 16 to 24. The town gives up room to larger type. On a phone that's
+  on its side, the coach's type grows only as far as the screen's height allows.
 - **Muting** stops any new sound, but a chime that has begun may ring out.
 - **A link always opens the same town,** with the same suppers. A winter link adds
   `&season=winter`, and any other season, or none, is autumn. One that has a town's number or a
@@ -241,6 +244,8 @@ that each child is given the right time, and so that every supper can be had war
   reach it, and is drawn in front.
 - That on a 390 by 844 screen, Sunday's signs are in type of 11 pixels or more and don't overlap.
   The children's initials are as large, except a toddler's, which is over 9.
+- That the suppers, the day's name and the score are whole at each font size from 16 to 24, on
+  twelve screens, and that the town keeps its room at 16. test/large_type.py measures these.
 - That switches and homecomings make a sound, and that none starts while the game is muted. Nothing
   checks how they sound.
 

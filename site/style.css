@@ -38,7 +38,7 @@ body { background: var(--ink) }
 
 /* A phone on its side has no height to spare, so the suppers go beside the town. */
 @media (max-height: 500px) and (orientation: landscape) {
-  .game { grid-template: auto minmax(0, 1fr) / minmax(0, 1fr) 190px }
+  .game { grid-template: auto minmax(0, 1fr) / minmax(0, 1fr) calc(9rem + 46px) }
   .game > header { grid-column: span 2 }
   .game > footer { margin: 8px 6px 6px 0; padding: 6px; border-radius: var(--radius) }
 }

@@ -20,6 +20,7 @@ TOWN_ROOMS = {
     (1024, 768): (1024, 607),
     (1180, 820): (1180, 660),
     (1280, 800): (1280, 640),
+    (1280, 360): (1090, 296),
 }
 
 

@@ -8,3 +8,8 @@
 @media (max-width: 520px) {
   .coach { min-height: 3lh; font-size: 0.9rem }
 }
+
+/* Beside the town, large type would run under the suppers. */
+@media (min-width: 521px) and (max-height: 500px) and (orientation: landscape) {
+  .coach { font-size: min(1rem, max(16px, 4.5vh)) }
+}

@@ -1,11 +1,12 @@
 .suppers { display: flex; flex-wrap: wrap; justify-content: center; gap: 6px; margin: 0; padding: 0 }
 
+/* The room for the words is in rem, so that it grows with the browser's font size. */
 li {
   position: relative;
   display: flex;
   align-items: center;
   gap: 7px;
-  width: 136px;
+  min-width: calc(6.375rem + 34px);
   margin: 0;
   padding: 6px 10px 9px;
   overflow: hidden;
@@ -29,14 +30,14 @@ span { margin-left: auto; font-variant-numeric: tabular-nums }
 .cooling-fast :global(svg) { display: none }
 strong { order: -1; margin-inline: -3px -1px; color: var(--frost) }
 
-@media (max-width: 1170px) {
+@media (max-width: 1170px), (max-height: 500px) {
   .suppers { gap: 4px }
-  li { gap: 3px; width: 82px; padding: 3px 6px 6px; font-size: 0.8rem }
+  li { gap: 3px; min-width: calc(4.25rem + 14px); padding: 3px 6px 6px; font-size: 0.8rem }
   li :global(svg) { display: none }
 
   /* With no bowl to replace, it needs room at the end. Four still fit across most phones. */
   .winter { margin-inline: -10px }
-  .winter li { gap: 2px; width: 87px; padding-inline: 5px; font-size: 0.75rem }
+  .winter li { gap: 2px; min-width: calc(4.5rem + 15px); padding-inline: 5px; font-size: 0.75rem }
   strong { order: 0; margin: 0 }
 }
 

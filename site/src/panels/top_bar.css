@@ -34,7 +34,8 @@ button:hover:enabled { background: #2f2f62 }
 .tools { display: flex; gap: 6px; margin-left: auto }
 .tools button { width: 40px; padding: 0 }
 
-@media (max-width: 900px) {
+/* The em in these widths is the room for words, which grows with the browser's font size. */
+@media (max-width: calc(260px + 40em)) {
   header { gap: 6px; padding: 8px 10px 0 }
   h1 { font-size: 1.25rem }
 }
@@ -47,7 +48,7 @@ button:hover:enabled { background: #2f2f62 }
 }
 
 /* On a phone, the title and the score have one row, and the buttons another. */
-@media (max-width: 700px) and (orientation: portrait), (max-width: 560px) {
+@media (max-width: calc(380px + 20em)) and (orientation: portrait), (max-width: calc(240px + 20em)) {
   header { display: grid; grid-template: "title title score" "today tools tools" / auto 1fr auto }
   h1 { grid-area: title }
   .score { grid-area: score; height: 30px; padding: 0 12px }
@@ -55,16 +56,26 @@ button:hover:enabled { background: #2f2f62 }
   .tools { grid-area: tools; gap: 3px }
 
   /* The tools and the margins take 218 pixels, and a winter day's name wraps to fit the rest. */
-  .today { max-width: calc(100vw - 218px); padding-block: 0; line-height: 1; white-space: normal }
+  .today { max-width: calc(100vw - 218px); line-height: 1; white-space: normal }
+  .today { height: auto; min-height: 36px; padding-block: 2px }
 }
 
 @media (max-width: 760px) {
   button { height: 36px; min-height: 0 }
   .tools button { width: 36px; min-width: 0 }
+}
+
+@media (max-width: calc(280px + 30em)) {
   .today small { display: none }
 }
 
-@media (max-width: 359px) {
-  .today { padding: 0 10px }
+@media (max-width: calc(215px + 9em)) {
+  .today { padding-inline: 10px }
   .today :global(svg) { display: none }
+}
+
+/* Where not even "Wednesday" fits beside the tools, the day has a row to itself. */
+@media (max-width: calc(236px + 5.2em)) {
+  header { grid-template: "title score" "today today" "tools tools" / 1fr auto }
+  .today { max-width: none }
 }
