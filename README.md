@@ -137,6 +137,16 @@ In Chromium, on a development build, a new Winter Sunday opened in 0.23 seconds,
 worst, over 100 towns. Loading the whole page from a link took 0.46, and 0.67 at worst, over 63.
 That was measured by hand, and not on a phone.
 
+## Limits
+
+- Parents and scenery may move during a pause.
+- On a screen smaller than 390 by 844, Sunday's signs and marks can be under 11 pixels. The game's
+  title may be cut short to make room.
+- A passing child may cover part of a sign, and a notice may cover buttons until it's dismissed.
+- Saved scores that can't be read start afresh, with no message.
+- A slow phone may take over a second to open a town.
+- A link's day and season must be in lowercase.
+
 ## What's proved
 
 These hold in any town, whatever is tapped or marked. The game's time passes in ticks, 50 to the
@@ -231,8 +241,9 @@ that each child is given the right time, and so that every supper can be had war
   drags and pinches. The touches are Chromium's emulated ones, and no real phone has been tried.
 - That marks exist only in your own pause, last through the dialogs, and do just what putting lamps
   out and then lighting the others would. That a mark is on the screen, in type of 11 pixels or more
-  on a 390 by 844 one, and that no child hides it. It keeps off the signs too, unless children stand
-  in all three of its places in the street. No real screen reader has been tried.
+  on a 390 by 844 one at font size 16, and that no child hides it. It keeps off the signs too,
+  unless children stand in all three of its places in the street. No real screen reader has been
+  tried.
 - That a window glows for a warm supper, a child who's in has left the street, and parents call,
   with reduced motion too. test/pixels.py reads these from the screen, since a page test can't see
   color or opacity.
@@ -242,8 +253,8 @@ that each child is given the right time, and so that every supper can be had war
   door and "×3" show, on a phone and with reduced motion. test/winter_pixels.py reads these.
 - That a parent's bubble is clear of the signs, and of a child who's walking alone. A crowd can
   reach it, and is drawn in front.
-- That on a 390 by 844 screen, Sunday's signs are in type of 11 pixels or more and don't overlap.
-  The children's initials are as large, except a toddler's, which is over 9.
+- That on a 390 by 844 screen at font size 16, Sunday's signs are in type of 11 pixels or more and
+  don't overlap. The children's initials are as large, except a toddler's, which is over 9.
 - That the suppers, the day's name and the score are whole at each font size from 16 to 24, on
   twelve screens, and that the town keeps its room at 16. test/large_type.py measures these.
 - That switches and homecomings make a sound, and that none starts while the game is muted. Nothing

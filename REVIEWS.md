@@ -1,5 +1,8 @@
 # Reviews
 
+The four bugs below have been fixed, and the owner has answered the questions. README.md has the
+rules and limits that came of them.
+
 ## 2027-01-08, after marking lamps in a pause (4923d5d)
 
 One bug was found, and it's in the picture alone. No rule or score went wrong.
