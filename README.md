@@ -146,6 +146,8 @@ That was measured by hand, and not on a phone.
 - Saved scores that can't be read start afresh, with no message.
 - A slow phone may take over a second to open a town.
 - A link's day and season must be in lowercase.
+- A hand-made link with a very long town number can push the help button partly off a touch screen
+  that's about 765 pixels wide.
 
 ## What's proved
 
