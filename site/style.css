@@ -9,10 +9,19 @@
   --lamplight: #ffd479;
   --cream: #fff4dc;
   --haze: #bcbce0;
-  --ink: #171733;
-  --panel: #1b1c3f;
   --frost: #c9f1ff;
   --alarm: #ff7a70;
+
+  /* The dark blues. A tile lies on a panel, and a pill floats over the sky in the top bar. */
+  --ink: #171733;
+  --midnight: #14152f;
+  --night-sky: #1d1b4b;
+  --panel: #1b1c3f;
+  --tile: #282a56;
+  --tile-cold: #1d2342;
+  --tile-raised: #34376b;
+  --pill: #171733c4;
+  --pill-raised: #2f2f62;
 }
 
 body { background: var(--ink) }
@@ -33,10 +42,13 @@ body { background: var(--ink) }
   min-height: 96px;
   padding: 10px 16px;
   border-top: 1px solid #ffffff14;
-  background: #14152f;
+  background: var(--midnight);
 }
 
-/* A phone on its side has no height to spare, so the suppers go beside the town. */
+/*
+ * A phone on its side has no height to spare, so the suppers go beside the town. CSS can't name a
+ * query, so each sheet that means "a phone on its side" spells it just like this.
+ */
 @media (max-height: 500px) and (orientation: landscape) {
   .game { grid-template: auto minmax(0, 1fr) / minmax(0, 1fr) calc(9rem + 46px) }
   .game > header { grid-column: span 2 }
@@ -44,7 +56,7 @@ body { background: var(--ink) }
 }
 
 dialog { background: var(--panel); color: var(--cream) }
-:is(dialog, footer) .row button:not(.primary, .ghost) { background-color: #34376b }
+:is(dialog, footer) .row button:not(.primary, .ghost) { background-color: var(--tile-raised) }
 dialog h2 { font: italic 600 1.6rem/1.2 var(--font-heading) }
 dialog.wide-dialog { width: 680px; max-width: calc(100vw - 24px) }
 

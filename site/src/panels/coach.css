@@ -9,7 +9,7 @@
   .coach { min-height: 3lh; font-size: 0.9rem }
 }
 
-/* Beside the town, large type would run under the suppers. */
-@media (min-width: 521px) and (max-height: 500px) and (orientation: landscape) {
+/* On a phone on its side, large type would run under the suppers. Up to 520, it's small already. */
+@media (max-height: 500px) and (orientation: landscape) and (min-width: 521px) {
   .coach { font-size: min(1rem, max(16px, 4.5vh)) }
 }

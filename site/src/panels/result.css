@@ -19,7 +19,7 @@ p { margin: 0 }
   width: 36px;
   height: 36px;
   border-radius: 50%;
-  background: #282a56;
+  background: var(--tile);
   color: var(--haze);
   font-size: 20px;
   animation: serve 0.4s backwards;
@@ -29,7 +29,8 @@ p { margin: 0 }
 
 @keyframes serve { from { opacity: 0; scale: 0.3 } }
 
-@media (max-width: 700px), (max-height: 500px) {
+/* A narrow window, or a phone on its side, has no room for the bowls. */
+@media (max-width: 700px), (max-height: 500px) and (orientation: landscape) {
   .result { text-align: center }
   h2 { font-size: 1.15rem }
   .bowls { display: none }

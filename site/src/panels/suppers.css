@@ -11,7 +11,7 @@ li {
   padding: 6px 10px 9px;
   overflow: hidden;
   border-radius: 10px;
-  background: #282a56;
+  background: var(--tile);
   transition: background 0.5s;
 }
 
@@ -20,7 +20,7 @@ span { margin-left: auto; font-variant-numeric: tabular-nums }
 .heat { position: absolute; bottom: 0; left: 0; height: 4px; background: var(--family) }
 
 .urgent { background: #6d2236 }
-.cold { color: var(--haze); background: #1d2342 }
+.cold { color: var(--haze); background: var(--tile-cold) }
 .warm { color: var(--ink); background: var(--lamplight) }
 .warm :global(svg) { color: inherit }
 .warm .heat { display: none }
@@ -30,7 +30,8 @@ span { margin-left: auto; font-variant-numeric: tabular-nums }
 .cooling-fast :global(svg) { display: none }
 strong { order: -1; margin-inline: -3px -1px; color: var(--frost) }
 
-@media (max-width: 1170px), (max-height: 500px) {
+/* The list is compact in a narrow window, and on a phone on its side. */
+@media (max-width: 1170px), (max-height: 500px) and (orientation: landscape) {
   .suppers { gap: 4px }
   li { gap: 3px; min-width: calc(4.25rem + 14px); padding: 3px 6px 6px; font-size: 0.8rem }
   li :global(svg) { display: none }
@@ -41,7 +42,7 @@ strong { order: -1; margin-inline: -3px -1px; color: var(--frost) }
   strong { order: 0; margin: 0 }
 }
 
-/* Beside the town, the footer has less padding to give up. */
+/* On a phone on its side, the footer has less padding to give up. */
 @media (max-height: 500px) and (orientation: landscape) {
   .winter { margin-inline: -5px }
 }

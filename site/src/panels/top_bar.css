@@ -20,13 +20,13 @@ h1 {
   overflow-x: clip;
   text-overflow: ellipsis;
   font: italic 600 1.75rem/1.2 var(--font-heading);
-  text-shadow: 0 1px 10px #1d1b4b;
+  text-shadow: 0 1px 10px var(--night-sky);
   white-space: nowrap;
 }
 
-button, .score { height: 40px; border-radius: 20px; background: #171733c4 }
+button, .score { height: 40px; border-radius: 20px; background: var(--pill) }
 button { border: 0; color: var(--cream) }
-button:hover:enabled { background: #2f2f62 }
+button:hover:enabled { background: var(--pill-raised) }
 
 .score {
   display: flex;

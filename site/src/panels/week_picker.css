@@ -14,11 +14,11 @@
   padding: 4px 4px 12px;
   border: 2px solid transparent;
   border-radius: var(--radius);
-  background: #282a56;
+  background: var(--tile);
   text-align: center;
 }
 
-.day:hover { background: #34376b }
+.day:hover { background: var(--tile-raised) }
 .day[aria-current="true"] { border-color: var(--lamplight) }
 small { color: var(--haze) }
 

@@ -1,4 +1,4 @@
-.heavens { fill: #1d1b4b }
+.heavens { fill: var(--night-sky) }
 .sun { fill: #ffdc9a }
 .stars { stroke: #fff6dd; stroke-width: 2; stroke-linecap: round }
 .far-hills { fill: #53386b }

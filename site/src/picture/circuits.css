@@ -11,9 +11,9 @@
 .trench { stroke: var(--rim, none); stroke-width: 7 }
 
 .legs { stroke: var(--rim, #5b5f8c); stroke-width: 5 }
-.cabinet { fill: #14152f; stroke: var(--circuit); stroke-width: 2.5; transition: fill 0.2s }
+.cabinet { fill: var(--midnight); stroke: var(--circuit); stroke-width: 2.5; transition: fill 0.2s }
 .mark { fill: var(--circuit) }
-.bolt { fill: #14152f }
+.bolt { fill: var(--midnight) }
 .limit { fill: var(--cream); font-size: 31px }
 .socket { fill: none; stroke: #7f83b0; stroke-width: 1.5 }
 .socket.used { fill: var(--lamplight); stroke: #fff6cf }
