@@ -1,6 +1,8 @@
-// Whole evenings, played on the page. Monday's town is mapped in picture/scene.tests.
+// Whole evenings, played on the page. Monday's town is mapped in playing.tests.
 import test_tabs { css, wait }
-import ./playing { count_lit_lamps, lead_ada_home, lead_ben_home, open_game, tap_lamps, win_monday }
+import ./playing {
+  count_lit_lamps, lead_ada_home, lead_ben_home, open_game, read_suppers, tap_lamps, win_monday,
+}
 import ./town/week { Day }
 
 with test_tabs
@@ -8,11 +10,11 @@ with test_tabs
 test "the score counts each child who comes in to a warm supper" {
   tab = open_game()
   expect tab.texts(css(".score")) == ["0 of 2 warm"]
-  expect tab.texts(css(".suppers li")) == ["Ada 23s", "Ben 42s"]
+  expect read_suppers(tab) == ["Ada 23s", "Ben 42s"]
   lead_ada_home(tab)
   wait(500ms)
   expect tab.texts(css(".score")) == ["1 of 2 warm"]
-  expect tab.texts(css(".suppers li")) == ["Ada warm", "Ben 37s"]
+  expect read_suppers(tab) == ["Ada warm", "Ben 37s"]
   lead_ben_home(tab)
   expect tab.is_visible("Every window is glowing")
   expect tab.is_visible("2 of 2 suppers were still warm.")
@@ -24,7 +26,7 @@ test "a late child still goes in, but her supper doesn't count" {
   wait(14s)
   expect tab.texts(css(".suppers .urgent b")) == ["Ada"]
   wait(9500ms)
-  expect tab.texts(css(".suppers li")) == ["Ada cold", "Ben 19s"]
+  expect read_suppers(tab) == ["Ada cold", "Ben 19s"]
   expect tab.count(css(".urgent")) == 0
   win_monday(tab)
   expect tab.is_visible("Everyone is home at last")
@@ -52,7 +54,7 @@ test "night ends the evening, and the lamps then do nothing until the next try" 
   expect count_lit_lamps(tab) == 1
   tab.click("Try again")
   wait(5s)
-  expect count_lit_lamps(tab) == 0 and tab.texts(css(".suppers li")) == ["Ada 23s", "Ben 42s"]
+  expect count_lit_lamps(tab) == 0 and read_suppers(tab) == ["Ada 23s", "Ben 42s"]
 }
 
 test "the clock keeps time on a screen whose frames don't line up with its ticks" {
@@ -60,9 +62,9 @@ test "the clock keeps time on a screen whose frames don't line up with its ticks
   tab.set_frame_rate(each(7, 30, 60, 144))
   tap_lamps(tab, "A1")
   wait(4900ms)
-  expect tab.texts(css(".suppers li")) == ["Ada 19s", "Ben 38s"]
+  expect read_suppers(tab) == ["Ada 19s", "Ben 38s"]
   wait(500ms)
-  expect tab.texts(css(".suppers li")) == ["Ada 18s", "Ben 37s"]
+  expect read_suppers(tab) == ["Ada 18s", "Ben 37s"]
 }
 
 test "suppers keep during a pause, even if a lamp is tapped, and cool again after it" {
@@ -71,13 +73,13 @@ test "suppers keep during a pause, even if a lamp is tapped, and cool again afte
   wait(1500ms)
   tab.click("Pause")
   wait(60s)
-  expect tab.texts(css(".suppers li")) == ["Ada 22s", "Ben 41s"]
+  expect read_suppers(tab) == ["Ada 22s", "Ben 41s"]
   tap_lamps(tab, "A1")
   wait(2s)
-  expect tab.texts(css(".suppers li")) == ["Ada 22s", "Ben 41s"]
+  expect read_suppers(tab) == ["Ada 22s", "Ben 41s"]
   tab.click("Resume")
   wait(2s)
-  expect tab.texts(css(".suppers li")) == ["Ada 20s", "Ben 39s"]
+  expect read_suppers(tab) == ["Ada 20s", "Ben 39s"]
 }
 
 test "suppers keep while the tab is hidden" {
@@ -88,7 +90,7 @@ test "suppers keep while the tab is hidden" {
   wait(60s)
   tab.show()
   wait(200ms)
-  expect tab.texts(css(".suppers li")) == ["Ada 22s", "Ben 41s"]
+  expect read_suppers(tab) == ["Ada 22s", "Ben 41s"]
 }
 
 test "the lamplighter has every supper warm despite stray taps, and it isn't the player's score" {

@@ -1,5 +1,5 @@
 import test_tabs { css, open_tab, role, wait }
-import ./playing { count_lit_lamps, open_game, tap_lamps, win_monday }
+import ./playing { coach_says, count_lit_lamps, open_game, read_suppers, tap_lamps, win_monday }
 
 with test_tabs
 
@@ -70,7 +70,7 @@ test "the game stays paused if P is held a little too long" {
   tab.key_repeat("p")
   tab.key_up("p")
   wait(60s)
-  expect tab.texts(css(".suppers li")) == ["Ada 23s", "Ben 42s"]
+  expect read_suppers(tab) == ["Ada 23s", "Ben 42s"]
 }
 
 // What the page shows after a key is held down in the middle of an evening.
@@ -96,7 +96,7 @@ test "P doesn't start the clock before the first tap, or hide the result" {
   tab = open_game()
   for _ in 0..2 { tab.press("p") }
   wait(3s)
-  expect tab.texts(css(".suppers li")) == ["Ada 23s", "Ben 42s"]
+  expect read_suppers(tab) == ["Ada 23s", "Ben 42s"]
   win_monday(tab)
   tab.press("p")
   expect tab.is_visible("2 of 2 suppers were still warm.")
@@ -105,7 +105,7 @@ test "P doesn't start the clock before the first tap, or hide the result" {
 test "L calls the lamplighter, and ? opens the rules" {
   tab = open_game()
   tab.press("l")
-  expect tab.has_text(css(".coach"), "This is how the old lamplighter does it.")
+  expect coach_says(tab).starts_with("This is how the old lamplighter does it.")
   tab.press("?")
   expect tab.is_visible(role(:dialog, "The rules"))
 }
@@ -118,7 +118,7 @@ test "suppers keep while the rules are being read" {
   tab.press("p")
   wait(60s)
   tab.click("Got it")
-  expect tab.texts(css(".suppers li")) == ["Ada 23s", "Ben 42s"]
+  expect read_suppers(tab) == ["Ada 23s", "Ben 42s"]
 }
 
 test "muting is remembered" {

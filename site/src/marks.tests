@@ -1,6 +1,9 @@
-// Marking lamps in a pause, on the page. Monday's town is mapped in picture/scene.tests.
+// Marking lamps in a pause, on the page. Monday's town is mapped in playing.tests.
 import test_tabs { BrowserTab, css, wait }
-import ./playing { count_lit_lamps, open_game, read_week, tap_lamps }
+import ./playing {
+  coach_says, count_lit_lamps, marks_on, only_lit_lamp, open_game, read_suppers, read_week,
+  tap_lamps,
+}
 
 with test_tabs
 
@@ -16,18 +19,12 @@ fn pause_after_lighting(lamps: Str, address: Str = "/") -> BrowserTab {
   tab
 }
 
-fn coach_says(tab: BrowserTab) -> Text { tab.texts(css(".coach"))[0] }
-
-fn suppers(tab: BrowserTab) -> List<Text> { tab.texts(css(".suppers li")) }
-
-fn only_lit_lamp(tab: BrowserTab) -> Text { tab.name_of(css(".lamp[aria-pressed=true]")) }
-
 // Each mark, as in "B1 Off". What the lamp shows and what a screen reader says have to agree.
 fn marks(tab: BrowserTab) -> List<Text> {
   var found = List<Text>()
   for name in "A1 B1 C1 A2 B2 C2 A3 B3 C3".split(' ') {
     spoken = tab.attribute("Lamp {name}", "aria-description")
-    if tab.texts(css("[aria-label='Lamp {name}'] .switch-mark")).first() is some(word) {
+    if marks_on(tab, name).first() is some(word) {
       expect spoken == "Marked {word}, plain lamp on the round fuse"
       found.push("{name} {word}")
     } else {
@@ -42,7 +39,7 @@ test "marked lamps stay as they were until Resume, and then switch together" {
   tab = pause_after_lighting("B1")
   tap_lamps(tab, "B1 B2")
   wait(5s)
-  expect tab.is_visible("Resume") and suppers(tab) == ["Ada 20s", "Ben 39s"]
+  expect tab.is_visible("Resume") and read_suppers(tab) == ["Ada 20s", "Ben 39s"]
   expect only_lit_lamp(tab) == "Lamp B1" and tab.count(css(".ray")) == 3
   expect coach_says(tab) == "2 lamps will switch when you resume." and tab.count(css(".hint")) == 0
   expect marks(tab) == ["B1 Off", "B2 On"]
@@ -69,11 +66,11 @@ test "marks cost no supper in winter, and the evening counts toward the best sco
   tab = pause_after_lighting("B1 C2", address: "/?season=winter")
   tap_lamps(tab, "B2 B1 C2")
   wait(10s)
-  expect suppers(tab) == ["Ada 17s", "Ben 32s"] and tab.count(css(".chill")) == 0
+  expect read_suppers(tab) == ["Ada 17s", "Ben 32s"] and tab.count(css(".chill")) == 0
   tab.click("Resume")
   expect tab.count(css(".chill")) == 2
   wait(1200ms)
-  expect tab.texts(css(".score")) == ["0 of 2 warm"] and suppers(tab) == ["Ada 14s", "Ben 29s"]
+  expect tab.texts(css(".score")) == ["0 of 2 warm"] and read_suppers(tab) == ["Ada 14s", "Ben 29s"]
   wait(200ms)
   expect tab.is_visible("2 of 2 suppers were still warm.")
   expect read_week(tab, ".day small")[0] == "Best: 2 of 2"

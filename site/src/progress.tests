@@ -1,6 +1,8 @@
 import random
 import test_tabs { BrowserTab, becomes_true, css, role, wait }
-import ./playing { bring_ben_in, lead_ada_home, open_game, read_week, tap_lamps, win_monday }
+import ./playing {
+  lead_ada_home, lead_ben_home, open_game, read_suppers, read_week, tap_lamps, win_monday,
+}
 
 with test_tabs
 
@@ -69,9 +71,9 @@ fn leave(tab: BrowserTab, exit: Exit) -> BrowserTab {
 test "a score is kept when no supper is left to save, however the player leaves" {
   set_time_limit(120s)
   tab = open_game()
-  bring_ben_in(tab)
+  lead_ben_home(tab)
   wait(19s)
-  expect tab.texts(css(".suppers li")) == ["Ada cold", "Ben warm"]
+  expect read_suppers(tab) == ["Ada cold", "Ben warm"]
   next = leave(tab, Exit.all[each(0..Exit.all.size)])
 
   // This is long enough for the lamplighter to save both suppers.
@@ -81,7 +83,7 @@ test "a score is kept when no supper is left to save, however the player leaves"
 
 test "nothing is saved by starting over while the last supper has a second left" {
   tab = open_game()
-  bring_ben_in(tab)
+  lead_ben_home(tab)
   wait(17s)
   tab.click("Start over")
   expect read_week(tab, ".day small")[0] == "2 children"
@@ -104,7 +106,7 @@ test "starting over when every supper is cold saves a score of nothing, in the w
   other_days = read_week(tab, ".day small")
   tap_lamps(tab, "A1 A1")
   wait(time)
-  expect tab.texts(css(".suppers li")) == ["Ada cold", "Ben cold"]
+  expect read_suppers(tab) == ["Ada cold", "Ben cold"]
   tab.click("Start over")
   cards = read_week(tab, ".day small")
   expect cards[0] == card and cards[1..] == other_days[1..]
@@ -125,7 +127,7 @@ fn expect_best_after(earlier: Int?, moves: [Move], exit: Exit) {
   for move in moves {
     match move {
       :lead_ada => lead_ada_home(tab)
-      :lead_ben => bring_ben_in(tab)
+      :lead_ben => lead_ben_home(tab)
       :dawdle => _ = becomes_true(22s, () => not is_counting_down(tab))
     }
   }
@@ -225,7 +227,7 @@ test "any link that names a day, a town or a season opens it whatever has been w
 test "a Monday in each season, settled at the same moment in two tabs, keeps its own score" {
   set_time_limit(120s)
   (autumn, winter) = (open_game("/?day=monday"), open_game("/?season=winter"))
-  bring_ben_in(autumn)
+  lead_ben_home(autumn)
   wait(6300ms)
 
   // Ada's autumn supper has 11.7 seconds left, which is as long as Ben's lasts in winter's dark.

@@ -15,7 +15,7 @@ test "each tap and each homecoming is heard, unless the game is muted" {
   is_silenced = each(false, true)
   if is_silenced { tab.click("Mute") }
 
-  // These blow the fuse and try a dead lamp. Winning takes seven more taps.
+  // These blow the fuse and try a dead lamp. Seven more taps are heard before Monday is won.
   tap_lamps(tab, "A1 A2 A3 B3 A1")
   wait(6s)
   win_monday(tab)

@@ -1,19 +1,9 @@
 // Playing with several fingers on a phone. test/gestures.py has the ones that move.
 import random
 import test_tabs { BrowserTab, css, open_blank_tab, wait }
-import ./playing { count_lit_lamps }
+import ./playing { count_lit_lamps, is_lit, marks_on, open_phone }
 
 with test_tabs
-
-fn open_phone(address: Str) -> BrowserTab {
-  tab = open_blank_tab()
-  tab.add_touch_screen()
-  tab.resize(390, 844)
-  tab.store(:local, "muted", "true")
-  tab.visit(address)
-  tab.set_frame_rate(10)
-  tab
-}
 
 fn put_finger(tab: BrowserTab, finger: Int, target: Str) {
   (box, page) = (tab.bounding_box(target), tab.bounding_box(css("main")))
@@ -31,14 +21,6 @@ fn tap_with_two_thumbs(tab: BrowserTab, first: Str, second: Str) {
   tab.finger_up(finger: 1)
   wait(30ms)
   tab.finger_up(finger: 2)
-}
-
-fn is_lit(tab: BrowserTab, name: Str) -> Bool {
-  tab.attribute("Lamp {name}", "aria-pressed") == "true"
-}
-
-fn marks_on(tab: BrowserTab, name: Str) -> List<Text> {
-  tab.texts(css("[aria-label='Lamp {name}'] .switch-mark"))
 }
 
 test "two thumbs at once light two lamps or mark them, and a resting finger costs no tap" {

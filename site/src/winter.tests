@@ -1,8 +1,8 @@
-// Winter evenings, played on the page. Monday's town is mapped in picture/scene.tests, and in
+// Winter evenings, played on the page. Monday's town is mapped in playing.tests, and in
 // winter Ada's supper starts with 20 seconds and Ben's with 35.
 import test_tabs { BrowserTab, css, role, wait }
 import ./picture/lamps { name_of }
-import ./playing { open_game, read_week, tap_lamps }
+import ./playing { coach_says, open_game, read_suppers, read_week, tap_lamps }
 import ./town/families { Family }
 import ./town/lamplighter { Puzzle }
 import ./town/week { Day, home_town }
@@ -15,10 +15,6 @@ fn open_winter(day: Str = "monday") -> BrowserTab {
   tab.set_frame_rate(50)
   tab
 }
-
-fn coach_says(tab: BrowserTab) -> Text { tab.texts(css(".coach"))[0] }
-
-fn suppers(tab: BrowserTab) -> List<Text> { tab.texts(css(".suppers li")) }
 
 // The children who are shown in the dark. The list, their house and they themselves have to agree.
 fn chilled(tab: BrowserTab) -> List<Text> {
@@ -37,15 +33,15 @@ fn chilled(tab: BrowserTab) -> List<Text> {
 test "the dark costs three seconds for one, but not before the first tap or during a pause" {
   tab = open_winter()
   wait(5s)
-  expect suppers(tab) == ["Ada 20s ×3", "Ben 35s ×3"]
+  expect read_suppers(tab) == ["Ada 20s ×3", "Ben 35s ×3"]
   tap_lamps(tab, "A1 A1")
   wait(2020ms)
-  expect suppers(tab) == ["Ada 14s ×3", "Ben 29s ×3"] and chilled(tab) == ["Ada", "Ben"]
+  expect read_suppers(tab) == ["Ada 14s ×3", "Ben 29s ×3"] and chilled(tab) == ["Ada", "Ben"]
   expect tab.texts(css(".sign")) == ["Ada 14", "Ben 29"]
   expect coach_says(tab) == "Ada is in the dark, and supper is cooling fast."
   tab.click("Pause")
   wait(5s)
-  expect suppers(tab) == ["Ada 14s ×3", "Ben 29s ×3"]
+  expect read_suppers(tab) == ["Ada 14s ×3", "Ben 29s ×3"]
 }
 
 test "in autumn, the dark costs nothing extra" {
@@ -53,7 +49,7 @@ test "in autumn, the dark costs nothing extra" {
   tab.set_frame_rate(50)
   tap_lamps(tab, "A1 A1")
   wait(2020ms)
-  expect suppers(tab) == ["Ada 21s", "Ben 40s"] and chilled(tab).is_empty()
+  expect read_suppers(tab) == ["Ada 21s", "Ben 40s"] and chilled(tab).is_empty()
 }
 
 test "a child who's under a lamp or in a tie is in the light" {
@@ -65,7 +61,7 @@ test "a child who's under a lamp or in a tie is in the light" {
   tab = open_winter()
   tap_lamps(tab, lamps)
   wait(3060ms)
-  expect suppers(tab) == ["Ada 16s", "Ben 26s ×3"] and chilled(tab) == ["Ben"]
+  expect read_suppers(tab) == ["Ada 16s", "Ben 26s ×3"] and chilled(tab) == ["Ben"]
   expect tab.count(css(".child.coral.{activity}")) == 1 and coach_says(tab) == remark
 }
 
@@ -75,10 +71,10 @@ test "a lamp doesn't help for its first half second, and a blown fuse leaves eve
   wait(480ms)
   expect chilled(tab) == ["Ada", "Ben"]
   wait(2020ms)
-  expect suppers(tab) == ["Ada 17s", "Ben 32s"] and chilled(tab).is_empty()
+  expect read_suppers(tab) == ["Ada 17s", "Ben 32s"] and chilled(tab).is_empty()
   tap_lamps(tab, "A3 A2")
   wait(2s)
-  expect suppers(tab) == ["Ada 11s ×3", "Ben 26s ×3"] and coach_says(tab).starts_with("Pop!")
+  expect read_suppers(tab) == ["Ada 11s ×3", "Ben 26s ×3"] and coach_says(tab).starts_with("Pop!")
 }
 
 test "winning Winter Monday leads on to Winter Tuesday, and is winter's best score alone" {
@@ -103,12 +99,12 @@ test "in the dark a supper lasts a third of its time, and night falls ten second
   tab = open_winter()
   tap_lamps(tab, "A1 A1")
   wait(6600ms)
-  expect suppers(tab) == ["Ada 1s ×3", "Ben 16s ×3"]
+  expect read_suppers(tab) == ["Ada 1s ×3", "Ben 16s ×3"]
   wait(200ms)
-  expect suppers(tab) == ["Ada cold", "Ben 15s ×3"] and chilled(tab) == ["Ben"]
+  expect read_suppers(tab) == ["Ada cold", "Ben 15s ×3"] and chilled(tab) == ["Ben"]
   expect coach_says(tab) == "Ben is in the dark, and supper is cooling fast."
   wait(4800ms)
-  expect suppers(tab) == ["Ada cold", "Ben 1s ×3"]
+  expect read_suppers(tab) == ["Ada cold", "Ben 1s ×3"]
   wait(200ms)
   expect coach_says(tab) == "No suppers are left to save. Bring the others in, or start over."
   expect read_week(tab, ".day small")[0] == "Best: 0 of 2" and chilled(tab).is_empty()

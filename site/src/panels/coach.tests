@@ -1,13 +1,13 @@
 import test_tabs { BrowserTab, css, wait }
-import ../playing { bring_ben_in, lead_ada_home, open_game, tap_lamps }
+import ../playing {
+  coach_says, lead_ada_home, lead_ben_home, open_game, read_suppers, stop_ben_short, tap_lamps,
+}
 import ../rules/children { Child }
 import ../rules/seasons { Season }
 import ../rules/streets { Spot }
 import ../town/town { generate }
 
 with test_tabs
-
-fn coach_says(tab: BrowserTab) -> Text { tab.texts(css(".coach"))[0] }
 
 test "the coach explains a tie, a blown fuse and a supper that's going cold" {
   tab = open_game()
@@ -26,7 +26,7 @@ test "the coach explains a tie, a blown fuse and a supper that's going cold" {
 
 test "the coach says when no supper is left to save, and the evening goes on until night" {
   tab = open_game()
-  bring_ben_in(tab)
+  lead_ben_home(tab)
   wait(17s)
   expect coach_says(tab) == "Ada's supper is nearly cold!"
   wait(2s)
@@ -39,18 +39,6 @@ test "the coach says when no supper is left to save, and the evening goes on unt
 }
 
 const ben_is_near = "Ben is nearly home. Light a lamp beyond the door."
-
-// Ben sets off for B2, twenty paces from his door, and the lamp is put out after this long.
-fn stop_ben_short(time: Duration) -> BrowserTab {
-  tab = open_game()
-  tab.set_frame_rate(50)
-  tap_lamps(tab, "C2")
-  wait(3s)
-  tap_lamps(tab, "C2 B2")
-  wait(time)
-  tap_lamps(tab, "B2")
-  tab
-}
 
 test "the coach says how to bring in a child who has stopped just short of his door" {
   tab = stop_ben_short(1200ms)
@@ -142,7 +130,7 @@ test "a blown fuse and a tie come before a child who's nearly home, and cold sup
   tap_lamps(tab, "C1 A3")
   expect coach_says(tab).starts_with("Pop!")
   wait(37s)
-  expect tab.texts(css(".suppers li")) == ["Ada cold", "Ben cold"]
+  expect read_suppers(tab) == ["Ada cold", "Ben cold"]
   expect coach_says(tab) == ben_is_near
 }
 

@@ -1,5 +1,5 @@
 import test_tabs { BrowserTab, css, role, wait }
-import ../playing { count_lit_lamps, open_game, tap_lamps, win_monday }
+import ../playing { count_lit_lamps, open_game, read_suppers, tap_lamps, win_monday }
 
 with test_tabs
 
@@ -34,11 +34,11 @@ test "the picker pauses the game, and choosing a day midway starts it afresh" {
   tab.click(css(".today"))
   wait(60s)
   tab.click("Close")
-  expect tab.texts(css(".suppers li"))[..3] == ["Hana 19s", "Ada 22s", "Esi 33s"]
+  expect read_suppers(tab)[..3] == ["Hana 19s", "Ada 22s", "Esi 33s"]
   tab.click(css(".today"))
   tab.click("Monday")
   expect tab.count(css(".lamp")) == 9 and count_lit_lamps(tab) == 0
-  expect tab.texts(css(".suppers li")) == ["Ada 23s", "Ben 42s"]
+  expect read_suppers(tab) == ["Ada 23s", "Ben 42s"]
 }
 
 test "the picker opens on the season being played, and looking at the other changes nothing" {

@@ -1,6 +1,6 @@
-// Monday's town is mapped in scene.tests.
+// Monday's town is mapped in ../playing.tests.
 import test_tabs { BoundingBox, BrowserTab, css, wait }
-import ../playing { open_game, tap_lamps }
+import ../playing { open_game, stop_ben_short, tap_lamps }
 import ./frame { Point }
 import ../town/town { generate }
 import ../town/week { Day, home_town }
@@ -26,15 +26,7 @@ fn Scale.place(self, point: Point) -> (F64, F64) {
 
 test "a child who's still out hasn't yet reached the middle of his garden path" {
   set_time_limit(120s)
-  tab = open_game()
-  tab.set_frame_rate(50)
-  tap_lamps(tab, "C2")
-  wait(3s)
-
-  // Ben walks west, and his lamp is put out a moment too soon.
-  tap_lamps(tab, "C2 B2")
-  wait(1200ms)
-  tap_lamps(tab, "B2")
+  tab = stop_ben_short(1200ms)
   wait(1s)
   expect tab.texts(css(".score")) == ["0 of 2 warm"]
   (ben_x, _) = middle(tab.bounding_box(css(".sky .shadow")))

@@ -1,14 +1,6 @@
-// Monday's town has one fuse, marked 3, and these streets:
-//
-//     A1 - B1 - C1
-//     |    |
-//     A2 - B2 - C2
-//     |         |
-//     A3   B3 - C3
-//
-// Ada starts at A1, and lives between B1 and B2. Ben starts at C3, and lives between B2 and C2.
+// Monday's town is mapped in ../playing.tests.
 import test_tabs { css, wait }
-import ../playing { count_lit_lamps, open_game, tap_lamps }
+import ../playing { coach_says, count_lit_lamps, open_game, tap_lamps }
 
 with test_tabs
 
@@ -59,7 +51,7 @@ test "each lamp stands on the shape of the fuse that it loads, and dies with tha
   tap_lamps(tab, "E2")
   expect tab.count(css(".lamp.dead")) == 5 and tab.count(css(".lamp.square.dead")) == 5
   expect tab.count(css(".lamp.diamond[aria-pressed=true]")) == 2 and count_lit_lamps(tab) == 2
-  expect tab.has_text(css(".coach"), "The square fuse allows only 1 lamp at a time.")
+  expect coach_says(tab).contains("The square fuse allows only 1 lamp at a time.")
 }
 
 test "a lamp shows its fuse's shape on its lantern for as long as children hide its base" {

@@ -1,13 +1,11 @@
 import ./children { Gait }
 import ./power { Lamp }
-import ./streets { Spot }
+import ./streets { Spot, at }
 
 const west = 0
 const middle = 1
 const east = 2
 const south = 3
-
-fn at(x: Int, y: Int) -> Spot { Spot { x, y } }
 
 // Two streets in the shape of a T, with a grand lamp at its foot.
 fn junction(children: [Child], season: Season = :autumn) -> Evening {

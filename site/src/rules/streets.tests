@@ -1,4 +1,4 @@
-fn at(x: Int, y: Int) -> Spot { Spot { x, y } }
+pub fn at(x: Int, y: Int) -> Spot { Spot { x, y } }
 
 test "sight runs along a street, and stops at corners and gaps" {
   streets = [
