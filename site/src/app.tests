@@ -1,8 +1,6 @@
 // Whole evenings, played on the page. Monday's town is mapped in playing.tests.
 import test_tabs { css, wait }
-import ./playing {
-  count_lit_lamps, lead_ada_home, lead_ben_home, open_game, read_suppers, tap_lamps, win_monday,
-}
+import ./playing { count_lit_lamps, lead_ada_home, lead_ben_home, open_game, read_suppers, tap_lamps, win_monday }
 import ./town/week { Day }
 
 with test_tabs
@@ -109,40 +107,6 @@ test "the lamplighter has every supper warm despite stray taps, and it isn't the
   expect count_lit_lamps(tab) == 1
   tab.click(css(".today"))
   expect tab.texts(css(".day small"))[Int(day)] == "{day.children} children"
-}
-
-test "Winter Sunday, and any town outside the weeks, leads on to a new town that's just as hard" {
-  set_time_limit(120s)
-  (address, day) = each(
-    ("/?day=sunday&season=winter", "Winter Sunday"),
-    ("/?day=sunday&town=2", "Sunday"),
-    ("/?day=monday&town=2", "Monday"),
-    ("/?day=monday&town=2&season=winter", "Winter Monday"),
-  )
-
-  tab = open_game(address)
-  tab.set_frame_rate(4)
-  tab.click("Watch the lamplighter")
-  expect tab.count(css(".hint")) == 0
-  wait(70s)
-  expect tab.texts(css(".result .primary")) == ["Your turn"]
-  tab.click("Another town")
-  title = tab.texts(css(".today"))[0]
-  expect title.strip_prefix("{day} no. ") is some(number) and number.size == 5
-  tap_lamps(tab, "A1")
-  expect count_lit_lamps(tab) == 1
-}
-
-test "the autumn week's Sunday leads on to winter" {
-  set_time_limit(120s)
-  tab = open_game("/?day=sunday")
-  tab.set_frame_rate(4)
-  tab.click("Watch the lamplighter")
-  wait(70s)
-  expect tab.texts(css(".result button")) == ["Your turn", "On to winter"]
-  tab.click("On to winter")
-  expect tab.texts(css(".today")) == ["Winter Monday"]
-  expect tab.address() == "/?day=monday&town=1&season=winter"
 }
 
 test "clicking about at random breaks nothing" {

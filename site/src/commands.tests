@@ -1,4 +1,4 @@
-import test_tabs { css, open_tab, role, wait }
+import test_tabs { css, role, wait }
 import ./playing { coach_says, count_lit_lamps, open_game, read_suppers, tap_lamps, win_monday }
 
 with test_tabs
@@ -119,23 +119,4 @@ test "suppers keep while the rules are being read" {
   wait(60s)
   tab.click("Got it")
   expect read_suppers(tab) == ["Ada 23s", "Ben 42s"]
-}
-
-test "muting is remembered" {
-  tab = open_tab("/")
-  tab.click("Mute")
-  tab.reload()
-  expect tab.is_visible("Unmute")
-  tab.press("m")
-  expect tab.is_visible("Mute")
-}
-
-test "an evening plays through with the sound on" {
-  set_time_limit(120s)
-  tab = open_game()
-  tab.click("Unmute")
-  tap_lamps(tab, "A1 A2 A3 B3 A1")
-  wait(6s)
-  win_monday(tab)
-  expect tab.is_visible("2 of 2 suppers were still warm.")
 }

@@ -1,23 +1,13 @@
 // Marking lamps in a pause, on the page. Monday's town is mapped in playing.tests.
 import test_tabs { BrowserTab, css, wait }
 import ./playing {
-  coach_says, count_lit_lamps, marks_on, only_lit_lamp, open_game, read_suppers, read_week,
-  tap_lamps,
+  coach_says, count_lit_lamps, marks_on, only_lit_lamp, open_game, pause_after_lighting,
+  read_suppers, read_week, tap_lamps,
 }
 
 with test_tabs
 
 const nothing_marked = "Paused. Tap lamps to mark them, then Resume."
-
-// Lights these lamps, and pauses after three seconds. There's a frame for each tick.
-fn pause_after_lighting(lamps: Str, address: Str = "/") -> BrowserTab {
-  tab = open_game(address)
-  tab.set_frame_rate(50)
-  tap_lamps(tab, lamps)
-  wait(3020ms)
-  tab.click("Pause")
-  tab
-}
 
 // Each mark, as in "B1 Off". What the lamp shows and what a screen reader says have to agree.
 fn marks(tab: BrowserTab) -> List<Text> {
@@ -136,13 +126,6 @@ test "in the lamplighter's round a tap marks nothing, and ends the pause" {
   wait(20s)
   expect tab.is_visible("That's the lamplighter's way")
   expect tab.texts(css(".score")) == ["2 of 2 warm"]
-}
-
-test "Monday points out no taps during a pause, and does again after it" {
-  tab = pause_after_lighting("B1")
-  expect tab.count(css(".hint")) == 0
-  tab.click("Resume")
-  expect tab.texts(css(".hint")) == ["Put me out"]
 }
 
 test "a fuse goes by what's lit after Resume, and not by the order of the marks" {

@@ -29,6 +29,14 @@ pub fn open_phone(address: Str) -> BrowserTab {
   load_game(tab, address)
 }
 
+// `scores` is the JSON of the best scores that an earlier visit saved.
+pub fn come_back_with(scores: Str) -> BrowserTab {
+  tab = open_game()
+  tab.store(:local, "progress", "\{\"best_scores\":{scores}}")
+  tab.visit("/")
+  tab
+}
+
 pub fn coach_says(tab: BrowserTab) -> Text { tab.texts(css(".coach"))[0] }
 
 pub fn read_suppers(tab: BrowserTab) -> List<Text> { tab.texts(css(".suppers li")) }
@@ -81,5 +89,15 @@ pub fn stop_ben_short(time: Duration) -> BrowserTab {
   tab = open_game()
   tab.set_frame_rate(50)
   lead_toward_b2(tab, "C2", time)
+  tab
+}
+
+// Lights these lamps, and pauses after three seconds. There's a frame for each tick.
+pub fn pause_after_lighting(lamps: Str, address: Str = "/") -> BrowserTab {
+  tab = open_game(address)
+  tab.set_frame_rate(50)
+  tap_lamps(tab, lamps)
+  wait(3020ms)
+  tab.click("Pause")
   tab
 }

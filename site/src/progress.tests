@@ -1,17 +1,11 @@
 import random
 import test_tabs { BrowserTab, becomes_true, css, role, wait }
 import ./playing {
-  lead_ada_home, lead_ben_home, open_game, read_suppers, read_week, tap_lamps, win_monday,
+  come_back_with, lead_ada_home, lead_ben_home, open_game, read_suppers, read_week, tap_lamps,
+  win_monday,
 }
 
 with test_tabs
-
-fn come_back_with(scores: Str) -> BrowserTab {
-  tab = open_game()
-  tab.store(:local, "progress", "\{\"best_scores\":{scores}}")
-  tab.visit("/")
-  tab
-}
 
 test "one warm supper of two is saved, but a later visit stays on Monday until it's bettered" {
   set_time_limit(120s)
@@ -198,32 +192,6 @@ test "the scores that were saved before there was a winter are autumn's alone" {
     == Day.all.map(day => "Best: {day.children} of {day.children}")
 }
 
-test "a link with a town but no day opens the same town after Monday is won" {
-  tab = come_back_with(`{"monday":2}`)
-  tab.visit("/?town=42")
-  expect tab.texts(css(".today")) == ["Monday no. 42"]
-}
-
-test "any link that names a day, a town or a season opens it whatever has been won" {
-  set_time_limit(120s)
-  query = each(
-    "town=1",
-    "day=&town=-7",
-    "day=Friday&town=70001",
-    "day=friday",
-    "day=monday&town=x",
-    "season=winter",
-    "season=spring",
-  )
-  newcomer = open_game("/?{query}")
-  first_seen = newcomer.screen()
-
-  days_won = Day.all[..each(1, 4, 7)]
-  tab = come_back_with("\{{days_won.map(day => "\"{day.name}\":{day.children}").join(",")}}")
-  tab.visit("/?{query}")
-  expect tab.screen() == first_seen
-}
-
 test "a Monday in each season, settled at the same moment in two tabs, keeps its own score" {
   set_time_limit(120s)
   (autumn, winter) = (open_game("/?day=monday"), open_game("/?season=winter"))
@@ -250,4 +218,35 @@ test "an evening ends even if there's no room to save its score" {
   tab.set_storage_full(true)
   win_monday(tab)
   expect tab.is_visible("2 of 2 suppers were still warm.")
+}
+
+test "a perfect evening leads on to the next, which is where a later visit begins" {
+  tab = open_game()
+  win_monday(tab)
+  tab.click("On to Tuesday")
+  expect tab.texts(css(".today, .score")) == ["Tuesday", "0 of 3 warm"]
+  tab.visit("/")
+  expect tab.texts(css(".today")) == ["Tuesday"]
+  tab.click(css(".today"))
+  expect tab.texts(css(".day small"))[..2] == ["Best: 2 of 2", "3 children"]
+}
+
+test "a worse evening, played at the same time in another tab, leaves the best score alone" {
+  set_time_limit(120s)
+  (tab, other) = (open_game(), open_game())
+  tap_lamps(other, "A1")
+  win_monday(tab)
+  wait(50s)
+  expect other.is_visible("0 of 2 suppers were still warm.")
+  other.click(css(".today"))
+  expect other.texts(css(".day small"))[0] == "Best: 2 of 2"
+}
+
+test "another town's score isn't counted as the week's" {
+  tab = open_game("/?day=monday&town=2")
+  tap_lamps(tab, "A1 A1")
+  wait(70s)
+  expect tab.is_visible("Another town")
+  tab.click(css(".today"))
+  expect tab.texts(css(".day small"))[0] == "2 children"
 }

@@ -1,5 +1,5 @@
 import test_tabs { open_tab, wait }
-import ./playing { tap_lamps, win_monday }
+import ./playing { open_game, tap_lamps, win_monday }
 
 data QuietSpeaker {}
 
@@ -7,9 +7,10 @@ QuietSpeaker is Speaker {
   fn pluck(self, _pitches: [F64], _seconds: F64, _gap: F64) {}
 }
 
-with test_tabs, Speaker = QuietSpeaker {}
+with test_tabs
 
-test "each tap and each homecoming is heard, unless the game is muted" {
+test "each tap and each homecoming is heard, unless the game is muted"
+    with Speaker = QuietSpeaker {} {
   tab = open_tab("/")
   tab.set_frame_rate(10)
   is_silenced = each(false, true)
@@ -22,7 +23,8 @@ test "each tap and each homecoming is heard, unless the game is muted" {
   expect Speaker.pluck.calls.size == if is_silenced { 0 } else { 5 + 7 + 2 }
 }
 
-test "muting midway silences the lamplighter too, until it's undone" {
+test "muting midway silences the lamplighter too, until it's undone"
+    with Speaker = QuietSpeaker {} {
   tab = open_tab("/")
   tab.set_frame_rate(10)
   tap_lamps(tab, "A1")
@@ -36,7 +38,8 @@ test "muting midway silences the lamplighter too, until it's undone" {
   expect Speaker.pluck.calls.size == 2
 }
 
-test "marking is silent, and Resume makes each kind of sound just once" {
+test "marking is silent, and Resume makes each kind of sound just once"
+    with Speaker = QuietSpeaker {} {
   // A lamp that's lit or put out is one note, and a fuse that blows is four.
   (marked, notes) = each(("A1 B1 C1 A2", [1, 1]), ("A1 C1 A2 A3", [1, 4]))
   tab = open_tab("/")
@@ -46,4 +49,24 @@ test "marking is silent, and Resume makes each kind of sound just once" {
   expect Speaker.pluck.calls.size == 2
   tab.click("Resume")
   expect Speaker.pluck.calls[2..].map(call => call.args.pitches.size) == notes
+}
+
+test "muting is remembered" {
+  tab = open_tab("/")
+  tab.click("Mute")
+  tab.reload()
+  expect tab.is_visible("Unmute")
+  tab.press("m")
+  expect tab.is_visible("Mute")
+}
+
+// This one has the real speaker, and so runs in Chromium.
+test "an evening plays through with the sound on" {
+  set_time_limit(120s)
+  tab = open_game()
+  tab.click("Unmute")
+  tap_lamps(tab, "A1 A2 A3 B3 A1")
+  wait(6s)
+  win_monday(tab)
+  expect tab.is_visible("2 of 2 suppers were still warm.")
 }

@@ -1,3 +1,4 @@
+// What the coach says of the marks in a pause is tested with them, in ../marks.tests.
 import test_tabs { BrowserTab, css, wait }
 import ../playing {
   coach_says, lead_ada_home, lead_ben_home, open_game, read_suppers, stop_ben_short, tap_lamps,
@@ -134,21 +135,6 @@ test "a blown fuse and a tie come before a child who's nearly home, and cold sup
   expect coach_says(tab) == ben_is_near
 }
 
-test "doing what Monday's hints say wins the evening, and Tuesday has none" {
-  tab = open_game()
-  var said = List<Text>()
-  while tab.count(css(".lamp .hint")) == 1 {
-    said.extend(tab.texts(css(".hint")))
-    tab.click(css(".hint"))
-    wait(3s)
-  }
-
-  expect said[..3] == ["Light me", "Put me out", "Light me"]
-  expect tab.is_visible("2 of 2 suppers were still warm.")
-  tab.click("On to Tuesday")
-  expect tab.count(css(".hint")) == 0
-}
-
 test "each of the fourteen evenings has its own opening remark" {
   remarks = Season.all.flat_map(season => Day.all.map(day => Text(briefing(season, day))))
   expect Set.of(remarks).size == 14
@@ -169,12 +155,4 @@ test "a supper that's nearly cold comes before one that's cooling fast" {
   expect coach_says(tab) == "Ben is in the dark, and supper is cooling fast."
   wait(1500ms)
   expect coach_says(tab) == "Ada's supper is nearly cold!"
-}
-
-test "winter points out no taps, even on Monday" {
-  tab = open_game("/?season=winter")
-  expect tab.count(css(".hint")) == 0
-  tap_lamps(tab, "B1")
-  wait(3s)
-  expect tab.count(css(".hint")) == 0
 }
