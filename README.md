@@ -252,7 +252,7 @@ that each child is given the right time, and so that every supper can be had war
 - That no part of a child moves once a pause is half a second old, and that parents take turns
   however an evening begins. test/motion.py watches them.
 - That there's snow, that roads, lamplight and fuses stand out from it, and that a shiver, an open
-  door and "×3" show, on a phone and with reduced motion. test/winter_pixels.py reads these.
+  door and "×3" show, on a phone and with reduced motion. test/pixels_winter.py reads these.
 - That a parent's bubble is clear of the signs, and of a child who's walking alone. A crowd can
   reach it, and is drawn in front.
 - That on a 390 by 844 screen at font size 16, Sunday's signs are in type of 11 pixels or more and

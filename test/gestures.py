@@ -3,14 +3,9 @@
 import itertools
 import unittest
 
-from support.tab import Tab
+from support.playing import lamp, run_tests, tab, tap_lamps
 
 ORDERS = list(itertools.permutations([1, 2]))
-
-
-def setUpModule():
-    global tab
-    tab = unittest.enterModuleContext(Tab())
 
 
 class Hand:
@@ -45,10 +40,6 @@ class Hand:
             self.send("touchEnd", [finger])
             del self.points[finger]
         tab.wait(0.1)
-
-
-def lamp(name):
-    return f'[aria-label="Lamp {name}"] .target'
 
 
 def lit():
@@ -89,7 +80,7 @@ class Gestures(unittest.TestCase):
 
     def test_a_drag_or_a_pinch_marks_nothing(self):
         hand = Hand()
-        tab.tap_lamps("A1")
+        tap_lamps("A1")
         tab.click('[aria-label="Pause"]')
         hand.land(1, ".coach")
         hand.land(2, lamp("C1"))
@@ -127,7 +118,7 @@ class Gestures(unittest.TestCase):
 
     def test_a_tap_counts_even_if_the_bubble_under_it_has_gone_by_the_time_it_lifts(self):
         hand = Hand("autumn")
-        tab.tap_lamps("A3")
+        tap_lamps("A3")
         self.assertEqual(tab.texts('[aria-label="Lamp A3"] .hint'), ["Put me out"])
         hand.land(1, ".hint")
         hand.land(2, '[aria-label="Pause"]')
@@ -137,4 +128,4 @@ class Gestures(unittest.TestCase):
         self.assertEqual(tab.texts('[aria-label="Lamp A3"] .switch-mark'), ["Off"])
 
 
-unittest.main()
+run_tests()

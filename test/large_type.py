@@ -3,9 +3,8 @@
 import itertools
 import unittest
 
-from support.tab import Tab
-
-WINTER_SUNDAY = "/?day=sunday&season=winter"
+from support.playing import WINTER_SUNDAY, run_tests, tab
+from support.tab import overlap
 
 # Each screen has the room that Winter Sunday's town gets on it at size 16.
 TOWN_ROOMS = {
@@ -24,11 +23,6 @@ TOWN_ROOMS = {
 }
 
 
-def setUpModule():
-    global tab
-    tab = unittest.enterModuleContext(Tab())
-
-
 def spilled_words(selector):
     """The words in each match that aren't wholly inside it, and on the screen."""
     return tab.call("""selector => [...document.querySelectorAll(selector)].flatMap(element => {
@@ -44,10 +38,6 @@ def spilled_words(selector):
       }
       return spilled
     })""", selector)
-
-
-def overlap(a, b):
-    return a.left < b.right and b.left < a.right and a.top < b.bottom and b.top < a.bottom
 
 
 class LargeType(unittest.TestCase):
@@ -93,4 +83,4 @@ class LargeType(unittest.TestCase):
         self.assertEqual(rooms, TOWN_ROOMS)
 
 
-unittest.main()
+run_tests()

@@ -2,12 +2,7 @@
 """What moves, and when. A page test in Stet holds every animation still."""
 import unittest
 
-from support.tab import Tab
-
-
-def setUpModule():
-    global tab
-    tab = unittest.enterModuleContext(Tab())
+from support.playing import lead_ada_home, lead_ben_home, run_tests, tab, tap_lamps
 
 
 def parts_that_move(selector, seconds):
@@ -38,15 +33,6 @@ def calls_heard(seconds):
     return calls
 
 
-def bring_ben_in():
-    """This takes five seconds."""
-    tab.tap_lamps("C2")
-    tab.wait(3)
-    tab.tap_lamps("C2 B2")
-    tab.wait(2)
-    assert tab.texts(".call") == ["Ada!"]
-
-
 def choose_day(number):
     tab.press("e")
     tab.wait(0.5)
@@ -57,7 +43,7 @@ class Pause(unittest.TestCase):
     def test_a_walking_childs_legs_stop_in_a_pause_and_step_again_after_it(self):
         for season in ["autumn", "winter"]:
             tab.visit(f"/?day=monday&season={season}")
-            tab.tap_lamps("B1")
+            tap_lamps("B1")
             tab.wait(1.2)
             tab.press("p")
             tab.wait(0.5)
@@ -75,7 +61,7 @@ class Pause(unittest.TestCase):
         for season in ["autumn", "winter"]:
             tab.visit(f"/?day=sunday&season={season}")
             for lamps, seconds in [("C2", 1), ("G4", 1), ("", 4), ("E2", 2)]:
-                tab.tap_lamps(lamps)
+                tap_lamps(lamps)
                 tab.wait(seconds)
                 tab.press("p")
                 tab.wait(0.5)
@@ -90,7 +76,8 @@ class Calls(unittest.TestCase):
         starts = [lambda: tab.press("r")] * 3 + [lambda: choose_day(1)]
         for seconds, start in zip([7.7, 6, 10, 7.2], starts):
             tab.visit("/?day=monday")
-            bring_ben_in()
+            lead_ben_home()
+            self.assertEqual(tab.texts(".call"), ["Ada!"])
             tab.wait(seconds - 5)
             start()
             calls = calls_heard(12)
@@ -98,10 +85,8 @@ class Calls(unittest.TestCase):
 
     def test_parents_call_as_on_a_fresh_page_however_an_evening_begins(self):
         def finish_and_press(button):
-            tab.tap_lamps("B2 B1")
-            tab.wait(3)
-            tab.tap_lamps("B1 B2")
-            tab.wait(3)
+            lead_ada_home()
+            tab.wait(1)
             tab.click(f".result button:nth-child({button})")
 
         starts = {
@@ -116,7 +101,8 @@ class Calls(unittest.TestCase):
         for delay, (name, start) in enumerate(starts.items()):
             with self.subTest(name):
                 tab.visit("/?day=monday")
-                bring_ben_in()
+                lead_ben_home()
+                self.assertEqual(tab.texts(".call"), ["Ada!"])
                 tab.wait(0.7 * delay)
                 start()
                 turns = [(1 + 11 * turn, words) for turn, words in enumerate(tab.texts(".call"))]
@@ -124,4 +110,4 @@ class Calls(unittest.TestCase):
                 self.assertEqual(calls_heard(1.1 * len(turns)), turns)
 
 
-unittest.main()
+run_tests()

@@ -1,25 +1,12 @@
 #!/usr/bin/env -S python3 -B
-"""What the player sees on the screen. Monday's town is mapped in site/src/picture/scene.tests."""
+"""What the player sees of homes, words and the week's cards."""
 import itertools
 import unittest
 
-from support.tab import Tab, difference, share
+from support.playing import lead_ben_home, run_tests, tab, tap_lamps
+from support.tab import difference, share
 
 LAMPLIGHT = (255, 212, 121)
-DIAMOND = (124, 196, 230)
-
-
-def setUpModule():
-    global tab
-    tab = unittest.enterModuleContext(Tab())
-
-
-def bring_ben_in():
-    tab.tap_lamps("C2")
-    tab.wait(3)
-    tab.tap_lamps("C2 B2")
-    tab.wait(2)
-    tab.tap_lamps("B2")
 
 
 def calls_seen():
@@ -31,7 +18,7 @@ def calls_seen():
 class Looks(unittest.TestCase):
     def test_a_window_glows_when_its_family_sits_down_to_a_warm_supper(self):
         tab.visit()
-        bring_ben_in()
+        lead_ben_home()
         tab.wait(2)
         adas, bens = tab.pixels(tab.boxes(".window"))
         self.assertGreater(share(bens, lambda color: difference(color, LAMPLIGHT) < 20), 0.4)
@@ -39,7 +26,7 @@ class Looks(unittest.TestCase):
 
     def test_a_child_who_has_gone_in_is_not_seen_in_the_street(self):
         tab.visit()
-        bring_ben_in()
+        lead_ben_home()
         tab.wait(2)
         ada, ben = tab.shares_seen(".child", contrast=10)
         self.assertGreater(ada, 0.4)
@@ -61,7 +48,7 @@ class Looks(unittest.TestCase):
         for seconds in [0.3, 1, 3, 5]:
             tab.wait(seconds)
             self.assertTrue(tab.pixels(callers) == at_first, "a parent or a bubble has moved")
-        bring_ben_in()
+        lead_ben_home()
         self.assertEqual(calls_seen(), ["Ada!"])
 
     def test_with_reduced_motion_every_word_in_the_town_can_be_seen(self):
@@ -71,7 +58,7 @@ class Looks(unittest.TestCase):
 
             # On Monday this shows dusk, then a child in a tie, and then a blown fuse.
             for lamps in ["", "A1 C1", "A2 A3"]:
-                tab.tap_lamps(lamps)
+                tap_lamps(lamps)
                 tab.wait(2)
                 words = zip(tab.texts(".scene text"), tab.shares_seen(".scene text", contrast=40))
                 self.assertEqual([word for word, seen in words if seen < 0.05], [], (day, size))
@@ -83,21 +70,10 @@ class Looks(unittest.TestCase):
         self.assertGreaterEqual(min(tab.type_sizes(".small .initial")), 9)
 
         # The result takes the place of the suppers, and mustn't shrink the town too far.
-        tab.tap_lamps("A1 A1")
+        tap_lamps("A1 A1")
         tab.wait(84)
         self.assertEqual(tab.texts(".result h2"), ["Night fell before everyone was in"])
         self.assertGreaterEqual(min(tab.type_sizes(".sign text")), 11)
-
-    def test_a_fuses_shape_stays_in_view_over_a_crowd_and_lets_a_tap_through(self):
-        tab.visit("/?day=sunday", (390, 844))
-        tab.tap_lamps("D2")
-        tab.wait(8)
-
-        # A diamond fills half of its box, whose corners are of another color.
-        [pixels] = tab.pixels(tab.boxes(".raised-badge.diamond"))
-        self.assertTrue(0.35 < share(pixels, lambda color: difference(color, DIAMOND) < 40) < 0.65)
-        tab.click(".raised-badge.diamond")
-        self.assertEqual(tab.boxes('.lamp[aria-pressed="true"]'), [])
 
     def test_the_weeks_cards_are_centered_and_in_line_even_when_their_words_wrap(self):
         for width in [340, 390, 520, 1280]:
@@ -115,4 +91,4 @@ class Looks(unittest.TestCase):
                         self.assertAlmostEqual(*margins, delta=2)
 
 
-unittest.main()
+run_tests()

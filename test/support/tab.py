@@ -199,10 +199,6 @@ class Tab:
         for kind in ["keyDown", "keyUp"]:
             self.send("Input.dispatchKeyEvent", type=kind, key=letter, code=f"Key{letter.upper()}")
 
-    def tap_lamps(self, names):
-        for name in names.split():
-            self.click(f'[aria-label="Lamp {name}"] .target')
-
     def texts(self, selector):
         return self.call("texts", selector)
 
@@ -263,3 +259,7 @@ def difference(color, other):
 
 def share(pixels, is_counted):
     return sum(map(is_counted, pixels)) / len(pixels)
+
+
+def overlap(a, b):
+    return a.left < b.right and b.left < a.right and a.top < b.bottom and b.top < a.bottom

@@ -1,17 +1,13 @@
 #!/usr/bin/env -S python3 -B
-"""What the player sees of winter and its crowds. This runs beside pixels.py, to save time."""
+"""What the player sees of winter: its snow, and its children in the dark."""
 import itertools
 import statistics
 import unittest
 
-from support.tab import Box, Tab, difference, share
+from support.playing import WINTER_SUNDAY, run_tests, tab, tap_lamps
+from support.tab import Box, difference, overlap, share
 
 HALL_LIGHT = (255, 223, 158)
-
-
-def setUpModule():
-    global tab
-    tab = unittest.enterModuleContext(Tab())
 
 
 def lightness(pixels):
@@ -22,7 +18,7 @@ class Winter(unittest.TestCase):
     def test_snow_lies_on_the_roofs_and_the_ground(self):
         for season, is_snowy in [("autumn", False), ("winter", True)]:
             tab.visit(f"/?season={season}")
-            tab.tap_lamps("B1 C2")
+            tap_lamps("B1 C2")
             tab.wait(4)  # By now no bubble is over a roof.
             ground, *roofs = tab.pixels([Box(0, 300, 150, 450), *tab.boxes(".roof")])
             self.assertEqual(lightness(ground) > 120, is_snowy)
@@ -35,7 +31,7 @@ class Winter(unittest.TestCase):
         seen = {}
         for season in ["autumn", "winter"]:
             tab.visit(f"/?season={season}", is_motion_reduced=True)
-            tab.tap_lamps("B1 A2")
+            tap_lamps("B1 A2")
             tab.wait(2)
             seen[season] = {
                 part: statistics.mean(tab.shares_seen(part, contrast))
@@ -48,15 +44,15 @@ class Winter(unittest.TestCase):
     def test_a_child_in_the_dark_shivers_and_their_door_is_open_even_with_reduced_motion(self):
         for is_motion_reduced in [False, True]:
             tab.visit("/?season=winter", (390, 844), is_motion_reduced)
-            tab.tap_lamps("B1")
+            tap_lamps("B1")
             tab.wait(3)
             adas, bens = (
                 share(door, lambda color: difference(color, HALL_LIGHT) < 20)
                 for door in tab.pixels(tab.boxes(".door"))
             )
             self.assertTrue(adas < 0.02 and bens > 0.2, (adas, bens))
-            [marks] = tab.shares_seen(".shivers", contrast=60)
-            self.assertGreater(marks, 0.1)
+            [shivers] = tab.shares_seen(".shivers", contrast=60)
+            self.assertGreater(shivers, 0.1)
 
             children = tab.boxes(".figure")
             at_first = tab.pixels(children)
@@ -68,56 +64,20 @@ class Winter(unittest.TestCase):
             self.assertEqual(has_moved, [False, not is_motion_reduced])
 
     def test_on_a_phone_every_times_three_is_whole_and_plain(self):
-        tab.visit("/?day=sunday&season=winter", (390, 844), is_motion_reduced=True)
+        tab.visit(WINTER_SUNDAY, (390, 844), is_motion_reduced=True)
         self.assertEqual(tab.texts(".chill text, .suppers strong"), ["×3"] * 16)
         self.assertGreater(min(tab.shares_seen(".chill text, .suppers strong", 100)), 0.1)
         self.assertGreaterEqual(min(tab.type_sizes(".chill text, .sign text")), 11)
-        for supper, mark in zip(tab.boxes(".suppers li"), tab.boxes(".suppers strong")):
-            self.assertTrue(0 <= supper.left < mark.left and mark.right < supper.right <= 390)
+        for supper, times in zip(tab.boxes(".suppers li"), tab.boxes(".suppers strong")):
+            self.assertTrue(0 <= supper.left < times.left and times.right < supper.right <= 390)
 
         # Once five children have gathered, the signs are still large and apart.
-        tab.tap_lamps("D2")
+        tap_lamps("D2")
         tab.wait(5)
         self.assertEqual(tab.texts(".chill text, .suppers strong"), ["×3"] * 6)
         self.assertGreaterEqual(min(tab.type_sizes(".chill text, .sign text")), 11)
         for a, b in itertools.combinations(tab.boxes(".sign, .chill"), 2):
-            is_beside = a.right <= b.left or b.right <= a.left
-            self.assertTrue(is_beside or a.bottom <= b.top or b.bottom <= a.top, (a, b))
-
-    def test_every_initial_in_a_crowd_can_be_read_in_both_seasons(self):
-        for season in ["autumn", "winter"]:
-            tab.visit(f"/?day=sunday&season={season}", (390, 844), is_motion_reduced=True)
-
-            # Five gather at D2, and then all eight at C2, where they're torn and then in the dark.
-            steps = [("D2", 5), ("D2 F3", 3.5), ("F3 E3", 3.5), ("E3 E2", 3.5), ("E2 C3", 3)]
-            for lamps, seconds in steps + [("C3 C2", 6), ("E2", 2), ("C2 E2", 1)]:
-                tab.tap_lamps(lamps)
-                tab.wait(seconds)
-                shares = tab.shares_uncovered(".initial", covers=".child, .raised-badge")
-                self.assertEqual(shares, [1] * 8, (season, lamps))
-            initials = tab.boxes(".initial")
-            self.assertLess(max(it.right for it in initials) - min(it.left for it in initials), 60)
-
-    def test_on_a_phone_marks_are_whole_and_plain_and_hide_no_initial(self):
-        tab.visit("/?day=sunday&season=winter", (390, 844), is_motion_reduced=True)
-        tab.tap_lamps("D2")
-        tab.wait(5)
-        tab.click('[aria-label="Pause"]')
-        tab.tap_lamps("D2 A1")
-        tab.wait(1)
-        words = ".switch-mark text"
-        self.assertEqual(tab.texts(words), ["On", "Off"])
-        self.assertGreaterEqual(min(tab.type_sizes(words)), 11)
-        self.assertGreater(min(tab.shares_seen(words, contrast=100)), 0.1)
-        self.assertEqual(tab.shares_uncovered(words, covers=".child, .tag, .raised-badge"), [1, 1])
-        [scene] = tab.boxes(".scene")
-        for mark in tab.boxes(".switch-mark"):
-            self.assertTrue(scene.left <= mark.left and mark.right <= scene.right, mark)
-            self.assertTrue(scene.top <= mark.top and mark.bottom <= scene.bottom, mark)
-
-        self.assertEqual(len(tab.boxes(".child.under_a_lamp")), 5)
-        shares = tab.shares_uncovered(".initial", covers=".child, .raised-badge, .switch-mark")
-        self.assertEqual(shares, [1] * 8)
+            self.assertFalse(overlap(a, b), (a, b))
 
 
-unittest.main()
+run_tests()
