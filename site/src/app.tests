@@ -1,9 +1,21 @@
 // Whole evenings, played on the page. Monday's town is mapped in playing.tests.
 import test_tabs { css, wait }
-import ./playing { count_lit_lamps, lead_ada_home, lead_ben_home, open_game, read_suppers, tap_lamps, win_monday }
+import ./playing {
+  count_lit_lamps, lead_ada_home, lead_ben_home, open_game, read_suppers, tap_lamps, win_monday,
+}
 import ./town/week { Day }
 
 with test_tabs
+
+test "README.md's example wins Monday, for a quick player or an unhurried one" {
+  tab = open_game("/?day=monday")
+  tap_lamps(tab, "B1 C2")
+  wait(each(3s, 15s))
+  tap_lamps(tab, "B1 C2 B2")
+  wait(2s)
+  expect tab.is_visible("Every window is glowing")
+  expect tab.is_visible("2 of 2 suppers were still warm.")
+}
 
 test "the score counts each child who comes in to a warm supper" {
   tab = open_game()

@@ -1,5 +1,7 @@
 import test_tabs { css, role, wait }
-import ./playing { coach_says, count_lit_lamps, open_game, read_suppers, tap_lamps, win_monday }
+import ./playing {
+  coach_says, count_lit_lamps, open_game, read_suppers, read_week, tap_lamps, win_monday,
+}
 
 with test_tabs
 
@@ -119,4 +121,21 @@ test "suppers keep while the rules are being read" {
   wait(60s)
   tab.click("Got it")
   expect read_suppers(tab) == ["Ada 23s", "Ben 42s"]
+}
+
+test "the lamplighter waits while the rules are read, and P sends him on" {
+  tab = open_game()
+  tab.set_frame_rate(50)
+  tab.press("l")
+  wait(2020ms)
+  tab.click("How to play")
+  wait(30s)
+  tab.click("Got it")
+  expect read_suppers(tab) == ["Ada 21s", "Ben 40s"]
+  expect coach_says(tab) == "Paused, and the suppers will keep. Tap a lamp or Resume to carry on."
+  tab.set_frame_rate(10)
+  tab.press("p")
+  wait(15s)
+  expect tab.is_visible("2 of 2 suppers were still warm.")
+  expect read_week(tab, ".day small")[0] == "2 children"
 }

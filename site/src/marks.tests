@@ -152,6 +152,10 @@ fn will_blow(fuse: Str, lamps: Str = "1 lamp") -> Text {
   "The {fuse} fuse will blow when you resume. It allows only {lamps} at a time."
 }
 
+fn being_mended(fuse: Str) -> Text {
+  "The {fuse} fuse is being mended, so its lamps will stay out."
+}
+
 test "the coach warns of the first fuse that Resume would blow, until the marks fit" {
   tab = pause_after_lighting("D2", address: "/?day=sunday&season=winter")
   tap_lamps(tab, "D3")
@@ -171,22 +175,52 @@ test "the coach's warning gives that fuse's own number" {
 }
 
 test "the coach says that marks on a blown fuse will stay out, unless another is about to blow" {
-  being_mended = "The round fuse is being mended, so its lamps will stay out."
   tab = open_game("/?day=sunday&season=winter")
   tap_lamps(tab, "A1 B1")
   wait(1s)
   tab.click("Pause")
   expect coach_says(tab) == nothing_marked
   tap_lamps(tab, "A2 B2")
-  expect coach_says(tab) == being_mended
+  expect coach_says(tab) == being_mended("round")
   tap_lamps(tab, "D2")
-  expect coach_says(tab) == being_mended
+  expect coach_says(tab) == being_mended("round")
   tap_lamps(tab, "D3")
   expect coach_says(tab) == will_blow("diamond")
   tap_lamps(tab, "D3 A2 B2")
   expect coach_says(tab) == "1 lamp will switch when you resume."
   tab.click("Resume")
   expect only_lit_lamp(tab) == "Lamp D2"
+}
+
+test "a grand lamp's mark is spoken, and Resume blows the fuse that the coach warned of" {
+  tab = open_game("/?day=saturday")
+  tap_lamps(tab, "G1")
+  wait(1s)
+  tab.click("Pause")
+  tap_lamps(tab, "F3")
+  expect tab.attribute("Lamp F3", "aria-description")
+    == "Marked On, grand lamp on the triangle fuse"
+  expect coach_says(tab) == will_blow("triangle")
+  tab.click("Resume")
+  expect count_lit_lamps(tab) == 0
+  expect coach_says(tab)
+    == "Pop! The triangle fuse allows only 1 lamp at a time. It's being mended."
+}
+
+test "of two blown fuses, the coach names the first, or in a pause the first that has a mark" {
+  tab = open_game("/?day=sunday&season=winter")
+  tap_lamps(tab, "D2 D3")
+  wait(1s)
+  tap_lamps(tab, "A1 B1")
+  expect coach_says(tab).starts_with("Pop! The round fuse")
+  wait(1s)
+  tab.click("Pause")
+  tap_lamps(tab, "D2")
+  expect coach_says(tab) == being_mended("diamond")
+  tap_lamps(tab, "A1 G4")
+  expect coach_says(tab) == being_mended("round")
+  tab.click("Resume")
+  expect only_lit_lamp(tab) == "Lamp G4"
 }
 
 test "How to play explains marking, and still has room for its button" {

@@ -51,6 +51,23 @@ test "marking is silent, and Resume makes each kind of sound just once"
   expect Speaker.pluck.calls[2..].map(call => call.args.pitches.size) == notes
 }
 
+test "marks on a blown fuse give one low note, a cold supper two notes and a warm one four"
+    with Speaker = QuietSpeaker {} {
+  tab = open_tab("/")
+  tab.set_frame_rate(10)
+  tap_lamps(tab, "A1 B1 C1 A2")
+  tab.click("Pause")
+  tap_lamps(tab, "B2 C2")
+  tab.click("Resume")
+  expect Speaker.pluck.calls.size == 5 and Speaker.pluck.calls[4].args.pitches == [92.0]
+  wait(24s)
+  win_monday(tab)
+
+  // Each tap is one note.
+  notes = Speaker.pluck.calls[5..].map(call => call.args.pitches.size)
+  expect notes.filter(count => count > 1) == [2, 4]
+}
+
 test "muting is remembered" {
   tab = open_tab("/")
   tab.click("Mute")

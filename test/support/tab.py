@@ -189,6 +189,13 @@ class Tab:
     def wait(self, seconds):
         self.call("wait", round(1000 * seconds))
 
+    def run_timers(self, seconds):
+        """Skips ahead on the page's timers, which `wait` leaves alone. They then stay stopped."""
+        end = self.call("Date.now") + 1000 * seconds
+        self.send("Emulation.setVirtualTimePolicy", policy="advance", budget=1000 * seconds + 1)
+        while self.call("Date.now") < end:
+            pass
+
     def click(self, selector):
         [box] = self.boxes(selector)
         middle = {"x": (box.left + box.right) / 2, "y": (box.top + box.bottom) / 2}

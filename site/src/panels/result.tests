@@ -1,5 +1,5 @@
 import test_tabs { css, wait }
-import ../playing { count_lit_lamps, open_game, tap_lamps }
+import ../playing { coach_says, count_lit_lamps, open_game, tap_lamps }
 
 with test_tabs
 
@@ -35,4 +35,17 @@ test "the autumn week's Sunday leads on to winter" {
   tab.click("On to winter")
   expect tab.texts(css(".today")) == ["Winter Monday"]
   expect tab.address() == "/?day=monday&town=1&season=winter"
+}
+
+test "the lamplighter's Winter Saturday leads on to a fresh Winter Sunday" {
+  set_time_limit(120s)
+  tab = open_game("/?day=saturday&season=winter")
+  tab.set_frame_rate(4)
+  tab.click("Watch the lamplighter")
+  wait(90s)
+  expect tab.is_visible("7 of 7 suppers were still warm.")
+  expect tab.texts(css(".result button")) == ["Your turn", "On to Sunday"]
+  tab.click("On to Sunday")
+  expect tab.address() == "/?day=sunday&town=1&season=winter" and count_lit_lamps(tab) == 0
+  expect coach_says(tab).starts_with("It's the longest night")
 }

@@ -1,4 +1,5 @@
-// What a link opens, and which link a town has.
+// What a link opens, and which link a town has. test/refused_copy.py has the link that a browser
+// won't copy.
 import test_tabs { BrowserTab, css }
 import ../playing { come_back_with, open_game }
 import ./week { Day }
