@@ -4,7 +4,7 @@ import ./progress
 import ./rules/seasons { Season }
 import ./rules/ticks { ticks_per_second }
 import ./sound
-import ./town/lamplighter { Puzzle }
+import ./town/puzzle { Puzzle }
 import ./town/week { Day, home_town }
 
 // The clock waits for the first tap, so that there's time to make a plan.

@@ -4,7 +4,7 @@ import test_tabs { BrowserTab, css, role, wait }
 import ./picture/lamps { name_of }
 import ./playing { coach_says, open_game, read_suppers, read_week, tap_lamps }
 import ./town/families { Family }
-import ./town/lamplighter { Puzzle }
+import ./town/puzzle { Puzzle }
 import ./town/week { Day, home_town }
 
 with test_tabs

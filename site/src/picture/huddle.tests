@@ -1,5 +1,5 @@
 import ../rules/streets { Spot }
-import ../town/lamplighter { Puzzle }
+import ../town/puzzle { Puzzle }
 
 // Everyone lives at 20.
 fn places(xs: [Int]) -> List<Point> {

@@ -3,7 +3,7 @@
 // them. They find their own way, so that a slip in the lamplighter's routes can't slow them too.
 import ../rules/children { Child }
 import ../rules/streets { Spot, Street, are_in_sight }
-import ./lamplighter { Puzzle }
+import ./puzzle { Puzzle }
 import ./town { Town }
 import ./week { Day, home_town }
 

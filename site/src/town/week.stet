@@ -4,28 +4,36 @@ import ../rules/seasons { Season }
 // Each season's week is played in the towns that have this number, and only they have best scores.
 pub const home_town = 1
 
-// `columns` and `rows` count street corners. `patience` is how long a supper stays warm, as a
-// percentage of the time that the lamplighter needs to bring its child home.
-pub table Day | columns: Size | rows: Size | children: Size | grand_lamps: Size | patience: Size {
-  monday      | 3             | 3          | 2              | 0                 | 350
-  tuesday     | 4             | 3          | 3              | 0                 | 240
-  wednesday   | 5             | 3          | 4              | 0                 | 190
-  thursday    | 5             | 4          | 5              | 0                 | 160
-  friday      | 6             | 4          | 6              | 4                 | 140
-  saturday    | 7             | 4          | 7              | 4                 | 125
-  sunday      | 7             | 4          | 8              | 5                 | 110
+// `columns` and `rows` count street corners.
+pub table Day | columns: Size | rows: Size | children: Size | grand_lamps: Size {
+  monday      | 3             | 3          | 2              | 0
+  tuesday     | 4             | 3          | 3              | 0
+  wednesday   | 5             | 3          | 4              | 0
+  thursday    | 5             | 4          | 5              | 0
+  friday      | 6             | 4          | 6              | 4
+  saturday    | 7             | 4          | 7              | 4
+  sunday      | 7             | 4          | 8              | 5
 }
 
-// No day allows less than the whole of the lamplighter's time.
-claim every day: Day { day.patience >= 100 }
+// How long a supper stays warm, as a percentage of what it loses in the lamplighter's round. From
+// Winter Thursday on it's the least that's fair, which leaves him a fifth.
+pub table patience(season: Season, day: Day) -> Size {
+  :autumn | :monday    => 350
+  :autumn | :tuesday   => 240
+  :autumn | :wednesday => 190
+  :autumn | :thursday  => 160
+  :autumn | :friday    => 140
+  :autumn | :saturday  => 125
+  :autumn | :sunday    => 110
+  :winter | :monday    => 350
+  :winter | :tuesday   => 240
+  :winter | :wednesday => 170
+  :winter | _          => 125
+}
 
-// How long a winter supper stays warm, as a percentage of what it loses in the lamplighter's round.
-// From Thursday on it's the least that's fair, which leaves him a fifth.
-pub table winter_patience(day: Day) -> Size {
-  :monday    => 350
-  :tuesday   => 240
-  :wednesday => 170
-  else       => 125
+// No evening allows less than the whole of what he loses.
+claim every season: Season {
+  every day: Day { patience(season, day) >= 100 }
 }
 
 // The number that's printed on each circuit's fuse.
@@ -53,8 +61,9 @@ pub fn Day.next(self) -> Day? {
   claim if result is some(day) { Int(day) == Int(self) + 1 } else { self == :sunday }
 
   // Each evening is harder than the last.
-  claim if result is some(day) { day.children > @children and day.patience < @patience }
-  claim if result is some(day) { winter_patience(day) <= winter_patience(self) }
+  claim if result is some(day) { day.children > @children }
+  claim if result is some(day) { patience(:autumn, day) < patience(:autumn, self) }
+  claim if result is some(day) { patience(:winter, day) <= patience(:winter, self) }
 
   Day.all.get(Int(self) + 1)
 }

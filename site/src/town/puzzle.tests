@@ -1,4 +1,7 @@
 import ../rules/children { Child }
+import ../rules/evening { Evening }
+import ../rules/ticks { seconds_in }
+import ./week { patience }
 
 // How the evening ends if his taps are made again, with the suppers as they've been timed.
 fn replay(puzzle: Puzzle) -> Evening {
@@ -24,7 +27,7 @@ test "the solution has every supper warm, and blows no fuse" (day: Day, number: 
   // A supper lasts for the day's share of his time and eight seconds more, in whole seconds.
   for index, child in puzzle.town.children {
     ticks_taken = child.supper_ticks - evening.children[index].supper_ticks
-    spare_ticks = child.supper_ticks - ticks_taken * day.patience / 100
+    spare_ticks = child.supper_ticks - ticks_taken * patience(:autumn, day) / 100
     expect 400 <= spare_ticks < 450 and child.supper_ticks % 50 == 0
   }
 }
