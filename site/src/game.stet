@@ -11,7 +11,7 @@ import ./town/week { Day, home_town }
 pub type Phase = planning | playing | paused | over
 
 pub var puzzle = first_puzzle()
-pub var evening = @puzzle.town.dusk()
+pub var evening = @puzzle.dusk()
 pub var phase = Phase.planning
 
 // This changes whenever an evening begins, even if it's the same one again.
@@ -33,18 +33,14 @@ fn first_puzzle() -> Puzzle {
   season_name = router.query("season") else ""
   if day is none and number is none and season_name.is_empty() {
     (season, unfinished) = progress.evening_to_play()
-    return Puzzle(unfinished, home_town, season: season)
+    return Puzzle(season, unfinished, home_town)
   }
 
-  Puzzle(
-    day else :monday,
-    number else home_town,
-    season: Season.from_name(season_name) else :autumn,
-  )
+  Puzzle(Season.from_name(season_name) else :autumn, day else :monday, number else home_town)
 }
 
 pub fn visit(season: Season, day: Day, number: Int) {
-  @puzzle = Puzzle(day, number, season: season)
+  @puzzle = Puzzle(season, day, number)
   restart()
   match season {
     :autumn => router.replace("?day={day.name}&town={number}")
@@ -58,7 +54,7 @@ pub fn visit_new_town(season: Season) {
 }
 
 pub fn restart() {
-  @evening = @puzzle.town.dusk()
+  @evening = @puzzle.dusk()
   @restarts += 1
   @phase = :planning
   @is_watching = false
@@ -150,6 +146,6 @@ fn tick() {
 
 fn record_score() {
   if @puzzle.town.number == home_town and not @is_watching {
-    progress.record(@puzzle.town.season, @puzzle.town.day, @evening.score())
+    progress.record(@puzzle.season, @puzzle.town.day, @evening.score())
   }
 }

@@ -145,19 +145,20 @@ test "one lamp on Winter Sunday shelters five children, and leaves three in the 
 // The page shows whole seconds, so this plays by the rules alone. A number in the script is a wait,
 // in tenths of a second, and the result is how many tenths each supper has lost.
 fn tenths_lost(day: Day, script: Str) -> List<Int> {
-  town = Puzzle(day, home_town, season: :winter).town
-  var evening = town.dusk(), lost = List<Int>()
+  puzzle = Puzzle(:winter, day, home_town)
+  var evening = puzzle.dusk(), lost = List<Int>()
   for word in script.split(' ') {
     if word.to_int() is some(tenths) {
       for _ in 0..5 * tenths { evening.tick() }
     } else {
-      lamp = town.lamps.find_where(it => name_of(it) == "Lamp {word}") else panic("no such lamp")
+      lamp =
+        puzzle.town.lamps.find_where(it => name_of(it) == "Lamp {word}") else panic("no such lamp")
       _ = evening.tap(lamp)
     }
   }
 
   for index, child in evening.children {
-    lost.push((town.children[index].supper_ticks - child.supper_ticks + 2) / 5)
+    lost.push((puzzle.supper_ticks[index] - child.supper_ticks + 2) / 5)
   }
 
   lost

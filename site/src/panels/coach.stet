@@ -9,7 +9,7 @@ import ../town/week { Day }
 pub view Coach() {
   <p class="coach" role="status">
     match game.phase {
-      :planning => "{briefing(game.puzzle.town.season, game.puzzle.town.day)}"
+      :planning => "{briefing(game.puzzle.season, game.puzzle.town.day)}"
       :paused
         if game.is_watching => "Paused, and the suppers will keep. Tap a lamp or Resume to carry on."
       :paused if game.marks.is_empty() => "Paused. Tap lamps to mark them, then Resume."

@@ -6,7 +6,7 @@ import ../playing {
 import ../rules/children { Child }
 import ../rules/seasons { Season }
 import ../rules/streets { Spot }
-import ../town/town { generate }
+import ../town/town { generate, unhurried_dusk }
 
 with test_tabs
 
@@ -70,18 +70,18 @@ type Taps = List<u8> where it.size <= 4
 
 // Every lamp that's lit has had time to warm up.
 fn sunday_with(number: Int, stops: Stops, taps: Taps, season: Season) -> Evening {
-  town = generate(:sunday, number)
-  var grid = town.dusk().grid, children = List<Child>()
-  for lamp in taps { _ = grid.toggle(lamp % town.lamps.size) }
+  dusk = unhurried_dusk(generate(:sunday, number))
+  var grid = dusk.grid, children = List<Child>()
+  for lamp in taps { _ = grid.toggle(lamp % grid.lamps.size) }
   for _ in 0..150 { grid.tick() }
   for index, (paces, supper) in stops {
-    door = town.children[index].door
+    door = dusk.children[index].door
     (east, south) = if door.y % 40 == 0 { (paces, 0) } else { (0, paces) }
     spot = Spot { x: door.x + east, y: door.y + south }
-    children.push(Child { ..town.children[index], spot, supper_ticks: [2000, 100, 0][Int(supper)] })
+    children.push(Child { ..dusk.children[index], spot, supper_ticks: [2000, 100, 0][Int(supper)] })
   }
 
-  Evening(town.streets, grid, children, season: season)
+  Evening(dusk.streets, grid, children, season)
 }
 
 test "wherever children stop, the coach makes the most pressing remark that's true" (

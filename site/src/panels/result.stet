@@ -10,15 +10,16 @@ pub view Result() {
   live has_won = @score == @total and not game.is_watching
   live town = game.puzzle.town
   live next_day = if @town.number == home_town { @town.day.next() } else { none }
-  live ends_autumn = @town.number == home_town and @town.day == :sunday and @town.season == :autumn
+  live ends_autumn =
+    @town.number == home_town and @town.day == :sunday and game.puzzle.season == :autumn
 
   fn go_on() {
     if @next_day is some(day) {
-      game.visit(@town.season, day, home_town)
+      game.visit(game.puzzle.season, day, home_town)
     } else if @ends_autumn {
       game.visit(:winter, :monday, home_town)
     } else {
-      game.visit_new_town(@town.season)
+      game.visit_new_town(game.puzzle.season)
     }
   }
 

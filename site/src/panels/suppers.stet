@@ -6,9 +6,8 @@ import ../rules/ticks { seconds_in }
 import ../town/families { Family }
 
 pub view Suppers() {
-  live at_dusk = game.puzzle.town.children
-  live families =
-    Family.all[..@at_dusk.size].sorted_by(family => @at_dusk[Int(family)].supper_ticks)
+  live full_ticks = game.puzzle.supper_ticks
+  live families = Family.all[..@full_ticks.size].sorted_by(family => @full_ticks[Int(family)])
 
   <ol class="suppers {game.evening.season.name}" aria-label="Suppers">
     for family in @families {
@@ -18,7 +17,7 @@ pub view Suppers() {
         family={family}
         child={child}
         is_cooling_fast={game.evening.is_cooling_fast(child)}
-        full_ticks={@at_dusk[index].supper_ticks}
+        full_ticks={@full_ticks[index]}
       />
     }
   </ol>

@@ -18,7 +18,7 @@ pub view TopBar() {
       aria-haspopup="dialog"
       on.click={commands.run(:choose_day)}
     >
-      {@town.day.title_in(@town.season)}
+      {@town.day.title_in(game.puzzle.season)}
       if @town.number != home_town { <small>" no. {@town.number}"</small> }
       <Icon name={icons.chevron_down}/>
     </button>

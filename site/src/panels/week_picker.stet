@@ -15,7 +15,7 @@ pub view WeekPicker(on.close) {
   live today = game.puzzle.town.day
 
   // This is the season that's being looked at, which needn't be the one that's being played.
-  var season = game.puzzle.town.season
+  var season = game.puzzle.season
 
   <dialog.Dialog class="wide-dialog" aria-label="The week" on.close={on.close()}>
     <h2>"A week of evenings"</h2>
@@ -68,7 +68,7 @@ view DayCard(season: Season, day: Day, on.choose) {
   live frame = Frame { day }
   live best = progress.best_score(season, day)
   live town = game.puzzle.town
-  live is_current = @town.season == season and @town.day == day and @town.number == home_town
+  live is_current = game.puzzle.season == season and @town.day == day and @town.number == home_town
 
   <button
     class="day plain"
@@ -98,7 +98,7 @@ action copy_link() {
 
   town = game.puzzle.town
   var link = "{window.origin}{window.location.pathname}?day={town.day.name}&town={town.number}"
-  if town.season == :winter { link.add("&season=winter") }
+  if game.puzzle.season == :winter { link.add("&season=winter") }
   if await Clipboard.write(link) {
     toasts.show("Link copied.", kind: :success)
   } else {

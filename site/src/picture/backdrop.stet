@@ -1,6 +1,7 @@
 // The sky, the roads and the scenery. They hardly change, so they have a picture to themselves,
 // which the browser needn't paint again whenever a child takes a step.
 import random
+import ../rules/seasons { Season }
 import ../town/town { Town }
 import ./frame { Frame, block }
 import ./scenery { Shape }
@@ -8,15 +9,15 @@ import ./scenery { Shape }
 const horizon = -140
 
 // `darkness` runs from 0 at sunset to 100 at nightfall.
-pub view Backdrop(town: Town, frame: Frame, darkness: Int) {
+pub view Backdrop(town: Town, season: Season, frame: Frame, darkness: Int) {
   live props = scenery.arrange(town, frame)
   live roads = frame.path(town.streets)
 
-  <svg class="backdrop {town.season.name}" viewBox={frame.view_box()} aria-hidden="true">
+  <svg class="backdrop {season.name}" viewBox={frame.view_box()} aria-hidden="true">
     <Shapes/>
     <Sky sun_x={(frame.columns() - 1) * block * 2 / 3} darkness={darkness}/>
     <rect class="ground" x="-3000" y={horizon} width="7000" height="3000"/>
-    if town.season == :winter {
+    if season == :winter {
       <rect fill="url(#flakes)" x="-3000" y={horizon} width="7000" height="3000"/>
     }
     <path class="sidewalk" d={@roads}/>
@@ -25,7 +26,7 @@ pub view Backdrop(town: Town, frame: Frame, darkness: Int) {
     <g class="props">
       for index, prop in @props key index {
         <use href="#prop-{prop.shape.name}" x={prop.at.x} y={prop.at.y}/>
-        if town.season == :winter {
+        if season == :winter {
           <path class="snow" d={snow_on(prop.shape)} transform={prop.at.transform()}/>
         }
       }

@@ -43,7 +43,7 @@ test "every garden path crosses the road just where its child goes in, whichever
   scale = scale_of(tab)
   unit = scale.unit
   paths = tab.bounding_boxes(css(".garden-path"))
-  for index, child in generate(day, home_town).children {
+  for index, child in generate(day, home_town).residents {
     (door_x, door_y) = scale.place(Frame { day, is_upright }.point(child.door))
     path = paths[index]
     (path_x, path_y) = middle(path)

@@ -45,7 +45,7 @@ fn is_anyone_hidden(children: [Child], frame: Frame) -> Bool {
 }
 
 test "nobody is hidden when Thursday's children stop a few paces apart" {
-  var evening = Puzzle(:thursday, 1).town.dusk()
+  var evening = Puzzle(:autumn, :thursday, 1).dusk()
   for (lamp, ticks) in [(10, 170), (15, 60), (16, 115), (19, 105), (11, 130)] {
     _ = evening.tap(lamp)
     for _ in 0..ticks { evening.tick() }

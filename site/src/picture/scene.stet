@@ -28,11 +28,12 @@ task follow_window {
   }
 }
 
+live season = game.puzzle.season
 live town = game.puzzle.town
 live grid = game.evening.grid
 live frame = Frame { day: @town.day, is_upright: @is_upright }
 live places = spread_out(game.evening.children, @frame)
-live latest_nightfall = @town.dusk().nightfall
+live latest_nightfall = game.puzzle.dusk().nightfall
 live ticks_to_night = game.evening.nightfall - game.evening.clock
 
 // If night is brought forward, the sky catches up in the twilight, without a jump.
@@ -53,8 +54,8 @@ pub fn follow_arrow(event: KeyEvent) {
 }
 
 pub view Scene() {
-  <div class="scene {@town.season.name}" class.still={game.phase != :playing}>
-    <Backdrop town={@town} frame={@frame} darkness={@darkness}/>
+  <div class="scene {@season.name}" class.still={game.phase != :playing}>
+    <Backdrop town={@town} season={@season} frame={@frame} darkness={@darkness}/>
     <svg viewBox={@frame.view_box()} role="group" aria-label="The neighborhood">
       <defs>
         <radialGradient id="glow">
@@ -73,7 +74,7 @@ pub view Scene() {
         <Home
           child={child}
           family={Family.all[index]}
-          season={@town.season}
+          season={@season}
           is_cooling_fast={game.evening.is_cooling_fast(child)}
           restarts={game.restarts}
           frame={@frame}
@@ -100,7 +101,7 @@ view Circuits() {
 }
 
 view Lamps() {
-  live shows_hints = @town.season == :autumn
+  live shows_hints = @season == :autumn
     and @town.day == :monday
     and game.phase is :planning | :playing
     and not game.is_watching

@@ -13,7 +13,7 @@ const outskirts = 4
 
 // The props come from back to front.
 pub fn arrange(town: Town, frame: Frame) -> List<Prop> {
-  doors = town.children.map(child => frame.point(child.door))
+  doors = town.residents.map(resident => frame.point(resident.door))
   boxes = town.circuits.map(circuit => frame.point(circuit.box))
   var rng = random.new(town.number), props = List<Prop>()
   for row in 0..frame.rows() + 2 {

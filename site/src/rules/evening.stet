@@ -33,7 +33,7 @@ pub fn Evening.new(
   streets: [Street],
   take grid: Grid,
   children: [Child],
-  season: Season = :autumn,
+  season: Season,
 ) -> Evening {
   proved require every street in streets { street.runs_between_corners() }
   proved require every lamp in grid.lamps { lamp.spot.is_corner() }

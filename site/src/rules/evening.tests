@@ -17,7 +17,7 @@ fn junction(children: [Child], season: Season = :autumn) -> Evening {
     Lamp { spot: at(40, 40), circuit: 0, kind: :grand },
   ]
 
-  Evening(streets, Grid(lamps, [2]), children, season: season)
+  Evening(streets, Grid(lamps, [2]), children, season)
 }
 
 fn child_at(spot: Spot, gait: Gait = :walking, supper_ticks: Size = 5000) -> Child {

@@ -2,15 +2,14 @@ import test_tabs { css, wait }
 import ../playing { open_game, pause_after_lighting, tap_lamps }
 import ../rules/children { Child }
 import ../rules/streets { Spot }
-import ./town { generate }
+import ./town { generate, unhurried_dusk }
 
 test "the hints get everyone home from any muddle, and blow no fuse" (
   number: u16,
   muddle: List<(u8, u8)>,
 ) {
-  var town = generate(:monday, number)
-  for index in 0..town.children.size { town.time_supper(index, 1_000_000) }
-  var evening = town.dusk()
+  town = generate(:monday, number)
+  var evening = unhurried_dusk(town)
   for (lamp, ticks) in muddle {
     _ = evening.tap(lamp % 9)
     for _ in 0..ticks { evening.tick() }
@@ -28,17 +27,14 @@ test "the hints get everyone home from any muddle, and blow no fuse" (
 test "the hints see first to the supper that's nearest to going cold, and last to one that has" {
   // Ada's way home starts at lamp 1, which is B1, and Ben's at lamp 5, which is C2.
   (ada_ticks, ben_ticks, lamp) = each((100, 200, 1), (200, 100, 5), (0, 200, 5), (200, 0, 1))
-  var town = generate(:monday, 1)
-  town.time_supper(0, ada_ticks)
-  town.time_supper(1, ben_ticks)
-  expect lamp_to_tap(town, town.dusk()) == some(lamp)
+  town = generate(:monday, 1)
+  expect lamp_to_tap(town, town.dusk(:autumn, [ada_ticks, ben_ticks])) == some(lamp)
 }
 
 test "a child who has stopped just short of his door is led on to it, and not back" {
   // Ben comes by C2, which is lamp 5, and lives halfway from there to B2, which is lamp 4.
-  var town = generate(:monday, 1)
-  town.time_supper(1, 1000)
-  var evening = town.dusk()
+  town = generate(:monday, 1)
+  var evening = town.dusk(:autumn, [0, 1000])
   for (lamp, ticks) in [(5, 150), (4, 60)] {
     _ = evening.tap(lamp)
     for _ in 0..ticks { evening.tick() }
@@ -76,10 +72,11 @@ test "wherever a child stops, if one lamp would bring them in, so does the hinte
   number: u16,
 ) {
   town = generate(:monday, number)
+  dusk = unhurried_dusk(town)
   for spot in every_pace(town) {
-    child = Child { ..town.children[0], spot, supper_ticks: 1 }
+    child = Child { ..dusk.children[0], spot, supper_ticks: 1 }
     if child.is_home() { continue }
-    evening = Evening(town.streets, town.dusk().grid, [child])
+    evening = Evening(town.streets, dusk.grid, [child], :autumn)
     hinted = lamp_to_tap(town, evening) else panic("there's no hint")
     for lamp in 0..town.lamps.size {
       if brings_home(town, child, lamp) { expect brings_home(town, child, hinted) }

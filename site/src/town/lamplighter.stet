@@ -20,19 +20,19 @@ table plans_to_try(season: Season) -> Size {
 
 pub data Tap { clock: Size, lamp: Size }
 
-// Returns how the evening ended, and his taps.
-pub fn warmest_round(town: Town) -> (Evening, List<Tap>) {
-  plans = routes.plans(town)
-  rounds = plans[..min(plans.size, plans_to_try(town.season))].map(moves => walk_round(town, moves))
+// Plays the evening that begins with `dusk`. Returns how it ended, and his taps.
+pub fn warmest_round(town: Town, dusk: Evening) -> (Evening, List<Tap>) {
+  plans = routes.plans(town, dusk.children)
+  rounds = plans[..min(plans.size, plans_to_try(dusk.season))].map(moves => walk_round(dusk, moves))
   rounds.max_by(((evening, _)) => evening.children.sum(child => child.supper_ticks))
     else panic("no plan was tried")
 }
 
 // Plays the moves, several at a time where they don't get in each other's way.
-fn walk_round(town: Town, take moves: List<Move>) -> (Evening, List<Tap>) {
-  var evening = town.dusk(), agenda = Agenda { waiting: moves }, taps = List<Tap>()
+fn walk_round(take dusk: Evening, take moves: List<Move>) -> (Evening, List<Tap>) {
+  var evening = dusk, agenda = Agenda { waiting: moves }, taps = List<Tap>()
   while not evening.is_over() {
-    choice = match town.season {
+    choice = match evening.season {
       :autumn => autumn_strategy.choose_lamp(evening, edit agenda)
       :winter => winter_strategy.choose_lamp(evening, edit agenda)
     }
@@ -42,7 +42,7 @@ fn walk_round(town: Town, take moves: List<Move>) -> (Evening, List<Tap>) {
       taps.push(Tap { clock: evening.clock, lamp })
     }
 
-    for _ in 0..ticks_between_taps(town.season) { evening.tick() }
+    for _ in 0..ticks_between_taps(evening.season) { evening.tick() }
   }
 
   (evening, taps)

@@ -40,9 +40,10 @@ fn first_lamp_home(town: Town, child: Child) -> Size {
 // "Always" can be read in two ways, and both are tried.
 pub type Habit = chooses_at_each_lamp | sees_each_child_home
 
-pub fn saves_every_supper(town: Town, habit: Habit) -> Bool {
-  var evening = town.dusk(), led: Size = 0
-  indexes: List<Size> = List.filled_by(town.children.size, index => index)
+pub fn saves_every_supper(puzzle: Puzzle, habit: Habit) -> Bool {
+  town = puzzle.town
+  var evening = puzzle.dusk(), led: Size = 0
+  indexes: List<Size> = List.filled_by(town.residents.size, index => index)
   while evening.children.all(child => child.supper_ticks > 0) {
     still_out = indexes.filter(index => not evening.children[index].is_home())
     most_urgent = still_out.min_by(index => evening.children[index].supper_ticks) else return true
@@ -51,7 +52,7 @@ pub fn saves_every_supper(town: Town, habit: Habit) -> Bool {
     }
 
     lamp = first_lamp_home(town, evening.children[led])
-    stops = [town.lamps[lamp].spot, town.children[led].door]
+    stops = [town.lamps[lamp].spot, town.residents[led].door]
     _ = evening.tap(lamp)
     while not evening.is_over() and not stops.has(evening.children[led].spot) { evening.tick() }
     _ = evening.tap(lamp)
@@ -63,13 +64,13 @@ pub fn saves_every_supper(town: Town, habit: Habit) -> Bool {
 
 // Whether the player wins by either habit.
 fn can_win(day: Day, number: Int) -> Bool {
-  town = Puzzle(day, number, season: :winter).town
-  Habit.all.any(habit => saves_every_supper(town, habit))
+  puzzle = Puzzle(:winter, day, number)
+  Habit.all.any(habit => saves_every_supper(puzzle, habit))
 }
 
 test "a plain player saves every supper on the winter week's Monday" {
-  town = Puzzle(:monday, home_town, season: :winter).town
-  expect Habit.all.all(habit => saves_every_supper(town, habit))
+  puzzle = Puzzle(:winter, :monday, home_town)
+  expect Habit.all.all(habit => saves_every_supper(puzzle, habit))
 }
 
 test "from Thursday on, they lose a supper in the week's town, and in nine of ten new ones" {

@@ -1,5 +1,6 @@
 // The lamplighter plays each town before the player does. Suppers are timed from his round, so
 // every one of them can be had warm.
+import ../rules/evening { Evening }
 import ../rules/seasons { Season }
 import ../rules/ticks { ticks_per_second }
 import ./lamplighter { Tap, warmest_round }
@@ -9,21 +10,35 @@ import ./week { Day }
 
 const longest_round = 600 * ticks_per_second
 
-// A town whose suppers are timed, and the taps that bring everyone home to a warm one.
-pub data Puzzle { town: Town, solution: List<Tap> }
+// A town in one season, how long each child's supper keeps, and the taps that save them all.
+pub type Puzzle {
+  pub readonly season: Season,
+  pub readonly town: Town,
+  pub readonly supper_ticks: List<Size>,
+  pub readonly solution: List<Tap>,
+}
+  claim @supper_ticks.size == @town.residents.size
 
-pub fn Puzzle.new(day: Day, number: Int, season: Season = :autumn) -> Puzzle {
-  claim result.town.day == day and result.town.number == number and result.town.season == season
+pub fn Puzzle.new(season: Season, day: Day, number: Int) -> Puzzle {
+  claim result.season == season and result.town.day == day and result.town.number == number
 
-  var town = generate(day, number).in_season(season)
+  // His own suppers can't go cold, so what each one loses can be measured.
+  town = generate(day, number)
   ample_ticks = longest_round * season.cooling_in_the_dark
-  for index in 0..town.children.size { town.time_supper(index, ample_ticks) }
-  (evening, solution) = warmest_round(town)
+  (evening, solution) =
+    warmest_round(town, town.dusk(season, List.filled(day.children, ample_ticks)))
   if evening.score() != day.children { panic("the lamplighter couldn't bring everyone home") }
 
-  for index, child in evening.children {
-    town.time_supper(index, time_allowed(season, day, ample_ticks - child.supper_ticks))
-  }
+  supper_ticks = List.filled_by(
+    day.children,
+    index => time_allowed(season, day, ample_ticks - evening.children[index].supper_ticks),
+  )
 
-  Puzzle { town, solution }
+  Puzzle { season, town, supper_ticks, solution }
+}
+
+pub fn Puzzle.dusk(self) -> Evening {
+  claim identical(result, @town.dusk(@season, @supper_ticks))
+
+  @town.dusk(@season, @supper_ticks)
 }

@@ -60,8 +60,8 @@ fn beckon(town: Town, edit children: List<Child>, lamp: Size) -> Move {
 }
 
 // Leads each child home in turn, from wherever the earlier lamps have drawn them to.
-fn lead_in_order(town: Town, ways: [WayHome], order: [Int]) -> List<Move> {
-  var children = copy town.children, moves = List<Move>()
+fn lead_in_order(town: Town, at_dusk: [Child], ways: [WayHome], order: [Int]) -> List<Move> {
+  var children: List<Child> = at_dusk, moves = List<Move>()
   for index in order {
     while not children[index].is_home() {
       lamp = ways[index].next_lamp(town, children[index].spot)
@@ -74,13 +74,13 @@ fn lead_in_order(town: Town, ways: [WayHome], order: [Int]) -> List<Move> {
 
 // The different plans that a few orders give, from the quickest to the slowest. The first is a good
 // one, but a thoughtful player can match or beat it.
-pub fn plans(town: Town) -> List<List<Move>> {
-  ways = town.children.map(child => WayHome(town, child.door))
+pub fn plans(town: Town, children: [Child]) -> List<List<Move>> {
+  ways = children.map(child => WayHome(town, child.door))
   var rng = random.new(town.number), found = List<List<Move>>()
   var order: List<Int> = List.filled_by(ways.size, index => index)
   for _ in 0..orders_to_try {
     rng.shuffle(edit order)
-    plan = lead_in_order(town, ways, order)
+    plan = lead_in_order(town, children, ways, order)
     if not found.has(plan) { found.push(plan) }
   }
 

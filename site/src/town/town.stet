@@ -15,47 +15,41 @@ fn Circuit.reaches(self, corner: Spot) -> Bool {
   @box == corner or @wires.any(wire => wire.has(corner))
 }
 
-// There's a lamp at every corner. `number` is the seed that it all came from.
+// A child who lives in the town, and the corner where they're playing when dusk falls.
+pub data Resident { playground: Spot, door: Spot, gait: Gait }
+
+// A town is the same in both seasons. There's a lamp at every corner, and `number` is the seed that
+// it all came from.
 pub type Town {
-  pub readonly season: Season,
   pub readonly day: Day,
   pub readonly number: Int,
   pub readonly streets: List<Street>,
   pub readonly circuits: List<Circuit>,
   pub readonly lamps: List<Lamp>,
-  pub readonly children: List<Child>,
+  pub readonly residents: List<Resident>,
 }
   // A perfect score is the day's number of children, so a town can't have fewer.
-  claim @children.size == @day.children
+  claim @residents.size == @day.children
   // The rules rely on this layout to keep a child from missing their door.
   claim every street in @streets { street.runs_between_corners() }
   claim every lamp in @lamps { lamp.spot.is_corner() and lamp.circuit < @circuits.size }
-  claim every child in @children { child.spot.is_corner() and child.door.is_mid_block() }
-  claim every child in @children {
+  claim every child in @residents { child.playground.is_corner() and child.door.is_mid_block() }
+  claim every child in @residents {
     any street in @streets { street.has_in_middle(child.door) }
   }
 
-pub fn Town.time_supper(edit self, child: Size, ticks: Size) {
-  claim identical(self, Town { ..old self, children: @children })
-  claim every index, before in old @children {
-    @children[index]
-      == if index == child { Child { ..before, supper_ticks: ticks } } else { before }
+// The start of an evening here, on which each resident's supper keeps for this many ticks.
+pub fn Town.dusk(self, season: Season, supper_ticks: [Size]) -> Evening {
+  require supper_ticks.size == @residents.size
+
+  // The evening that's played is in the town that's drawn.
+  claim result.streets == @streets and result.season == season and result.clock == 0
+  claim result.children.size == @residents.size
+  claim every index, child in result.children {
+    Resident { playground: child.spot, door: child.door, gait: child.gait } == @residents[index]
+      and child.supper_ticks == supper_ticks[index]
   }
 
-  @children[child].supper_ticks = ticks
-}
-
-// The season changes nothing else about a town.
-pub fn Town.in_season(self, season: Season) -> Town {
-  claim result.season == season and identical(Town { ..result, season: @season }, self)
-
-  Town { ..self, season }
-}
-
-pub fn Town.dusk(self) -> Evening {
-  // The evening that's played is in the town that's drawn.
-  claim result.streets == @streets and result.children == @children and result.clock == 0
-  claim result.season == @season
   claim result.grid.lamps.size == @lamps.size and result.grid.fuses.size == @circuits.size
   claim every index, lamp in result.grid.lamps {
     is_same_lamp(lamp, @lamps[index]) and not lamp.is_lit
@@ -65,17 +59,21 @@ pub fn Town.dusk(self) -> Evening {
     fuse.limit == @circuits[index].limit and not fuse.is_blown()
   }
 
-  Evening(
-    @streets,
-    Grid(@lamps, @circuits.map(circuit => circuit.limit)),
-    @children,
-    season: @season,
-  )
+  children = List.filled_by(@residents.size, index => {
+    resident = @residents[index]
+    Child {
+      spot: resident.playground,
+      door: resident.door,
+      gait: resident.gait,
+      supper_ticks: supper_ticks[index],
+    }
+  })
+
+  Evening(@streets, Grid(@lamps, @circuits.map(circuit => circuit.limit)), children, season)
 }
 
-// The suppers aren't timed yet, since that takes a walk round the town.
 pub fn generate(day: Day, number: Int) -> Town {
-  claim result.day == day and result.number == number and result.season == :autumn
+  claim result.day == day and result.number == number
 
   var rng = random.stream(number, Int(day))
   corners = layout.grid_corners(day.columns, day.rows)
@@ -84,14 +82,14 @@ pub fn generate(day: Day, number: Int) -> Town {
   circuits = wire_circuits(day, blocks, edit rng)
   lamps = put_up_lamps(day, corners, circuits, edit rng)
 
-  var children = List<Child>()
+  var residents = List<Resident>()
   for index, door in choose_doors(day, blocks, circuits, edit rng) {
     gait = if day.has_mixed_gaits() { mixed_gaits[index % mixed_gaits.size] } else { Gait.walking }
-    spot = choose_playground(door, corners, streets, edit rng)
-    children.push(Child { spot, door, gait, supper_ticks: 0 })
+    playground = choose_playground(door, corners, streets, edit rng)
+    residents.push(Resident { playground, door, gait })
   }
 
-  Town { season: :autumn, day, number, streets, circuits, lamps, children }
+  Town { day, number, streets, circuits, lamps, residents }
 }
 
 const mixed_gaits: List<Gait> = [:walking, :scooting, :walking, :toddling, :walking]

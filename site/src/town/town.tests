@@ -1,6 +1,11 @@
 import codec
 import sha256
 
+// An autumn evening on which no supper goes cold for hours.
+pub fn unhurried_dusk(town: Town) -> Evening {
+  town.dusk(:autumn, List.filled(town.residents.size, 1_000_000))
+}
+
 test "every corner has a lamp, and can be reached from every other" (day: Day, number: u32) {
   town = generate(day, number)
   expect Set.of(town.lamps.map(lamp => lamp.spot)).size == day.columns * day.rows
@@ -30,11 +35,11 @@ test "each child has a door of their own on a street, and starts out of sight of
   number: u32,
 ) {
   town = generate(day, number)
-  expect Set.of(town.children.map(child => child.door)).size == day.children
-  for child in town.children {
+  expect Set.of(town.residents.map(child => child.door)).size == day.children
+  for child in town.residents {
     expect town.streets.count(street => street.has(child.door)) == 1
-    expect town.lamps.any(lamp => lamp.spot == child.spot)
-    expect not are_in_sight(town.streets, child.spot, child.door)
+    expect town.lamps.any(lamp => lamp.spot == child.playground)
+    expect not are_in_sight(town.streets, child.playground, child.door)
   }
 }
 
@@ -55,9 +60,8 @@ test "whatever is tapped, children keep to the middle of the road, where the doo
   number: u16,
   taps: List<(u8, u8)>,
 ) {
-  var town = generate(day, number)
-  for index in 0..town.children.size { town.time_supper(index, 1_000_000) }
-  var evening = town.dusk()
+  town = generate(day, number)
+  var evening = unhurried_dusk(town)
   for (lamp, ticks) in taps {
     _ = evening.tap(Int(lamp) % town.lamps.size)
     for _ in 0..ticks {
@@ -74,8 +78,9 @@ fn describe(town: Town) -> List<Text> {
   streets = town.streets.map(it => "{describe_spot(it.start)}-{describe_spot(it.end)}")
   fuses = town.circuits.map(it => "{it.limit} at {describe_spot(it.box)}")
   lamps = town.lamps.map(it => "{it.kind.name} on {it.circuit} at {describe_spot(it.spot)}")
-  children =
-    town.children.map(it => "{it.gait.name} {describe_spot(it.spot)} to {describe_spot(it.door)}")
+  children = town.residents.map(
+    it => "{it.gait.name} {describe_spot(it.playground)} to {describe_spot(it.door)}"
+  )
   streets + fuses + lamps + children
 }
 
