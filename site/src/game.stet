@@ -4,13 +4,14 @@ import ./progress
 import ./rules/seasons { Season }
 import ./rules/ticks { ticks_per_second }
 import ./sound
+import ./town/link { Link }
 import ./town/puzzle { Puzzle }
-import ./town/week { Day, home_town }
 
 // The clock waits for the first tap, so that there's time to make a plan.
 pub type Phase = planning | playing | paused | over
 
-pub var puzzle = first_puzzle()
+pub var puzzle = puzzle_at(first_link())
+pub live link = Link { season: @puzzle.season, day: @puzzle.town.day, number: @puzzle.town.number }
 pub var evening = @puzzle.dusk()
 pub var phase = Phase.planning
 
@@ -25,32 +26,24 @@ pub var marks = Set<Size>()
 
 tested claim @marks.is_empty() or (@phase == :paused and not @is_watching)
 
-// A link can name a town, as in "?day=friday&town=42&season=winter". It has to open the same one
-// for everybody, so the player's progress counts only if there's no day, number or season.
-fn first_puzzle() -> Puzzle {
-  day = Day.from_name(router.query("day") else "")
-  number = (router.query("town") else "").to_int()
-  season_name = router.query("season") else ""
-  if day is none and number is none and season_name.is_empty() {
-    (season, unfinished) = progress.evening_to_play()
-    return Puzzle(season, unfinished, home_town)
-  }
-
-  Puzzle(Season.from_name(season_name) else :autumn, day else :monday, number else home_town)
+// The player's progress chooses the evening only if the address names none.
+fn first_link() -> Link {
+  if Link.read(name => router.query(name)) is some(named) { return named }
+  (season, day) = progress.evening_to_play()
+  Link.in_week(season, day)
 }
 
-pub fn visit(season: Season, day: Day, number: Int) {
-  @puzzle = Puzzle(season, day, number)
+fn puzzle_at(named: Link) -> Puzzle { Puzzle(named.season, named.day, named.number) }
+
+pub fn visit(next: Link) {
+  @puzzle = puzzle_at(next)
   restart()
-  match season {
-    :autumn => router.replace("?day={day.name}&town={number}")
-    :winter => router.replace("?day={day.name}&town={number}&season=winter")
-  }
+  router.replace(next.query())
 }
 
 // Its number has five digits.
 pub fn visit_new_town(season: Season) {
-  visit(season, @puzzle.town.day, 10_000 + Random.below(90_000))
+  visit(Link { season, day: @link.day, number: 10_000 + Random.below(90_000) })
 }
 
 pub fn restart() {
@@ -145,7 +138,7 @@ fn tick() {
 }
 
 fn record_score() {
-  if @puzzle.town.number == home_town and not @is_watching {
-    progress.record(@puzzle.season, @puzzle.town.day, @evening.score())
+  if @link.is_in_week() and not @is_watching {
+    progress.record(@link.season, @link.day, @evening.score())
   }
 }

@@ -2,25 +2,16 @@
 import icons { Icon }
 import ../game
 import ../rules/evening { Evening }
-import ../town/week { home_town }
+import ../town/link { Link }
 
 pub view Result() {
   live score = game.evening.score()
   live total = game.evening.children.size
   live has_won = @score == @total and not game.is_watching
-  live town = game.puzzle.town
-  live next_day = if @town.number == home_town { @town.day.next() } else { none }
-  live ends_autumn =
-    @town.number == home_town and @town.day == :sunday and game.puzzle.season == :autumn
+  live next = game.link.next()
 
   fn go_on() {
-    if @next_day is some(day) {
-      game.visit(game.puzzle.season, day, home_town)
-    } else if @ends_autumn {
-      game.visit(:winter, :monday, home_town)
-    } else {
-      game.visit_new_town(game.puzzle.season)
-    }
+    if @next is some(link) { game.visit(link) } else { game.visit_new_town(game.link.season) }
   }
 
   // No button takes the focus, or a late Space that was meant for a lamp would press it.
@@ -40,15 +31,7 @@ pub view Result() {
       <button class.primary={not @has_won} on.click={game.restart()}>
         if game.is_watching { "Your turn" } else { "Try again" }
       </button>
-      <button class.primary={@has_won} on.click={go_on()}>
-        if @next_day is some(day) {
-          "On to {day.title()}"
-        } else if @ends_autumn {
-          "On to winter"
-        } else {
-          "Another town"
-        }
-      </button>
+      <button class.primary={@has_won} on.click={go_on()}>{onward_words(game.link, @next)}</button>
     </div>
   </section>
 }
@@ -61,4 +44,9 @@ fn headline(evening: Evening, is_watching: Bool) -> Str {
   } else {
     "Night fell before everyone was in"
   }
+}
+
+fn onward_words(from: Link, to: Link?) -> Text {
+  next = to else return "Another town"
+  if next.season == from.season { "On to {next.day.title()}" } else { "On to {next.season.name}" }
 }

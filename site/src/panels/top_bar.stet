@@ -4,10 +4,8 @@ import ../commands { Command }
 import ../game
 import ../sound
 import ../touch
-import ../town/week { home_town }
 
 pub view TopBar() {
-  live town = game.puzzle.town
   live pause_label = if game.phase == :paused { "Resume" } else { "Pause" }
 
   <header>
@@ -18,8 +16,8 @@ pub view TopBar() {
       aria-haspopup="dialog"
       on.click={commands.run(:choose_day)}
     >
-      {@town.day.title_in(game.puzzle.season)}
-      if @town.number != home_town { <small>" no. {@town.number}"</small> }
+      {game.link.day.title_in(game.link.season)}
+      if not game.link.is_in_week() { <small>" no. {game.link.number}"</small> }
       <Icon name={icons.chevron_down}/>
     </button>
     <p class="score">

@@ -8,14 +8,15 @@ import ../game
 import ../picture/frame { Frame }
 import ../progress
 import ../rules/seasons { Season }
+import ../town/link { Link }
 import ../town/town { generate }
 import ../town/week { Day, home_town }
 
 pub view WeekPicker(on.close) {
-  live today = game.puzzle.town.day
+  live today = game.link.day
 
   // This is the season that's being looked at, which needn't be the one that's being played.
-  var season = game.puzzle.season
+  var season = game.link.season
 
   <dialog.Dialog class="wide-dialog" aria-label="The week" on.close={on.close()}>
     <h2>"A week of evenings"</h2>
@@ -35,7 +36,7 @@ pub view WeekPicker(on.close) {
             season={@season}
             day={day}
             on.choose={
-              game.visit(@season, day, home_town)
+              game.visit(Link.in_week(@season, day))
               on.close()
             }
           />
@@ -67,8 +68,7 @@ pub view WeekPicker(on.close) {
 view DayCard(season: Season, day: Day, on.choose) {
   live frame = Frame { day }
   live best = progress.best_score(season, day)
-  live town = game.puzzle.town
-  live is_current = game.puzzle.season == season and @town.day == day and @town.number == home_town
+  live is_current = game.link == Link.in_week(season, day)
 
   <button
     class="day plain"
@@ -96,12 +96,10 @@ view DayCard(season: Season, day: Day, on.choose) {
 action copy_link() {
   skip if running
 
-  town = game.puzzle.town
-  var link = "{window.origin}{window.location.pathname}?day={town.day.name}&town={town.number}"
-  if game.puzzle.season == :winter { link.add("&season=winter") }
-  if await Clipboard.write(link) {
+  address = "{window.origin}{window.location.pathname}{game.link.query()}"
+  if await Clipboard.write(address) {
     toasts.show("Link copied.", kind: :success)
   } else {
-    toasts.show("This browser wouldn't copy it. The link is {link}", kind: :error, duration: 0s)
+    toasts.show("This browser wouldn't copy it. The link is {address}", kind: :error, duration: 0s)
   }
 }

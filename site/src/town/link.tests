@@ -2,7 +2,6 @@
 // won't copy.
 import test_tabs { BrowserTab, css }
 import ../playing { come_back_with, open_game }
-import ./week { Day }
 
 with test_tabs
 
@@ -104,4 +103,24 @@ test "any link that names a day, a town or a season opens it whatever has been w
   tab = come_back_with("\{{days_won.map(day => "\"{day.name}\":{day.children}").join(",")}}")
   tab.visit("/?{query}")
   expect tab.screen() == first_seen
+}
+
+test "a town's link is copied just as the address gives it, whatever its number" {
+  query = each("?day=sunday&town=-7&season=winter", "?day=monday&town={Int.min_value()}")
+  tab = open_game("/{query}")
+  tab.click(css(".today"))
+  tab.click("Copy a link to this town")
+  expect (tab.copied() else "").ends_with("/{query}")
+}
+
+test "the weeks' evenings lead from autumn's Monday to Winter Sunday, and no other town leads on" {
+  var titles = List<Text>(), next = some(Link.in_week(:autumn, :monday))
+  while next is some(link) {
+    titles.push(link.day.title_in(link.season))
+    expect link.number == 1 and Link { ..link, number: 2 }.next() is none
+    next = link.next()
+  }
+
+  days = Day.all.map(day => day.title())
+  expect titles == days + days.map(day => "Winter {day}")
 }
