@@ -56,7 +56,7 @@ class Pause(unittest.TestCase):
 
     def test_no_part_of_any_child_moves_in_a_pause_whatever_they_were_doing(self):
         everyone, seen = ".child, .child *, .tag, .tag *", set()
-        kinds = [".walking .on-foot", ".walking .scooter", ".walking .toddler"]
+        kinds = [".walking .on-foot", ".walking .scooter", ".child.walking .toddler"]
         kinds += [".child.torn", ".child.shivering", ".child.under_a_lamp"]
         for season in ["autumn", "winter"]:
             tab.visit(f"/?day=sunday&season={season}")

@@ -66,8 +66,8 @@ class Looks(unittest.TestCase):
     def test_sundays_signs_and_initials_can_be_read_on_a_phone(self):
         tab.visit("/?day=sunday", (390, 844))
         self.assertGreaterEqual(min(tab.type_sizes(".sign text")), 11)
-        self.assertGreaterEqual(min(tab.type_sizes(".place:not(.small) .initial")), 11)
-        self.assertGreaterEqual(min(tab.type_sizes(".small .initial")), 9)
+        self.assertGreaterEqual(min(tab.type_sizes(".place:not(.toddler) .initial")), 11)
+        self.assertGreaterEqual(min(tab.type_sizes(".toddler .initial")), 9)
 
         # The result takes the place of the suppers, and mustn't shrink the town too far.
         tap_lamps("A1 A1")

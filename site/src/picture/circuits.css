@@ -12,7 +12,7 @@
 
 .legs { stroke: var(--rim, #5b5f8c); stroke-width: 5 }
 .cabinet { fill: var(--midnight); stroke: var(--circuit); stroke-width: 2.5; transition: fill 0.2s }
-.mark { fill: var(--circuit) }
+.fuse-shape { fill: var(--circuit) }
 .bolt { fill: var(--midnight) }
 .limit { fill: var(--cream); font-size: 31px }
 .socket { fill: none; stroke: #7f83b0; stroke-width: 1.5 }

@@ -36,7 +36,7 @@ pub view FuseBox(circuit: Circuit, badge: Badge, fuse: Fuse, lit: Size, frame: F
   >
     <path class="legs" d="M-24 28v10M24 28v10"/>
     <rect class="cabinet" x="-37" y="-34" width="74" height="64" rx="9"/>
-    <path class="mark" d={badge.outline} transform="translate(-15 -12) scale(1.15)"/>
+    <path class="fuse-shape" d={badge.outline} transform="translate(-15 -12) scale(1.15)"/>
     <path class="bolt" d="M-13 -20l-7 9h4l-1 7l7 -9h-4z"/>
     <text class="limit" x="15" y="-1">"{fuse.limit}"</text>
     if fuse.is_blown() {

@@ -5,7 +5,7 @@
 
 .lamp { cursor: pointer; outline: none; -webkit-tap-highlight-color: transparent }
 .target { fill: transparent }
-.halo, .reach, .raised-badge { pointer-events: none }
+.halo, .reach { pointer-events: none }
 .base { fill: var(--circuit); opacity: 0.75 }
 .iron { fill: #12132b; stroke: #8f93c0; stroke-width: 1 }
 .arms { fill: none; stroke: var(--rim, #8f93c0); stroke-width: 2.5 }
@@ -26,14 +26,6 @@
   .lamp:hover + .reach { display: inline }
   .lamp:hover .glass { stroke: #fff }
 }
-
-/* The dark rim covers the lantern's cap, which would blur the shape. */
-.raised-badge { fill: var(--circuit); stroke: var(--ink); stroke-width: 7; stroke-linejoin: round; paint-order: stroke }
-
-.switch-mark rect { fill: var(--lamplight); stroke: var(--ink); stroke-width: 2 }
-.switch-mark text { fill: var(--ink); font-size: 22px }
-.switch-mark.off rect { fill: var(--ink); stroke: var(--cream) }
-.switch-mark.off text { fill: var(--cream) }
 
 .hint { animation: bob 0.6s infinite alternate ease-in-out }
 .hint path { fill: var(--lamplight) }

@@ -3,6 +3,7 @@ import ../rules/power { Lamp }
 import ../rules/streets { Street, paces_per_block }
 import ./circuits { Badge }
 import ./frame { Frame, Point }
+import ./switch_marks { SwitchMark, mark_word }
 
 // Lamps are named like the squares of a map, from A1 in the north-west.
 pub fn name_of(lamp: Lamp) -> Text {
@@ -38,8 +39,7 @@ pub view Streetlamp(
 ) {
   live badge = Badge.all[lamp.circuit]
   live level = lamp.brightness()
-  live mark_word = if lamp.is_lit { "Off" } else { "On" }
-  live spoken_mark = if mark is none { "" } else { "Marked {@mark_word}, " }
+  live spoken_mark = if mark is none { "" } else { "Marked {mark_word(lamp.is_lit)}, " }
 
   <g
     class="lamp {@badge.name}"
@@ -77,21 +77,9 @@ pub view Streetlamp(
     if is_hinted {
       <Hint words={if lamp.is_lit { "Put me out" } else { "Light me" }}/>
     }
-    if mark is some(at) {
-      <g class="switch-mark" class.off={lamp.is_lit} transform={at.transform()}>
-        <rect x="-22" y="-12" width="44" height="24" rx="7"/>
-        <text y="8">{@mark_word}</text>
-      </g>
-    }
+    if mark is some(at) { <SwitchMark is_lit={lamp.is_lit} at={at}/> }
   </g>
   <path class="reach" d={reach(lamp, streets, frame)}/>
-}
-
-// The fuse's shape again, up on the lantern, for a lamp whose base is hidden by children.
-pub view RaisedBadge(lamp: Lamp, at: Point) {
-  live badge = Badge.all[lamp.circuit]
-
-  <path class="raised-badge {@badge.name}" d={@badge.outline} transform={at.transform()}/>
 }
 
 view Lantern() {

@@ -10,9 +10,11 @@ import ./backdrop { Backdrop }
 import ./circuits { Badge, Cables, FuseBox }
 import ./frame { Frame }
 import ./homes { Home }
-import ./huddle { has_headroom, is_ground_covered, place_badge, place_mark, spread_out }
-import ./lamps { Lamplight, RaisedBadge, Streetlamp }
-import ./walkers { Initial, Walker }
+import ./huddle { spread_out }
+import ./lamps { Lamplight, Streetlamp }
+import ./raised_badges { RaisedBadges }
+import ./switch_marks { place_mark }
+import ./walkers { Body, Initial, walkers_in }
 
 var is_upright = is_window_upright()
 
@@ -32,7 +34,7 @@ live season = game.puzzle.season
 live town = game.puzzle.town
 live grid = game.evening.grid
 live frame = Frame { day: @town.day, is_upright: @is_upright }
-live places = spread_out(game.evening.children, @frame)
+live crowd = spread_out(game.evening.children, @frame)
 live latest_nightfall = game.puzzle.dusk().nightfall
 live ticks_to_night = game.evening.nightfall - game.evening.clock
 
@@ -109,7 +111,7 @@ view Lamps() {
 
   for index, lamp in @grid.lamps key index {
     mark = if game.marks.has(index) {
-      some(place_mark(@frame.point(lamp.spot), game.evening.children, @places, @frame))
+      some(place_mark(@frame.point(lamp.spot), @crowd))
     } else {
       none
     }
@@ -131,34 +133,11 @@ view Lamps() {
 }
 
 view Walkers() {
-  for index, child in game.evening.children key index {
-    <Walker
-      child={child}
-      family={Family.all[index]}
-      activity={game.evening.activity_of(child)}
-      is_shivering={game.evening.is_cooling_fast(child)}
-      place={@places[index]}
-      has_headroom={has_headroom(index, game.evening.children, @places, @frame)}
-      frame={@frame}
-    />
-  }
+  live everyone = walkers_in(game.evening, @crowd)
 
-  // These come after the children, so that no child can hide one.
-  for index, lamp in @town.lamps key index {
-    base = @frame.point(lamp.spot)
-    if is_ground_covered(base, game.evening.children, @places, @frame) {
-      <RaisedBadge lamp={lamp} at={place_badge(base, game.evening.children, @places, @frame)}/>
-    }
-  }
+  for index, walker in @everyone key index { <Body walker={walker}/> }
 
-  for index, child in game.evening.children key index {
-    <Initial
-      child={child}
-      family={Family.all[index]}
-      activity={game.evening.activity_of(child)}
-      is_shivering={game.evening.is_cooling_fast(child)}
-      place={@places[index]}
-      frame={@frame}
-    />
-  }
+  // These come after the bodies, so that no child can hide one.
+  <RaisedBadges lamps={@town.lamps} crowd={@crowd} frame={@frame}/>
+  for index, walker in @everyone key index { <Initial walker={walker}/> }
 }

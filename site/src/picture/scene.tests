@@ -101,7 +101,7 @@ test "a grand lamp has three lanterns and five rays, and a child's speed shows t
   wait(4s)
   expect tab.count(css(".lamp[aria-pressed=true] .glass")) == 3 and tab.count(css(".ray")) == 5
   expect tab.count(css(".scooter")) == 2 and tab.count(css(".sky .scooter, .mint .scooter")) == 2
-  expect tab.count(css(".toddler")) == 1 and tab.count(css(".rose .toddler")) == 1
+  expect tab.count(css(".child .toddler")) == 1 and tab.count(css(".child.rose .toddler")) == 1
 }
 
 test "a pause stops a lamp warming, and starting over puts it out" {

@@ -1,7 +1,7 @@
 .child, .tag { pointer-events: none; transition: transform 0.1s linear, opacity 0.5s }
 .child.home, .tag.home { opacity: 0 }
 .place { scale: 1.1; transition: translate 0.3s }
-.toddler, .small { scale: 0.9 }
+.toddler { scale: 0.9 }
 
 .shadow { fill: #0b0c22; opacity: 0.45 }
 .coat { fill: var(--family); stroke: var(--ink); stroke-width: 1 }

@@ -1,74 +1,93 @@
 // The children who are out in the streets.
-import ../rules/children { Child, Gait }
-import ../rules/evening { Activity }
+import ../rules/children { Gait }
+import ../rules/evening { Activity, Evening }
 import ../town/families { Family }
-import ./frame { Frame, Point }
+import ./huddle { Crowd, Place, Room, initial_height }
 
-// `place` is the child's place in their group.
-pub view Walker(
-  child: Child,
+// All that the picture shows of a child.
+pub type Walker {
   family: Family,
+  gait: Gait,
   activity: Activity,
   is_shivering: Bool,
-  place: Point,
-  has_headroom: Bool,
-  frame: Frame,
-) {
-  live at = frame.point(child.spot)
-
-  <g
-    class="child {family.name} {activity.name}"
-    class.shivering={is_shivering}
-    style.transform="translate({@at.x}px, {@at.y}px)"
-    role="img"
-    aria-label={family.child}
-    aria-hidden={child.is_home()}
-  >
-    <g
-      class="place"
-      class.toddler={child.gait == :toddling}
-      style.translate="{place.x}px {place.y + 5}px"
-    >
-      <ellipse class="shadow" rx="11" ry="3.5"/>
-      <Figure gait={child.gait}/>
-      // These marks show the shivering even when nothing moves.
-      if is_shivering {
-        <path class="shivers" d="M-12 -42l-4 4l4 4l-4 4l4 4M12 -42l4 4l-4 4l4 4l-4 4"/>
-      }
-      if activity == :torn and has_headroom {
-        <circle class="thought" cx="9" cy="-49" r="9"/>
-        <text x="9" y="-44">"?"</text>
-      }
-    </g>
-  </g>
+  shows_question: Bool,
+  place: Place,
 }
 
-// The letter on a child's coat. It's apart from the child so that it can be drawn in front of
-// everyone, and has to move just as they do.
-pub view Initial(
-  child: Child,
-  family: Family,
-  activity: Activity,
-  is_shivering: Bool,
-  place: Point,
-  frame: Frame,
-) {
-  live at = frame.point(child.spot)
+pub fn walkers_in(evening: Evening, crowd: Crowd) -> List<Walker> {
+  List.filled_by(evening.children.size, index => {
+    (child, place) = (evening.children[index], crowd.places[index])
+    activity = evening.activity_of(child)
+    Walker {
+      family: Family.all[index],
+      gait: child.gait,
+      activity,
+      is_shivering: evening.is_cooling_fast(child),
+      shows_question: activity == :torn and has_headroom(place, crowd),
+      place,
+    }
+  })
+}
+
+// A question mark floats this far to the right of a child's feet, and this far above them.
+const question_across = 10
+const question_height = 49
+const room_from_initials = Room { across: 18, down: 18 }
+
+// Whether a question mark over this child would be clear of the initials of those behind them.
+fn has_headroom(place: Place, crowd: Crowd) -> Bool {
+  question = place.feet().moved(question_across, -question_height)
+  crowd.leaves_room(question, room_from_initials, initial_height)
+}
+
+pub view Body(walker: Walker) {
+  <Placed
+    walker={walker}
+    class="child"
+    role="img"
+    aria-label={walker.family.child}
+    aria-hidden={walker.activity == :home}
+  >
+    <ellipse class="shadow" rx="11" ry="3.5"/>
+    <Figure gait={walker.gait}/>
+    // These lines show the shivering even when nothing moves.
+    if walker.is_shivering {
+      <path class="shivers" d="M-12 -42l-4 4l4 4l-4 4l4 4M12 -42l4 4l-4 4l4 4l-4 4"/>
+    }
+    if walker.shows_question {
+      <circle class="thought" cx="9" cy="-49" r="9"/>
+      <text x="9" y="-44">"?"</text>
+    }
+  </Placed>
+}
+
+// The letter on a child's coat. It's apart from the body so that it can be drawn in front of
+// everyone.
+pub view Initial(walker: Walker) {
+  <Placed walker={walker} class="tag" aria-hidden="true">
+    <text class="initial" class.on-foot={walker.gait != :scooting} y="-7">
+      {walker.family.child[..1]}
+    </text>
+  </Placed>
+}
+
+// Carries a child's body or their initial, so that the two move as one.
+view Placed(walker: Walker, children: view(), ...g) {
+  live point = walker.place.point
+  live shift = walker.place.shift
 
   <g
-    class="tag {family.name} {activity.name}"
-    class.shivering={is_shivering}
-    style.transform="translate({@at.x}px, {@at.y}px)"
-    aria-hidden="true"
+    class="{walker.family.name} {walker.activity.name}"
+    class.shivering={walker.is_shivering}
+    style.transform="translate({@point.x}px, {@point.y}px)"
+    ...
   >
     <g
       class="place"
-      class.small={child.gait == :toddling}
-      style.translate="{place.x}px {place.y + 5}px"
+      class.toddler={walker.gait == :toddling}
+      style.translate="{@shift.x}px {@shift.y + 5}px"
     >
-      <text class="initial" class.on-foot={child.gait != :scooting} y="-7">
-        {family.child[..1]}
-      </text>
+      children()
     </g>
   </g>
 }
