@@ -2,7 +2,7 @@
 import ./children { Child, look, outshines_all, sees_glowing_lamp }
 import ./power { Grid, Outcome, is_one_tick_later }
 import ./seasons { Season }
-import ./streets { Street, are_abreast, are_in_sight, is_mid_road, paces_per_block }
+import ./streets { Street, are_abreast, is_mid_road, paces_per_block }
 import ./ticks { ticks_per_second }
 
 // After the last supper has gone cold, there's this long to bring in the stragglers.
@@ -79,25 +79,27 @@ pub fn Evening.is_over(self) -> Bool {
 
 pub type Activity = in_the_dark | walking | under_a_lamp | torn | home
 
-pub fn Evening.activity_of(self, child: Child) -> Activity {
-  // A child is shown walking just when there's a lamp for them to walk to.
-  spec is_beckoned = any index, lamp in @grid.lamps {
+// Whether the brightest lamp that this child can see is somewhere other than overhead.
+spec fn Evening.has_lamp_to_walk_to(self, child: Child) -> Bool {
+  any index, lamp in @grid.lamps {
     lamp.spot != child.spot and outshines_all(@streets, @grid.lamps, index, child.spot)
   }
+}
 
-  claim (result == :walking) == (is_beckoned and not child.is_home())
+pub fn Evening.activity_of(self, child: Child) -> Activity {
+  // A child is shown walking just when there's a lamp for them to walk to.
+  claim (result == :walking) == (@has_lamp_to_walk_to(child) and not child.is_home())
   claim (result == :home) == child.is_home()
 
   // They're shown torn just when they can see lamps shining, and none is the brightest.
-  spec sees_light = any lamp in @grid.lamps {
-    lamp.brightness() > 0 and are_in_sight(@streets, child.spot, lamp.spot)
-  }
-
   spec has_favorite = any index in 0..@grid.lamps.size {
     outshines_all(@streets, @grid.lamps, index, child.spot)
   }
 
-  claim (result == :torn) == (sees_light and not has_favorite and not child.is_home())
+  claim (result == :torn)
+    == (sees_glowing_lamp(@streets, @grid.lamps, child.spot)
+      and not has_favorite
+      and not child.is_home())
 
   if child.is_home() { return :home }
   match look(@streets, @grid.lamps, child.spot) {
@@ -119,11 +121,8 @@ pub fn Evening.is_cooling_fast(self, child: Child) -> Bool {
 
 // Whether a child has stopped so near their door that they may look as if they're there.
 pub fn Evening.is_nearly_home(self, child: Child) -> Bool {
-  spec has_lamp_to_walk_to = any index, lamp in @grid.lamps {
-    lamp.spot != child.spot and outshines_all(@streets, @grid.lamps, index, child.spot)
-  }
-
-  claim result == (1 <= child.spot.distance_to(child.door) <= 12 and not has_lamp_to_walk_to)
+  claim result
+    == (1 <= child.spot.distance_to(child.door) <= 12 and not @has_lamp_to_walk_to(child))
 
   child.spot.distance_to(child.door) <= 12 and @activity_of(child) is not :walking | :home
 }
@@ -219,7 +218,6 @@ pub fn Evening.forecast(self, marks: Set<Size>) -> Forecast {
     if is_marked and fuse.is_blown() { return :being_mended(circuit) }
   }
 
-  prove indexes == range_list(0, @grid.lamps.size)
   :will_switch(indexes.count(index => resumed.lamps[index].is_lit != @grid.lamps[index].is_lit))
 }
 
@@ -230,16 +228,6 @@ spec fn blows_between(before: Grid, after: Grid, circuit: Size) -> Bool {
 pub fn Evening.tick(edit self) {
   claim @streets == old @streets and @season == old @season
   claim old @is_over() or (@clock == old @clock + 1 and is_one_tick_later(old @grid, @grid))
-
-  // Time alone never blows a fuse, switches a lamp or dims one.
-  claim every circuit, fuse in @grid.fuses {
-    not fuse.is_blown() or (old @grid).fuses[circuit].is_blown()
-  }
-
-  claim every index, lamp in old @grid.lamps {
-    @grid.lamps[index].is_lit == lamp.is_lit
-      and @grid.lamps[index].brightness() >= lamp.brightness()
-  }
 
   // Every child keeps the same rules, by the light that there is now.
   claim if old @is_over() {

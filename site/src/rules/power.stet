@@ -218,19 +218,21 @@ pub spec fn is_one_tick_later(before: Grid, after: Grid) -> Bool {
     }
 }
 
+// Time alone never blows a fuse, switches a lamp or dims one.
+pub proof fn time_does_no_harm(before: Grid, after: Grid) {
+  require is_one_tick_later(before, after)
+  claim every circuit, fuse in before.fuses {
+    fuse.is_blown() or not after.fuses[circuit].is_blown()
+  }
+
+  claim every index, lamp in before.lamps {
+    after.lamps[index].is_lit == lamp.is_lit
+      and lamp.brightness() <= after.lamps[index].brightness() <= lamp.brightness() + 1
+  }
+}
+
 pub fn Grid.tick(edit self) {
-  claim @lamps.size == old @lamps.size and @fuses.size == old @fuses.size
   claim is_one_tick_later(old self, self)
-
-  // Time alone never blows a fuse, switches a lamp or dims one.
-  claim every circuit, fuse in old @fuses {
-    @fuses[circuit].limit == fuse.limit and (fuse.is_blown() or not @fuses[circuit].is_blown())
-  }
-
-  claim every index, lamp in old @lamps {
-    @lamps[index].is_lit == lamp.is_lit
-      and lamp.brightness() <= @lamps[index].brightness() <= lamp.brightness() + 1
-  }
 
   @lamps = @lamps.map(lamp => lamp.warmed())
   @fuses = @fuses.map(fuse => Fuse { ..fuse, ticks_to_repair: max(fuse.ticks_to_repair - 1, 0) })
