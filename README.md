@@ -1,141 +1,194 @@
 # Home by Lamplight
 
-A game in a web page. It's dusk, parents are calling from their doorsteps, and the children will
-walk only toward the brightest lamp that they can see. Tap streetlamps on and off to lead each child
-past their own door before supper goes cold, without blowing a fuse.
+This is a puzzle game in a web page. It's dusk, parents are calling from their doorsteps, and the
+children will walk only toward the brightest lamp that they can see. You tap streetlamps on and off
+to lead each child past their own door before supper goes cold, without blowing a fuse. There's a
+week of evenings in autumn and another in winter, and the game can generate more towns.
 
-There are two weeks of seven evenings, each harder than the last. Autumn's Monday points out every
-tap, and in winter the dark costs supper. Press the day's name to choose another evening or season,
-to generate a new town, or to copy a link to this one. The clock waits for your first tap, and you
-can pause to mark lamps, which all switch when you resume. If you're stuck, the eye button shows how
-the old lamplighter does it. Best scores for both weeks are kept in your browser. The arrow keys and
-Space work too, and `?` lists the other keys.
+It's written in Stet, whose pages are experimental, and has been tried only in Chromium.
 
-It's written in Stet, whose pages are experimental. It has been tried only in Chromium.
+## Play an evening
 
-    stet run --watch       # serves it, and needs Node 22.15 or later
-    stet prove             # proves the claims
-    stet test              # runs the tests, some of them in Chromium
-    stet test --scripts    # also reads the page's pixels, and needs Python 3.11 or later
-    stet release           # writes the site to site/dist
+You need Stet, and Node 22.15 or later. In this folder, run:
 
-## The rules
+    stet run --watch
 
-- **A child heads for the brightest visible lamp, and stays put in a tie** or in the dark. They see
-  to both ends of their street, and down both streets at a crossing. Distance makes no difference.
-  The lamp overhead counts, and so does a tie between two lamps that lie the same way.
-- **A child always goes in on reaching home,** which is the middle of their garden path. From
-  Thursday on, there are quick scooters and slow toddlers among them.
-- **A lamp warms up** by one level each half second, to 3, or 5 if it's a grand one. It goes cold as
-  soon as it's put out.
+Then open <http://127.0.0.1:8080/?day=monday>. Lamps are named like the squares of a map, and this
+is Monday's town in a window that's wider than it's tall. Ada starts at A1 and Ben at C3.
+
+    A1 - B1 - C1
+    |    |
+    A2 - B2 - C2
+    |         |
+    A3   B3 - C3
+
+1. Tap B1 and C2. Ada walks to the one and Ben to the other, which takes three seconds.
+2. Once they've both stopped, tap B1 and C2 again to put them out.
+3. Tap B2. Each child passes their own door on the way to it, and goes in.
+
+Do that within twenty seconds of your first tap, and the evening ends with "Every window is glowing"
+and "2 of 2 suppers were still warm." The bubbles over the lamps point out another way to win.
+
+Press the day's name to choose an evening, generate a town or copy a link. If you're stuck, the eye
+button shows how the old lamplighter does it. The arrow keys and Space work too, and `?` lists the
+other keys.
+
+## The rules that are proved
+
+These hold in any town, whatever is tapped or marked. The proofs cover the rules and not the page,
+so it's only tested that the page switches the lamp you pressed, keeps time, stops in a pause and
+draws what's there. Nor is it proved that the game never hangs or panics.
+
+- **A child heads for the brightest visible lamp, stays put in a tie, and always goes in on reaching
+  home.** They stay put in the dark too. Distance makes no difference, the lamp overhead counts, and
+  so does a tie between lamps that lie the same way.
 - **A fuse blows exactly when its circuit has more lamps lit than its printed number allows.** A
   lamp counts from the moment that it's switched on. The whole circuit goes out, and can't be lit
-  for five seconds. Each lamp stands on its fuse's shape, and shows it on its lantern too while
-  children are in the way.
-- **The score** counts the children who came in while their supper was warm. The evening ends when
-  everyone is in, or when night falls. In autumn, that's ten seconds after the longest supper's time
-  is up.
-- **The best score** of each day in each season is kept, however low, from the weeks' evenings that
-  you played. A score is saved as soon as it's settled, which is when every child is in or has a
-  cold supper. Leaving before then saves nothing. Scores from before there was a winter are
-  autumn's. A visit without a link opens the first of the fourteen evenings that isn't perfect, or
-  Winter Sunday if they all are.
-- **The coach** makes one remark at a time during play, the first of these that's true: a fuse is
-  blown, a child is in a tie, a child is nearly home, a supper is nearly cold, a supper is cooling
-  fast, or no suppers are left to save. Otherwise it counts the children who are out. A child who's
-  out is nearly home within twelve paces of their door, if they have no glowing lamp to walk to,
-  whether their supper is warm or cold. Of several children, it names the first in alphabetical
-  order.
-- **Every child's initial can be read,** even in a crowd. A child in a tie shows a question mark,
-  unless it would lie over the initial of someone behind them.
-- **Parents call** in turn until their child is in, and the turns start again whenever an evening
-  begins. With reduced motion, all their bubbles show at once and hold still.
-- **Each supper's name, seconds and "×3", and the day's name, are whole** and inside their boxes at
-  the browser's font sizes from 16 to 24. The town gives up room to larger type. On a phone that's
-  on its side, the coach's type grows only as far as the screen's height allows.
-- **Muting** stops any new sound, but a chime that has begun may ring out.
-- **A link always opens the same town,** with the same suppers. A winter link adds
-  `&season=winter`, and any other season, or none, is autumn. One that has a town's number or a
-  season, but no day, opens its Monday.
-- **The week picker** opens on the season that's being played. Looking at the other changes nothing
-  until you choose a card, and "Somewhere new" is in the season that you're looking at. Start over,
-  the lamplighter, the next day and "Another town" keep to the season, but the autumn week's Sunday
-  leads on to winter.
+  for five seconds, however many others are blown.
 
-### Touch
+### Children and lamps
 
-- **Each finger's tap on a lamp counts once,** whatever the other fingers are doing, in play and in
-  a pause. So does a tap on Pause or Resume. Taps count as the fingers lift, in that order, however
-  long they were down. The other buttons take only a lone finger.
-- **A drag or a pinch switches and marks nothing,** and a pinch zooms. A finger drags once it's over
-  15 pixels from where it landed. One that holds still is pinching if another moves over 30 pixels
-  toward it or away. But a finger that lands beside a drag, and lifts within half a second, taps.
+- A child sees just the lamps that share a street with them, and a street is ten paces wide.
+- A child keeps to the middle of the road, a pace at a time, so nobody can walk past their door.
+  Once in, they never move again, and their supper stops cooling. How often they step is only
+  tested.
+- Every town has straight streets from corner to corner. Lamps stand and children start at corners,
+  and each door is halfway along a block. An evening starts in its town, with nothing lit or blown.
+  The streets, each fuse's number, and each lamp's place, kind and circuit never change.
+- A lamp comes on cold, and gains a level each half second, up to 3, or 5 if it's grand. So it
+  doesn't glow for its first half second. It goes cold as soon as it's put out.
+- A tap switches that lamp alone, if it has power and doesn't blow its fuse. It takes no time, moves
+  nobody and touches no other circuit. Time alone never blows a fuse, switches a lamp or dims one.
 
-### Marking lamps in a pause
+### Marks
 
-- **Nothing warms, cools or switches during a pause,** in either season, and every part of every
-  child holds still.
-- **A tap in a pause marks a lamp** to be switched: on if it's out, and off if it's lit. So do Space
-  and Enter, and a second tap removes the mark. The lamp shows "On" or "Off", clear of the children,
-  and a screen reader says so after its name. Marking makes no sound.
-- **Resume, or P, switches all the marked lamps at the same instant,** and clears the marks. A lamp
-  that comes on warms up from cold. Each kind of sound is heard once, however many lamps make it.
-- **A fuse goes by what's lit once they've all switched,** whatever order they were marked in. So
-  swapping one lamp for another never blows it, but marking too many does. A lamp whose fuse is
-  blown can be marked, but stays out, as it would if it were tapped.
-- **The coach** says how to make a mark, if there are none. Otherwise it says the first of these
-  that's true: Resume would blow a fuse, a marked lamp's fuse is being mended, or how many lamps
-  will switch. Of several fuses, it names the first of round, diamond, square and triangle. Monday
-  points out no taps in a pause.
-- **Marks last** through a look at the week picker or How to play. Starting over, watching the
-  lamplighter or opening a town clears them. An evening with marks counts toward the best score.
-- **Nothing can be marked** before the first tap, which starts the clock, or in the lamplighter's
+- A tap in your own pause marks that lamp to be switched, or removes its mark, and changes nothing
+  else.
+- The marked lamps, and no others, switch at the same instant. A fuse goes by what's lit once they
+  all have, so swapping one of its lamps for another never blows it, but marking too many does. A
+  marked lamp whose fuse is blown stays out.
+- The coach's forecast warns of the first fuse that the marks would blow. Failing that, it picks the
+  first blown fuse that has a marked lamp, or else counts the lamps that will switch. Putting this
+  into words is only tested.
+
+### Suppers and scores
+
+- While its child is out, a supper loses a second each second. In winter it cools three times as
+  fast while they can see no glowing lamp, so a child in a tie is in the light.
+- The score counts the children who came in while their supper was warm, and never falls. It's
+  settled when every child is in or has a cold supper, and then it never changes.
+- The evening ends when everyone is in or night falls, and never before the score is settled. In
+  autumn, night falls ten seconds after the longest supper's time is up. In winter, it falls ten
+  seconds after the score is settled.
+- Recording a score keeps that evening's best, however low, and changes no other evening's. Scores
+  from before there was a winter are autumn's.
+- The evening that's chosen for a visit without a link is the first of the fourteen that isn't
+  perfect, or else Winter Sunday.
+
+### How long suppers keep
+
+The lamplighter plays each town first, and its suppers are timed from his round. These sums are
+proved, but measuring his round and giving each child the right time are only tested.
+
+- Each day has more children than the last.
+- An autumn supper keeps for a multiple of the time that he took, plus eight seconds, rounded up.
+  The multiple is smaller each day, but the supper always outlasts his time.
+- A winter supper keeps for at least twenty seconds. After what it lost in his round, it has at
+  least eight seconds and a fifth of its time left. From Thursday on, it has the fewest whole
+  seconds that allow this.
+
+## The rules that are only tested
+
+### Towns
+
+- Every town is connected and properly wired, and a winter town is the autumn town of that day and
+  number, under snow. Quick scooters and slow toddlers come on Thursday, and grand lamps on Friday.
+- Every supper can be had warm. The lamplighter saves them all at under two taps a second, and blows
+  no fuse. The tests replay his taps in generated towns, and that was once done by hand for all
+  630,000 towns that "Somewhere new" can choose in each season.
+- In winter, where the fuses allow, he leaves lamps burning over children who have to wait, and
+  lights their next lamp before he puts out the last. He keeps the warmest of up to six plans.
+  Monday, Tuesday and Wednesday allow at least 3.5, 2.4 and 1.7 times what a supper lost in it.
+- A plain player wins the week's Winter Monday. From Thursday on, they lose a supper in the week's
+  town, and in at least nine of ten new ones. They burn one lamp at a time, leave half a second
+  between lamps, and lead the child whose supper is nearest to cold by the shortest way. A town
+  counts as lost only if they lose both by choosing afresh at each lamp and by seeing each child
+  home. Of each day's 90,000 new towns, they lost 0.3% on Monday, 26.4% on Tuesday, 65.7% on
+  Wednesday, and at least 97.7% from then on.
+
+### Links and best scores
+
+- A link always opens the same town with the same suppers, whatever has been won. A winter link adds
+  `&season=winter`, and any other season is autumn. One with a number or a season, but no day, opens
+  its Monday. If the browser won't copy a link, a notice gives it.
+- A score is saved in the browser as soon as it's settled, and not before. Only the weeks' evenings
+  that you played yourself count, with or without marks.
+- The week picker opens on the season that's being played. Looking at the other changes nothing
+  until you choose a card, and "Somewhere new" is in the season that you're looking at. Everything
+  else keeps to the season, except that the autumn week's Sunday leads on to winter.
+
+### Pausing
+
+- The clock waits for your first tap. In a pause, nothing warms, cools or switches, and every part
+  of every child holds still within half a second.
+- Space and Enter mark a lamp as a tap does. It shows "On" or "Off", and a screen reader says so
+  after its name, though no real one has been tried. Resume, or P, switches the marked lamps and
+  clears the marks.
+- Marks last through the week picker and How to play. Starting over, watching the lamplighter or
+  opening a town clears them. Nothing can be marked before the first tap, or in the lamplighter's
   round, where a tap ends a pause.
 
-### Winter
+### The coach and the hints
 
-A winter town is the autumn town of that day and number, under snow and with its own supper times.
+- During play, the coach makes the first of these remarks that's true: a fuse is blown, a child is
+  in a tie, a child is nearly home, a supper is nearly cold, a supper is cooling fast, or no suppers
+  are left to save. Otherwise it counts the children who are out. In a pause, it gives its forecast,
+  or says how to make a mark if there are none.
+- Of several children it names the first in alphabetical order, and of several fuses the first of
+  round, diamond, square and triangle.
+- A child is nearly home if they're one to twelve paces from their door with no lamp to walk to,
+  even if their supper is cold. Who is nearly home, in a tie or cooling fast is proved.
+- Only autumn's Monday points out taps, and not in a pause. Its hints get everyone home from any
+  muddle, if there's time, and where one lamp would bring a child in, the hinted one does.
 
-- **A supper cools three times as fast while its child is in the dark,** which is when they're out
-  and can see no glowing lamp. A lamp doesn't glow for its first half second. A child in a tie, or
-  under a glowing lamp, is in the light. Nothing cools before the first tap, or during a pause.
-- **While a child with a warm supper is in the dark,** they shiver, their door stands open, and "×3"
-  shows at their house and in the list of suppers. That shows while the clock is stopped too, so
-  that you can plan by it.
-- **Night falls ten seconds after the score is settled,** if anyone is still out.
-- **Every supper can be had warm.** The lamplighter plays each town at under two taps a second, and
-  blows no fuse. Each supper has at least eight seconds, and a fifth of its time, left when he
-  brings its child in. None starts under twenty seconds.
-- **One lamp at a time** wins the week's Monday. From Thursday on, it loses a supper in the week's
-  town, and in at least nine of ten new towns.
-- **No taps are pointed out,** even on Monday.
+### Touch and sound
 
-### How hard winter is
+- Each tap on a lamp, Pause or Resume counts once, whatever the other fingers, the mouse and the
+  keys are doing. Taps count as the fingers lift, however long they were down. The other buttons
+  take only a lone finger.
+- A drag or a pinch switches and marks nothing, and a pinch zooms. A finger drags once it's over 15
+  pixels from where it landed. One that holds still is pinching if another moves over 30 pixels
+  toward it or away. But a finger that lands beside a drag, and lifts within half a second, taps.
+  The tests use Chromium's emulated touches, and no real phone has been tried.
+- Switches and homecomings make a sound, and marking doesn't. On Resume, each kind of sound is heard
+  once. Muting stops any new sound, but a chime may ring out. No test hears how they sound.
 
-Where the fuses allow, the lamplighter leaves lamps burning over children who have to wait, and
-lights their next lamp before he puts out the last. He tries up to six plans, and keeps the one that
-loses least heat. From Thursday on, each supper has the fewest whole seconds that the rules above
-allow. Monday, Tuesday and Wednesday allow at least 3.5, 2.4 and 1.7 times what it lost in his
-round.
+### The picture
 
-A plain player burns one lamp at a time, leaves half a second between lamps, and always leads the
-child whose supper is nearest to cold by the shortest way. They may choose that child afresh at each
-lamp, or see each one home first. Both were played in all 90,000 new towns of each day, and a town
-counts as lost only if both lose a supper.
+- A child goes in at the middle of their garden path, and the window glows if supper is warm.
+- Parents call in turn until their child is in, and the turns start again with each evening. With
+  reduced motion, their bubbles all show at once and hold still. A bubble keeps clear of the signs
+  and of a child who's walking alone, but a crowd may be drawn in front of it.
+- While a supper is cooling fast, its child shivers, their door stands open, and "×3" shows at the
+  house and in the list of suppers, even while the clock is stopped. Roads, lamplight and fuses
+  stand out from the snow.
+- Children in a crowd are drawn up to twelve paces from where they stand, so that each child and
+  each initial can be seen. A child in a tie shows a question mark, unless it would hide an initial.
+- Each lamp stands on its fuse's shape, and shows it on its lantern too while children are in the
+  way. No child hides a lamp's mark, which keeps off the signs unless children stand in all three
+  of its places in the street.
+- On a 390 by 844 screen at font size 16, Sunday's signs don't overlap. Signs, marks and initials
+  are in type of 11 pixels or more, except a toddler's initial, which is over 9.
+- The suppers, the day's name and the score are whole and inside their boxes, on screens from 320
+  pixels wide and at the browser's font sizes from 16 to 24. The town gives up room to larger type.
+  On a phone on its side, the coach's type grows only as far as the height allows.
 
-| Winter    | The week's town | New towns lost |
-|-----------|-----------------|----------------|
-| Monday    | all saved       | 0.3%           |
-| Tuesday   | lost            | 26.4%          |
-| Wednesday | lost            | 65.7%          |
-| Thursday  | lost            | 97.7%          |
-| Friday    | lost            | 99.5%          |
-| Saturday  | lost            | 99.6%          |
-| Sunday    | lost            | 98.7%          |
+## What's checked at run time
 
-In Chromium, on a development build, a new Winter Sunday opened in 0.23 seconds, and in 0.31 at
-worst, over 100 towns. Loading the whole page from a link took 0.46, and 0.67 at worst, over 63.
-That was measured by hand, and not on a phone.
+Each town is checked as it's made, and the game panics if a corner has no wire, a child has no house
+or nowhere to start, or the lamplighter can't bring everyone home. A tap has to name a real lamp,
+each lamp has to have a fuse, and each child and each fuse's shape has to have a place to be drawn.
+Any index or sum that isn't proved safe is checked too. No test has set one of these off.
 
 ## Limits
 
@@ -144,138 +197,28 @@ That was measured by hand, and not on a phone.
   title may be cut short to make room.
 - A passing child may cover part of a sign, and a notice may cover buttons until it's dismissed.
 - Saved scores that can't be read start afresh, with no message.
-- A slow phone may take over a second to open a town.
+- A slow phone may take over a second to open a town. In Chromium on a computer, a new Winter Sunday
+  took about a quarter of a second.
 - A link's day and season must be in lowercase.
 - A hand-made link with a very long town number can push the help button partly off a touch screen
   that's about 765 pixels wide.
 
-## What's proved
-
-These hold in any town, whatever is tapped or marked. The game's time passes in ticks, 50 to the
-second. The claims are in site/src, in rules/, town/, best_scores.stet and game.stet.
-
-**The proofs cover the rules, and not the page.** It's only tested that the page switches or marks
-the lamp you pressed, keeps time, stops the clock in a pause, switches your marks on Resume, draws
-what's there and saves the right score. Nor is it proved that the game never hangs or panics.
-
-### Children
-
-- A child sees just the lamps that share a street with them. A street is ten paces wide.
-- If one glowing lamp in sight is brighter than all the others, each step of a child who's out takes
-  them one pace nearer to it, until they're under it. Otherwise they stay put. How often they step
-  is only tested.
-- A child who's out is in a tie just when they can see glowing lamps, and none is the brightest.
-  They're nearly home just when they're one to twelve paces from their door, with no lamp to walk
-  to.
-- Nobody can walk past their door. A child keeps to the middle of the road, a pace at a time, and
-  goes in on drawing level with it. They then never move again, and their supper stops cooling.
-- Every generated town has the layout that this needs: straight streets from corner to corner,
-  lamps and children at corners, and each door on a street, halfway between two corners.
-
-### Lamps and fuses
-
-- An evening starts with its town's streets, children, lamps and fuses, with nothing lit or blown.
-  The streets, each fuse's number, and each lamp's place, kind and circuit never change.
-- No circuit ever has more lamps lit than its number, and a blown one has none.
-- A tap in play blows its lamp's fuse just when the circuit has power and would go over its number.
-  Otherwise it switches that lamp alone, if it has power. No other circuit is touched.
-- A tap in your own pause adds or removes that lamp's mark and no other. The game stays paused, and
-  nothing else in the evening changes.
-- When marked lamps are switched together, a fuse blows just when its circuit has power and would
-  end up over its number. Where there's still power, the marked lamps switch and no others do. With
-  no marks, nothing changes.
-- The coach's forecast warns of a fuse just when switching the marked lamps would blow one, and
-  picks the first that would. Failing that, it picks the first blown fuse that has a marked lamp.
-  Failing that, the marked lamps are just those that would switch, and it gives their number.
-  Putting the forecast into words, with the fuse's name and number, is only tested.
-- Switching lamps takes no time, and moves nobody.
-- A lamp comes on cold, and gains a level each half second, to 3, or 5 if it's grand. A fuse is
-  mended in five seconds, however many others are blown. Time alone never blows a fuse, switches a
-  lamp or dims one.
-
-### Suppers and scores
-
-- While its child is out, a supper loses a second each second, until it's cold. It cools three times
-  as fast just when it's winter and they can see no lamp that has been lit for half a second.
-- The score is the number of children who came in while their supper was warm, and it never falls.
-  It's settled just when every child is in or has a cold supper. It then never changes, and no
-  evening ends before it's settled.
-- The evening ends just when everyone is in, or night falls. In autumn, night falls ten seconds
-  after the longest supper's time is up. In winter, it falls ten seconds after the score is settled.
-- Recording a score keeps the better of it and that evening's best, and changes no other evening's,
-  in either season. Scores from before there was a winter are autumn's.
-- The evening that's chosen for a visit without a link is the first of the fourteen that isn't
-  perfect, or else Winter Sunday.
-
-### How long suppers keep
-
-Only the sums are proved here. It's only tested that the lamplighter's round is measured correctly,
-that each child is given the right time, and so that every supper can be had warm.
-
-- Each day has more children than the last.
-- An autumn supper keeps for a multiple of the time that the lamplighter took, plus eight seconds,
-  rounded up. The multiple is smaller each day, but the supper always outlasts his time.
-- A winter supper keeps for at least twenty seconds. After what it lost in his round, it has at
-  least eight seconds left, or a fifth of its time if that's more. From Thursday on, it has the
-  fewest whole seconds that allow this. Monday to Wednesday's extra time is only tested.
-
-## What's only tested
-
-- How fast each kind of child walks, and which days have scooters, toddlers and grand lamps.
-- That a generated town is connected and properly wired, and that every supper in it can be had
-  warm. The lamplighter plays each town by the real rules, at under two taps a second, and the
-  suppers are timed from his round. The tests replay his taps in generated towns. That was also done
-  once, by hand, for all 630,000 towns that "Somewhere new" can choose in each season.
-- That a winter town is its autumn town, and that the lamplighter has his eight seconds and his
-  fifth to spare there. That a plain player wins Winter Monday and loses from Thursday on, in the
-  week's towns and in fifty new ones for each day.
-- That a link opens the town that it always did, whatever the player has won. The tests have
-  fingerprints and total supper times for 63 towns, and open a five-digit one on the page. They have
-  the total supper times of 35 winter towns too.
-- That Monday's hints get everyone home from any muddle, if there's time before nightfall, and that
-  where one lamp would bring a child in, the hinted one does.
-- That children in a crowd don't hide each other. To that end they're drawn up to twelve paces from
-  where they stand. Nor do they hide each other's initials, or which fuse a lamp is on.
-- All of the page: what it draws, its controls, its clock, pausing, links and screens from 320
-  pixels wide, which remark the coach makes, which evenings count toward a best score, and that a
-  score is saved once it's settled and loaded again.
-- That every tap counts once, by finger, mouse or key, however they overlap. test/gestures.py tries
-  drags and pinches. The touches are Chromium's emulated ones, and no real phone has been tried.
-- That marks exist only in your own pause, last through the dialogs, and do just what putting lamps
-  out and then lighting the others would. That a mark is on the screen, in type of 11 pixels or more
-  on a 390 by 844 one at font size 16, and that no child hides it. It keeps off the signs too,
-  unless children stand in all three of its places in the street. No real screen reader has been
-  tried.
-- That a window glows for a warm supper, a child who's in has left the street, and parents call,
-  with reduced motion too. test/pixels.py reads these from the screen, since a page test can't see
-  color or opacity.
-- That no part of a child moves once a pause is half a second old, and that parents take turns
-  however an evening begins. test/motion.py watches them.
-- That there's snow, that roads, lamplight and fuses stand out from it, and that a shiver, an open
-  door and "×3" show, on a phone and with reduced motion. test/pixels_winter.py reads these.
-- That a parent's bubble is clear of the signs, and of a child who's walking alone. A crowd can
-  reach it, and is drawn in front.
-- That on a 390 by 844 screen at font size 16, Sunday's signs are in type of 11 pixels or more and
-  don't overlap. The children's initials are as large, except a toddler's, which is over 9.
-- That the suppers, the day's name and the score are whole at each font size from 16 to 24, on
-  twelve screens, and that the town keeps its room at 16. test/large_type.py measures these.
-- That switches and homecomings make a sound, and that none starts while the game is muted. Nothing
-  checks how they sound.
-
-## What's checked at run time
-
-Each town is checked as it's made, and the game panics if a corner has no wire, a child has nowhere
-to start, there are fewer houses than the day has children, or the lamplighter can't bring everyone
-home. A tap has to name a real lamp, each lamp has to have a fuse, and a child in a crowd has to
-have a place to be drawn, as does the fuse's shape above them. Any index or sum that isn't proved
-safe is checked too. No test has set one of these off.
-
 ## The code
 
-In site/src, rules/ has the rules and town/ generates and solves neighborhoods. Neither has vars or
-views, and nor does best_scores.stet, whose scores progress.stet saves. game.stet holds the state
-and the clock, touch.stet counts the taps that a browser sends no click for, by the rules in
-fingers.stet, picture/ draws the SVG, and panels/ has the rest.
+    stet prove             # proves the claims
+    stet test              # runs the tests, some of them in Chromium
+    stet test --scripts    # also runs test/, and needs Python 3.11 or later
+    stet release           # writes the site to site/dist
+
+In site/src, rules/ has an evening's rules, whose time passes in ticks, 50 to the second. town/
+generates a town, plays the lamplighter's round, times the suppers and reads links. Those two and
+best_scores.stet have no vars or views, and hold nearly all the claims. game.stet holds the state
+and the clock, progress.stet saves the scores, and touch.stet counts the taps that a browser sends
+no click for. picture/ draws the SVG, and panels/ has the rest of the page.
+
+A test is in the .tests file that's named for its subject, and playing.tests has the helpers that
+the page tests share. The scripts in test/ check what a page test can't, such as pixels, motion,
+gestures and font sizes, and share test/support/.
 
 The page uses Stet's look, icons, dialog, tabs, toasts, tooltips and shortcuts. It leaves out
 extra/zoomable, since the player has to see the whole town at once, and two quick taps on a lamp
