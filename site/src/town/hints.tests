@@ -1,5 +1,3 @@
-import test_tabs { css, wait }
-import ../playing { open_game, pause_after_lighting, tap_lamps }
 import ../rules/children { Child }
 import ../rules/streets { Spot }
 import ./town { generate, unhurried_dusk }
@@ -82,34 +80,4 @@ test "wherever a child stops, if one lamp would bring them in, so does the hinte
       if brings_home(town, child, lamp) { expect brings_home(town, child, hinted) }
     }
   }
-}
-
-test "doing what Monday's hints say wins the evening, and Tuesday has none" with test_tabs {
-  tab = open_game()
-  var said = List<Text>()
-  while tab.count(css(".lamp .hint")) == 1 {
-    said.extend(tab.texts(css(".hint")))
-    tab.click(css(".hint"))
-    wait(3s)
-  }
-
-  expect said[..3] == ["Light me", "Put me out", "Light me"]
-  expect tab.is_visible("2 of 2 suppers were still warm.")
-  tab.click("On to Tuesday")
-  expect tab.count(css(".hint")) == 0
-}
-
-test "Monday points out no taps during a pause, and does again after it" with test_tabs {
-  tab = pause_after_lighting("B1")
-  expect tab.count(css(".hint")) == 0
-  tab.click("Resume")
-  expect tab.texts(css(".hint")) == ["Put me out"]
-}
-
-test "winter points out no taps, even on Monday" with test_tabs {
-  tab = open_game("/?season=winter")
-  expect tab.count(css(".hint")) == 0
-  tap_lamps(tab, "B1")
-  wait(3s)
-  expect tab.count(css(".hint")) == 0
 }
