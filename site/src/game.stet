@@ -5,12 +5,11 @@ import ./rules/seasons { Season }
 import ./rules/ticks { ticks_per_second }
 import ./sound
 import ./town/link { Link }
-import ./town/puzzle { Puzzle }
 
 // The clock waits for the first tap, so that there's time to make a plan.
 pub type Phase = planning | playing | paused | over
 
-pub var puzzle = puzzle_at(first_link())
+pub var puzzle = first_link().puzzle()
 pub live link = Link { season: @puzzle.season, day: @puzzle.town.day, number: @puzzle.town.number }
 pub var evening = @puzzle.dusk()
 pub var phase = Phase.planning
@@ -33,10 +32,8 @@ fn first_link() -> Link {
   Link.in_week(season, day)
 }
 
-fn puzzle_at(named: Link) -> Puzzle { Puzzle(named.season, named.day, named.number) }
-
 pub fn visit(next: Link) {
-  @puzzle = puzzle_at(next)
+  @puzzle = next.puzzle()
   restart()
   router.replace(next.query())
 }

@@ -1,5 +1,6 @@
 // A link names an evening, as in "?day=friday&town=42&season=winter".
 import ../rules/seasons { Season }
+import ./puzzle { Puzzle }
 import ./week { Day, home_town }
 
 pub data Link { season: Season, day: Day, number: Int }
@@ -26,6 +27,8 @@ pub fn Link.query(self) -> Href {
     :winter => "?day={@day.name}&town={@number}&season=winter"
   }
 }
+
+pub fn Link.puzzle(self) -> Puzzle { Puzzle(@season, @day, @number) }
 
 // The week's own town for this evening.
 pub fn Link.in_week(season: Season, day: Day) -> Link { Link { season, day, number: home_town } }
